@@ -1,0 +1,90 @@
+// A duty roster, and the CSV text that planners keep it in: a heading row that names the days, and
+// then a row for each officer, with their name and a code for each day.
+import csv
+
+// A shift code, as its position in `Labels.codes`.
+pub type Code = u32
+
+// All the text of a roster.
+pub data Labels {
+  title: Text,  // the heading of the names' column
+  days: List<Text>,
+  officers: List<Text>,
+  codes: List<Text>,
+  has_byte_order_mark: Bool = false,
+  has_crlf: Bool = false,
+}
+
+// `rows` has a row for each officer, with a code for each day.
+pub data Roster { labels: Labels, rows: List<List<Code>> }
+
+pub type Invalid =
+  | not_utf8
+  | empty
+  | not_csv(csv.ParseError)
+  | wrong_length(line: Int, codes: Int, days: Int)
+
+Invalid is Shown {
+  fn text(self) -> Text {
+    match self {
+      :not_utf8 => "the roster isn't UTF-8 text"
+      :empty => "the roster has no heading row"
+      :not_csv(problem) => "{problem}"
+      :wrong_length(line, codes, days) => {
+        found = codes.with_noun("code", "codes")
+        "line {line} has {found}, but the heading has {days.with_noun("day", "days")}"
+      }
+    }
+  }
+}
+
+const byte_order_mark = "\u{feff}"
+
+// Codes are numbered in the order in which they first appear.
+pub fn from_csv(input: [u8]) -> Roster fails Invalid {
+  text = input.utf8() else fail :not_utf8
+  var reader = csv.reader(text, ',')
+  if not next_row(edit reader) { fail :empty }
+  var labels = Labels {
+    title: reader.row[0],
+    days: copy reader.row[1..],
+    officers: [],
+    codes: [],
+    has_byte_order_mark: text.starts_with(byte_order_mark),
+    has_crlf: text.cut('\n').0.ends_with("\r"),
+  }
+
+  var numbers = Map<Text, Code>(), rows = List<List<Code>>()
+  while next_row(edit reader) {
+    cells = reader.row[1..]
+    if cells.size != labels.days.size {
+      fail :wrong_length(reader.line, cells.size, labels.days.size)
+    }
+
+    labels.officers.push(reader.row[0])
+    rows.push(cells.map(cell => numbers.get_or_insert(cell, u32(numbers.size))))
+  }
+
+  labels.codes = numbers.keys()
+  Roster { labels, rows }
+}
+
+fn next_row(edit reader: csv.Reader) -> Bool fails Invalid {
+  reader.next() catch problem { fail :not_csv(problem) }
+}
+
+// Passes the CSV text to `add`, a row at a time.
+pub fn Roster.write_csv<E>(self, add: fn([u8]) fails E) {
+  if @labels.has_byte_order_mark { add(byte_order_mark) }
+  var writer = csv.Writer.for_programs(',', if @labels.has_crlf { :crlf } else { :lf })
+  writer.write_cell(@labels.title)
+  for day in @labels.days { writer.write_cell(day) }
+  writer.end_row()
+  add(writer.take_text())
+  for officer, row in @rows {
+    writer.write_cell(@labels.officers[officer])
+    for code in row { writer.write_cell(@labels.codes[code]) }
+    writer.end_row()
+    add(writer.take_text())
+  }
+}

@@ -1,0 +1,39 @@
+import ./helpers { to_csv }
+
+test "codes are numbered as they first appear, and a blank is a code" {
+  found = from_csv("name,Mon,Tue,Wed\nAnn,E,,E\nBo,N,E,\n")
+  expect found.labels == Labels {
+    title: "name",
+    days: ["Mon", "Tue", "Wed"],
+    officers: ["Ann", "Bo"],
+    codes: ["E", "", "N"],
+  }
+
+  expect found.rows == [[0, 1, 0], [2, 0, 1]]
+}
+
+test "a roster is written as it was read" {
+  text = each(
+    "name,1,2\nAnn,E, E\nAnn,e,Ü\n",
+    "\u{feff}name,1\r\n\"Day, Ann\",\"say \"\"no\"\"\"\r\n",
+    "name,1\nAnn,\"two\nlines\"\n",
+    "name,1,2\n",
+    "name\nAnn\n\"\"\n",
+    ",\n,\n",
+  )
+  expect to_csv(from_csv(text)) == text
+}
+
+test "any text survives in any cell" (title: Text, day: Text, officer: Text, code: Text) {
+  labels = Labels { title, days: [day], officers: [officer], codes: [code] }
+  given = Roster { labels, rows: [[0]] }
+  expect from_csv(to_csv(given)) == given
+}
+
+test "what isn't a roster is refused" {
+  expect from_csv("") fails :empty
+  expect from_csv([0xff]) fails :not_utf8
+  expect from_csv("name,1\nAnn,\"E\n") fails :not_csv(_)
+  expect from_csv("name,1,2\nAnn,E,E\nBo,E\n") fails :wrong_length(3, 1, 2)
+  expect from_csv("name,1\nAnn,E,E\n") fails :wrong_length(2, 2, 1)
+}
