@@ -2,6 +2,9 @@
 import ./plan { Cycle, Exception, Plan, Row, Spell, Swap, Track }
 import ./roster { Code, Labels, Roster }
 
+// With only three codes, generated days often match.
+pub type FewCodes = u8 where it < 3
+
 // Reads a row that has a letter for each day, where A is code 0.
 pub fn row_of(letters: Str) -> List<Code> { letters.bytes.map(letter => u32(letter - 'A')) }
 
