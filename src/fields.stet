@@ -10,7 +10,7 @@ import cursor/bits
 import ./prices { Width }
 
 // The bits don't follow the format.
-pub type Malformed {}
+pub data Malformed {}
 
 const shared_width = 5
 const max_shared = 31

@@ -1,0 +1,57 @@
+// The packed file. fields.stet defines number(k) and texts.
+//
+//   5 bytes    "ROTA" and the version, 1
+//   labels     a bit each for a byte-order mark and CR LF, then texts for the title, the officers
+//              and the codes. Then 1, number(8) for the first date and number(8) for the count, if
+//              the days are consecutive dates, or else 0 and their texts
+//   widths     6 bits each for block, code, source and partner
+//   rotations  number(2) of them. Each has number(3) for its length less 1, and its codes
+//   rows       one for each officer, unless there are no days
+//   4 bytes    after zeros up to a whole byte, the CRC-32 of all that came before, low byte first
+//
+// A row has its first spell's source, its events, and then the codes of its listed spells. Source 0
+// means listed, and the rest count through each offset of each rotation.
+//
+// Events are grouped in blocks of 2^block days, and a 0 bit ends each block. An event is a 1 bit,
+// its day within the block, 2 bits for its kind, and then:
+//
+//   0 change   the new source
+//   1 swap     number(partner) for how many rows lie between this one and the partner's
+//   2 single   the code
+//   3 run      the code, and number(2) for the length less 2
+part writing, reading
+
+import crc
+import time
+import ./fields { Malformed }
+import ./plan { Cycle, Exception, Plan, Row, Source, Spell, Swap, Track }
+import ./prices { BlockWidth, CodeWidth, Width, Widths, kind_width, run_low_bits, shortest_run }
+import ./roster { Code, Labels }
+
+const magic = "ROTA"
+const version = 1
+const header_size = 5
+const checksum_size = 4
+const width_width = 6
+
+// Dates are stored as days since 0000-01-01, and this is that date's day number.
+const earliest_date = -719_528
+
+type Kind = change | swap | single | run
+
+pub table Unreadable | message: Str {
+  not_packed         | "it isn't a packed roster"
+  other_version      | "it was packed by another version of rota"
+  damaged            | "it's damaged or incomplete"
+}
+
+Unreadable is Shown {
+  fn text(self) -> Text { @message }
+}
+
+// Returns the labels of `count` days from the given one, or none if they run past the year 9999.
+fn dates_from(days_since_earliest: Size, count: Size) -> List<Text>? {
+  first = try time.DayNumber.of(earliest_date + days_since_earliest)
+  last = try time.DayNumber.of(first + count - 1)
+  time.Date.from_day_number(first).through(time.Date.from_day_number(last)).map(date => "{date}")
+}

@@ -1,0 +1,96 @@
+import codec
+import ./helpers { labels_for, sample_plan, to_csv }
+
+const widths = Widths { block: 2, code: 3, source: 3 }
+
+test "a plan reads back, whatever the size of a block" {
+  chosen = Widths { ..widths, block: each(0..=prices.max_block_width) }
+  expect decode(encode(sample_plan(), chosen)) == Contents { plan: sample_plan(), widths: chosen }
+}
+
+test "a file that version 1 wrote can still be read" {
+  hex = "524f54410128096f666669636572c06504320311e64a06820d081a18344068a0d18e03b230bc90"
+    + "18933226664cd099a9336266e4ce099c910c4c020c303502a5c55fec621641c020407bbc0a03"
+  file = codec.from_hex(hex) else panic("it's hex")
+  expect codec.hex(encode(sample_plan(), widths)) == codec.hex(file)
+  expect decode(file).plan == sample_plan()
+}
+
+fn with_days(days: [Str]) -> Plan {
+  labels = Labels { ..labels_for(0, 0), days: days.map(day => copy day) }
+  Plan { labels, rotations: [], rows: [] }
+}
+
+test "days read back, whether or not they're consecutive dates" {
+  for days in [
+    "2024-02-28 2024-02-29 2024-03-01",
+    "2024-02-28 2024-03-01",
+    "2024-01-01 total",
+    "0000-01-01",
+    "9999-12-31",
+    "9999-12-31 10000-01-01",
+    "",
+  ] {
+    given = with_days(days.words().list())
+    expect decode(encode(given, widths)).plan == given
+  }
+}
+
+test "ten years of dates take a few bytes" {
+  dates = dates_from(737_000, 3653) else panic("these are in range")
+  expect encode(with_days(dates.map(date => date[..])), widths).size < 50
+}
+
+// Eight copies of a row take as many bytes as one copy takes bits.
+test "a row takes exactly the bits that it's priced at" {
+  sample = sample_plan()
+  row = Row { ..sample.rows[each(0, 1)], swaps: [] }
+  bare = Row { spells: [Spell { ..row.spells[0], end: 10 }] }
+  sizes = [row, bare].map(each_row => {
+    rows = List.filled(8, each_row)
+    encode(Plan { ..sample, labels: labels_for(8, 10), rows }, widths).size
+  })
+
+  expect sizes[0] - sizes[1] == widths.row_bits(row)
+}
+
+test "a file with any bit flipped, any end lost or a byte added is refused" {
+  file = encode(sample_plan(), widths)
+  for at in 0..file.size {
+    expect decode(file[..at]) fails _
+    for bit in 0..8 {
+      var flipped = copy file
+      flipped[at] ^= u8(1) << bit
+      expect decode(flipped) fails _
+    }
+  }
+
+  expect decode(file + [0]) fails :damaged
+  expect decode("officer,2024-01-01\n") fails :not_packed
+  expect decode(concat(["ROTA", [2], file[5..]])) fails :other_version
+}
+
+// Gives the file a right checksum, so that the damage reaches the reader.
+fn check_forgery(take body: List<u8>) {
+  body.put_le32(crc.crc32(0, body))
+  contents = decode(body) catch _ { return }
+  restored = contents.plan.restore()
+  expect restored.rows.all(row => row.size == restored.labels.days.size)
+  _ = to_csv(restored)
+}
+
+test "a forged byte is refused, or gives a whole roster" {
+  file = encode(sample_plan(), widths)
+  for at in header_size..file.size - checksum_size {
+    for byte in 0..256 {
+      var body = copy file[..file.size - checksum_size]
+      body[at] = u8(byte)
+      check_forgery(body)
+    }
+  }
+}
+
+test "forged rows are refused, or give a whole roster" (lost: u8, ending: List<u8>) {
+  file = encode(sample_plan(), widths)
+  check_forgery(concat([file[..file.size - checksum_size - Int(lost) % 20], ending]))
+}

@@ -1,0 +1,141 @@
+part of packed
+
+// What a file holds. Every day, code, track and partner in it is in range.
+pub data Contents { plan: Plan, widths: Widths }
+
+pub fn decode(file: [u8]) -> Contents fails Unreadable {
+  if not file.starts_with(magic) { fail :not_packed }
+  if file.size < header_size + checksum_size { fail :damaged }
+  if file[header_size - 1] != version { fail :other_version }
+  end = file.size - checksum_size
+  if file.le32(end) != crc.crc32(0, file[..end]) { fail :damaged }
+  read_contents(file[header_size..end]) catch Malformed(_) { fail :damaged }
+}
+
+fn read_contents(body: [u8]) -> Contents {
+  var input = fields.Reader.new(body)
+  labels = read_labels(edit input)
+  widths = Widths {
+    block: BlockWidth.of(input.fixed(width_width)) else fail Malformed {},
+    code: CodeWidth.of(input.fixed(width_width)) else fail Malformed {},
+    source: Width.of(input.fixed(width_width)) else fail Malformed {},
+  }
+
+  partner_width = Width.of(input.fixed(width_width)) else fail Malformed {}
+  var reader = RowReader {
+    input,
+    widths,
+    partner_width,
+    days: labels.days.size,
+    officers: labels.officers.size,
+    codes: labels.codes.size,
+  }
+
+  rotations = reader.rotations()
+  var rows = List<Row>()
+  for officer in 0..labels.officers.size { rows.push(reader.row(officer)) }
+  reader.input.finish()
+  Contents { plan: Plan { labels, rotations, rows }, widths }
+}
+
+fn read_labels(edit input: fields.Reader) -> Labels {
+  has_byte_order_mark = input.flag()
+  has_crlf = input.flag()
+  [title] = input.texts() else fail Malformed {}
+  officers = input.texts()
+  codes = input.texts()
+  days = if input.flag() {
+    first = input.number(8)
+    dates_from(first, input.number(8)) else fail Malformed {}
+  } else {
+    input.texts()
+  }
+
+  Labels { title, days, officers, codes, has_byte_order_mark, has_crlf }
+}
+
+type RowReader {
+  input: fields.Reader,
+  widths: Widths,
+  partner_width: Width,
+  days: Size,
+  officers: Size,
+  codes: Size,
+  sources: List<Source> = [:listed],  // by number
+}
+
+fn RowReader.rotations(edit self) -> List<Cycle> {
+  var rotations = List<Cycle>()
+  for rotation in 0..@input.number(2) {
+    var cycle = List<Code>()
+    for offset in 0..@input.number(3) + 1 {
+      cycle.push(@code())
+      @sources.push(:rotation(Track { rotation, offset }))
+    }
+
+    rotations.push(cycle)
+  }
+
+  rotations
+}
+
+fn RowReader.row(edit self, officer: Size) -> Row {
+  if @days == 0 { return Row { spells: [] } }
+  var row = Row { spells: [Spell { start: 0, end: @days, source: @source() }] }
+  for block_start in 0..@days by 1 << @widths.block {
+    while @input.flag() {
+      day = block_start + @input.fixed(@widths.block)
+      if day >= @days { fail Malformed {} }
+      match Kind.all[@input.fixed(kind_width)] {
+        :change => @change(day, edit row.spells)
+        :swap => @swap(officer, day, edit row.swaps)
+        :single => @exception(day, false, edit row.exceptions)
+        :run => @exception(day, true, edit row.exceptions)
+      }
+    }
+  }
+
+  for spell in row.spells {
+    if spell.source is :listed {
+      for _ in spell.start..spell.end { row.listed.push(@code()) }
+    }
+  }
+
+  row
+}
+
+// Each spell is taken to last to the end of the roster, until a change cuts it short.
+fn RowReader.change(edit self, day: Size, edit spells: List<Spell>) {
+  require day < @days
+
+  before = spells.pop() else panic("a row starts with a spell")
+  if day <= before.start { fail Malformed {} }
+  spells.push(Spell { ..before, end: day })
+  spells.push(Spell { start: day, end: @days, source: @source() })
+}
+
+fn RowReader.swap(edit self, officer: Size, day: Size, edit swaps: List<Swap>) {
+  if swaps.last() is some(before) and day <= before.day { fail Malformed {} }
+  partner = officer + 1 + @input.number(@partner_width)
+  if partner >= @officers { fail Malformed {} }
+  swaps.push(Swap { day, partner })
+}
+
+fn RowReader.exception(edit self, start: Size, is_run: Bool, edit exceptions: List<Exception>) {
+  if exceptions.last() is some(before) and start < before.end { fail Malformed {} }
+  code = @code()
+  end = start + if is_run { shortest_run + @input.number(run_low_bits) } else { 1 }
+  if end > @days { fail Malformed {} }
+  exceptions.push(Exception { start, end, code })
+}
+
+fn RowReader.source(edit self) -> Source {
+  number = @input.fixed(@widths.source)
+  @sources.get(number) else fail Malformed {}
+}
+
+fn RowReader.code(edit self) -> Code {
+  code = @input.fixed(@widths.code)
+  if code >= @codes { fail Malformed {} }
+  code
+}

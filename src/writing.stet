@@ -1,0 +1,114 @@
+part of packed
+
+pub fn encode(plan: Plan, widths: Widths) -> List<u8> {
+  var out = fields.Writer.append_to(concat([magic, [version]]))
+  write_labels(plan.labels, edit out)
+  partner_width = cheapest_partner_width(plan.rows)
+  for width in [Int(widths.block), widths.code, widths.source, partner_width] {
+    out.fixed(width, width_width)
+  }
+
+  var first_sources = List<Size>(), next_source = 1
+  out.number(plan.rotations.size, 2)
+  for cycle in plan.rotations {
+    out.number(cycle.size - 1, 3)
+    for code in cycle { out.fixed(code, widths.code) }
+    first_sources.push(next_source)
+    next_source += cycle.size
+  }
+
+  var writer = RowWriter { out, widths, partner_width, first_sources }
+  for officer, row in plan.rows { writer.row(officer, row, plan.labels.days.size) }
+  var bytes = (take writer.out).finish()
+  bytes.put_le32(crc.crc32(0, bytes))
+  bytes
+}
+
+fn write_labels(labels: Labels, edit out: fields.Writer) {
+  out.flag(labels.has_byte_order_mark)
+  out.flag(labels.has_crlf)
+  out.texts([labels.title])
+  out.texts(labels.officers)
+  out.texts(labels.codes)
+  first_date = first_of_consecutive_dates(labels.days)
+  out.flag(first_date is not none)
+  if first_date is some(first) {
+    out.number(first, 8)
+    out.number(labels.days.size, 8)
+  } else {
+    out.texts(labels.days)
+  }
+}
+
+fn first_of_consecutive_dates(days: [Text]) -> Size? {
+  first = (try time.Date.parse(try days.first())).day_number() - earliest_date
+  if (try dates_from(first, days.size)) == days { first } else { none }
+}
+
+fn cheapest_partner_width(rows: [Row]) -> Width {
+  var gaps = List<Size>()
+  for officer, row in rows {
+    for swap in row.swaps { gaps.push(swap.partner - officer - 1) }
+  }
+
+  totals = List.filled_by(
+    rows.size.bit_width() + 1,
+    width => gaps.sum(gap => prices.number_bits(gap, width)),
+  )
+  totals.find_min_by(total => total) else panic("width 0 is always tried")
+}
+
+type RowWriter {
+  out: fields.Writer,
+  widths: Widths,
+  partner_width: Width,
+  first_sources: List<Size>,  // the number of each rotation's offset 0
+}
+
+fn RowWriter.row(edit self, officer: Size, row: Row, days: Size) {
+  first = row.spells.first() else return
+  @source(first.source)
+  var changes = row.spells[1..], swaps = row.swaps[..], exceptions = row.exceptions[..]
+  block_days = 1 << @widths.block
+  for block_start in 0..days by block_days {
+    block_end = block_start + block_days
+    while changes.first() is some(spell) and spell.start < block_end {
+      @event(spell.start - block_start, :change)
+      @source(spell.source)
+      changes = changes[1..]
+    }
+
+    while swaps.first() is some(swap) and swap.day < block_end {
+      @event(swap.day - block_start, :swap)
+      @out.number(swap.partner - officer - 1, @partner_width)
+      swaps = swaps[1..]
+    }
+
+    while exceptions.first() is some(exception) and exception.start < block_end {
+      length = exception.end - exception.start
+      @event(exception.start - block_start, if length < shortest_run { :single } else { :run })
+      @out.fixed(exception.code, @widths.code)
+      if length >= shortest_run { @out.number(length - shortest_run, run_low_bits) }
+      exceptions = exceptions[1..]
+    }
+
+    @out.flag(false)
+  }
+
+  for code in row.listed { @out.fixed(code, @widths.code) }
+}
+
+fn RowWriter.event(edit self, day_in_block: Size, kind: Kind) {
+  @out.flag(true)
+  @out.fixed(day_in_block, @widths.block)
+  @out.fixed(Int(kind), kind_width)
+}
+
+fn RowWriter.source(edit self, source: Source) {
+  number = match source {
+    :listed => 0
+    :rotation(track) => @first_sources[track.rotation] + track.offset
+  }
+
+  @out.fixed(number, @widths.source)
+}
