@@ -1,12 +1,60 @@
 // These tests run the real main on a simulated machine.
-import server/scenarios { CommandResult, run_command }
+import server/scenarios { CommandResult, check_all_or_nothing, read_file, run_command, write_file }
 
-fn with_tool(scene: fn()) { scenarios.run(main, autostart: false, scene) }
+const sample = "name,Mon,Tue,Wed\nAnn,E,L,R\n\"Day, Bo\",AL,AL,\n"
+
+fn with_tool(scene: fn()) {
+  scenarios.run(main, autostart: false, files: [("in.csv", sample)], scene)
+}
+
+fn refused(exit_code: u8, message: Str) -> CommandResult {
+  CommandResult { exit_code, stderr: "rota: {message}\n" }
+}
 
 test "invent prints a roster" with scenarios {
   with_tool(() => {
     lines = run_command("invent --officers 2 --days 3").stdout.lines().map(line => copy line)
     expect lines.size == 3 and lines[0] == "officer,2018-01-01,2018-01-02,2018-01-03"
     expect run_command("invent --days 0").exit_code == 2
+  })
+}
+
+test "unpack restores what pack was given" with scenarios {
+  with_tool(() => {
+    expect run_command("pack in.csv a.rota").exit_code == 0
+    expect run_command("unpack a.rota") == CommandResult { stdout: sample }
+    expect run_command("pack - b.rota", input: sample).exit_code == 0
+    expect run_command("unpack b.rota -o out.csv") == CommandResult {}
+    expect read_file("out.csv") == sample
+  })
+}
+
+test "bad input is refused, and the output is left alone" with scenarios {
+  with_tool(() => {
+    write_file("out", "kept")
+    expect run_command("pack - out", input: "name,Mon\nAnn,E,L\n")
+      == refused(1, "-: line 2 has 2 codes, but the heading has 1 day")
+    expect run_command("unpack in.csv -o out") == refused(1, "in.csv: it isn't a packed roster")
+    expect run_command("pack nothing out") == refused(2, "\"nothing\": no such file or folder")
+    expect read_file("out") == "kept"
+  })
+}
+
+test "no command writes over its input" with scenarios {
+  with_tool(() => {
+    expect run_command("pack in.csv a.rota").exit_code == 0
+    for arguments in ["pack in.csv ./in.csv", "unpack a.rota -o a.rota"] {
+      expect run_command(arguments) == refused(2, "the output would replace the input")
+    }
+
+    expect read_file("in.csv") == sample
+    expect run_command("unpack a.rota").stdout == sample
+  })
+}
+
+test "whatever fails, the packed file is the old one or the new one" with scenarios {
+  with_tool(() => {
+    expect run_command("pack - a.rota", input: "name,Mon\nAnn,N\n").exit_code == 0
+    check_all_or_nothing("pack in.csv a.rota", reads: ["unpack a.rota"])
   })
 }
