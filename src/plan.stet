@@ -29,16 +29,20 @@ pub data Row {
 
 pub data Plan { labels: Labels, rotations: List<Cycle>, rows: List<Row> }
 
-// Fills `out` with the track's codes for the days from `start` on.
-pub fn Track.fill(self, rotations: [Cycle], start: Size, edit out: [Code]) {
-  cycle = rotations[@rotation]
-  var position = (start + @offset) % cycle.size, done = 0
+// Fills `out` by going round the cycle, from its position `first`.
+pub fn repeat(cycle: Cycle, first: Size, edit out: [Code]) {
+  var position = first % cycle.size, done = 0
   while done < out.size {
     count = min(cycle.size - position, out.size - done)
     out[done..done + count].copy_from(cycle[position..position + count])
     done += count
     position = 0
   }
+}
+
+// Fills `out` with the track's codes for the days from `start` on.
+pub fn Track.fill(self, rotations: [Cycle], start: Size, edit out: [Code]) {
+  repeat(rotations[@rotation], start + @offset, edit out)
 }
 
 // Returns a row that has these spells, and no swaps or exceptions yet.

@@ -1,0 +1,199 @@
+// Finds the cycles that one row follows.
+//
+// A stretch of the row is compared with shifted copies of itself, which suggests a cycle's length,
+// and then its days vote on the cycle's contents. People move between rotations, so the same is
+// done for each half of the stretch, and whichever is cheaper to store is kept.
+import ./plan { Cycle }
+import ./prices { Widths }
+import ./roster { Code }
+
+// Eight weeks is about the least that shows a cycle through the leave that interrupts it.
+const shortest_stretch = 56
+
+// A vote on each position of a cycle. It finds the code that has a majority, if one does, without
+// a count for each code (Boyer and Moore's method).
+pub type Ballot { leaders: Cycle, leads: List<Int> } where leads.size == leaders.size
+
+// A position that nobody votes on keeps its code from `incumbent`.
+pub fn Ballot.new(take incumbent: Cycle) -> Ballot {
+  leads = List.filled(incumbent.size, 0)
+  Ballot { leaders: incumbent, leads }
+}
+
+// Casts a vote for each of these days, the first of which is at `position` of the cycle.
+pub fn Ballot.cast(edit self, position: Size, days: [Code]) {
+  var at = position % @leaders.size, done = 0
+  while done < days.size {
+    count = min(@leaders.size - at, days.size - done)
+    tally(days[done..done + count], edit @leaders[at..at + count], edit @leads[at..at + count])
+    done += count
+    at = 0
+  }
+}
+
+fn tally(votes: [Code], edit leaders: [Code], edit leads: [Int]) {
+  require leaders.size == votes.size, leads.size == votes.size
+
+  for at, vote in votes {
+    leaders[at] = if leads[at] == 0 { vote } else { leaders[at] }
+    leads[at] += 2 * Int(leaders[at] == vote) - 1
+  }
+}
+
+pub fn Ballot.winner(take self) -> Cycle { @leaders }
+
+// Returns the one spelling that all of a cycle's shifted and repeated forms share, and the position
+// in it at which `cycle` starts.
+pub fn standard_form(cycle: Cycle) -> (Cycle, Size) {
+  twice = cycle + cycle
+  var length = 1
+  while twice[length..length + cycle.size] != cycle[..] { length += 1 }
+  var first = 0
+  for start in 1..length {
+    if twice[start..start + length] < twice[first..first + length] { first = start }
+  }
+
+  (copy twice[first..first + length], (length - first) % length)
+}
+
+// The days from `start` to `end` mostly follow `cycle`, from its position `offset`.
+pub data Stretch { start: Size, end: Size, cycle: Cycle, offset: Size }
+
+// Returns stretches in order of day. Days that follow no cycle are left out.
+pub fn find(held: [Code], max_length: Size, widths: Widths) -> List<Stretch> {
+  var found = List<Stretch>()
+  if held.is_empty() { return found }
+  search = Search { held, turns: Turns.of(held), max_length, widths }
+  _ = search.cover(0, held.size, edit found)
+  found
+}
+
+// A byte for each day, which stands for its turn from one code to another.
+//
+// Shifted copies are compared by their turns and not their codes, since most days match the day
+// before, which would make 1 the likeliest length. So a day with no turn matches nothing: it's 0 in
+// `ahead`, and 255 in `behind`. Different turns may share a byte, which only blurs the score.
+type Turns { ahead: List<u8>, behind: List<u8> }
+
+fn Turns.of(held: [Code]) -> Turns {
+  ahead = List.filled_by(held.size, day => {
+    if day == 0 or held[day] == held[day - 1] { return u8(0) }
+    u8(1 + (Int(held[day - 1]) * 16 + held[day]) % 254)
+  })
+
+  behind = ahead.map(turn => if turn == 0 { u8(255) } else { turn })
+  Turns { ahead, behind }
+}
+
+// Returns the likely lengths of a cycle in these days, shortest first. Every multiple of the true
+// length matches about as well as it does, so they're the best shift and its good divisors.
+fn Turns.likely_lengths(self, start: Size, end: Size, max_length: Size) -> List<Size> {
+  days = end - start
+  longest = max(min(max_length, days / 2), 1)
+  counts = count_matches(@ahead[start..end], @behind[start..end], longest)
+  scores = List.filled_by(longest, i => F64(counts[i]) / F64(max(days - i - 1, 1)))
+  best = 1 + (scores.find_max_by(score => score) else panic("a shift of 1 is always tried"))
+  var lengths = List<Size>()
+  for length in 1..=best {
+    if 3.0 * scores[length - 1] >= 2.0 * scores[best - 1] and best % length == 0 {
+      lengths.push(length)
+    }
+  }
+
+  lengths
+}
+
+const lanes = 32
+
+// A lane counts in a byte, so it's emptied after this many days.
+const days_per_batch = 255 * lanes
+
+// Returns how many days match for each shift from 1 to `longest`.
+simd fn count_matches(ahead: [u8], behind: [u8], longest: Size) -> List<Int> {
+  require ahead.size == behind.size, longest <= ahead.size
+
+  // With padding that matches nothing, no shift needs a loop for its last few days.
+  var early = copy behind, late = copy ahead
+  early.grow_by(lanes, 255)
+  late.grow_by(lanes, 0)
+  var counts = List.filled(longest, 0)
+  for shift in 1..=longest {
+    overlap = ahead.size - shift
+    for batch in 0..overlap by days_per_batch {
+      var matches = [u8(0); lanes]
+      for day in batch..min(batch + days_per_batch, overlap) by lanes {
+        first = early[day..day + lanes]
+        second = late[day + shift..day + shift + lanes]
+        for k in 0..lanes { matches[k] = matches[k] +% u8(first[k] == second[k]) }
+      }
+
+      var total = u32(0)
+      for k in 0..lanes { total = total +% u32(matches[k]) }
+      counts[shift - 1] += total
+    }
+  }
+
+  counts
+}
+
+type Search { held: [Code], turns: Turns, max_length: Size, widths: Widths }
+
+// A cycle, and an estimate of the bits for the days that don't follow it.
+type Fit { cycle: Cycle, exception_bits: Int }
+
+fn Fit.bits(self, widths: Widths) -> Int { @cycle.size * widths.code + @exception_bits }
+
+// Adds the best stretches for these days to `found`, and returns an estimate of their bits.
+fn Search.cover(self, start: Size, end: Size, edit found: List<Stretch>) -> Int {
+  fit = @best_fit(start, end)
+  listed_bits = (end - start) * @widths.code
+  whole_bits = min(fit.bits(@widths), listed_bits)
+  if end - start >= 2 * shortest_stretch {
+    before = found.size
+    middle = (start + end) / 2
+    halves_bits = @cover(start, middle, edit found) + @cover(middle, end, edit found)
+    if halves_bits + @widths.change_bits() < whole_bits {
+      return halves_bits + @widths.change_bits()
+    }
+
+    found.truncate(before)
+  }
+
+  // Other officers may share the cycle's cost, so that doesn't count against it here.
+  if fit.exception_bits < listed_bits {
+    (cycle, offset) = standard_form(fit.cycle)
+    found.push(Stretch { start, end, cycle, offset })
+  }
+
+  whole_bits
+}
+
+fn Search.best_fit(self, start: Size, end: Size) -> Fit {
+  days = @held[start..end]
+  var best: Fit? = none, expected = List.filled(days.size, u32(0))
+  for length in @turns.likely_lengths(start, end, @max_length) {
+    if best is some(known) and known.bits(@widths) <= length * @widths.code { break }
+    var ballot = Ballot.new(copy days[..length])
+    ballot.cast(0, days)
+    cycle = ballot.winner()
+    plan.repeat(cycle, 0, edit expected)
+    fit = Fit { cycle, exception_bits: count_departures(days, expected) * @widths.single_bits() }
+    if best is some(known) and known.bits(@widths) <= fit.bits(@widths) { continue }
+    best = fit
+  }
+
+  best else panic("there's always a likely length")
+}
+
+// Counts the days that weren't expected, apart from those that carry on the day before's run.
+simd fn count_departures(held: [Code], expected: [Code]) -> Int {
+  require held.size == expected.size, held.size > 0
+
+  var count = Int(held[0] != expected[0])
+  for day in 1..held.size {
+    is_new = (held[day] != held[day - 1]) | (held[day - 1] == expected[day - 1])
+    count += Int((held[day] != expected[day]) & is_new)
+  }
+
+  count
+}
