@@ -40,7 +40,7 @@ fn tally(votes: [Code], edit leaders: [Code], edit leads: [Int]) {
   }
 }
 
-pub fn Ballot.winner(take self) -> Cycle { @leaders }
+pub fn Ballot.winner(self) -> Cycle { @leaders }
 
 // Returns the one spelling that all of a cycle's shifted and repeated forms share, and the position
 // in it at which `cycle` starts.

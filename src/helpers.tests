@@ -46,3 +46,8 @@ pub fn sample_plan() -> Plan {
 
   Plan { labels: labels_for(2, 10), rotations: cycles_of(["ABC", "DE"]), rows: [first, second] }
 }
+
+// Reads a roster whose rows have a letter from A to F for each day.
+pub fn roster_of(rows: [Text]) -> Roster {
+  Roster { labels: labels_for(rows.size, rows[0].size), rows: rows.map(row => row_of(row)) }
+}

@@ -21,16 +21,30 @@ pub data Widths {
 pub const kind_width = 2
 pub const shortest_run = 2
 
-// How many low bits of a run's length are always written.
+// How many low bits of a run's length and a cycle's length are always written.
 pub const run_low_bits = 2
+pub const cycle_low_bits = 3
 
 pub fn code_width(code_count: Size) -> CodeWidth { max(code_count - 1, 1).bit_width() }
 
 pub fn source_width(rotations: [Cycle]) -> Width { rotations.sum(cycle => cycle.size).bit_width() }
 
+// Wider blocks add a bit to every event, and narrower ones need more bits to end them.
+pub fn block_width(events: Size, officers: Size, days: Size) -> BlockWidth {
+  totals = List.filled_by(
+    max_block_width + 1,
+    width => events * width + officers * days.ceil_div(1 << width),
+  )
+  totals.find_min_by(total => total) else panic("width 0 is always tried")
+}
+
 // The size of a number in the exponential Golomb code, which is shorter for smaller numbers.
 pub fn number_bits(number: Size, low_bits: Width) -> Int {
   2 * ((number >> low_bits) + 1).bit_width() - 1 + low_bits
+}
+
+pub fn Widths.cycle_bits(self, cycle: Cycle) -> Int {
+  number_bits(cycle.size - 1, cycle_low_bits) + cycle.size * @code
 }
 
 // Every event has a marker, its day and its kind.
@@ -62,3 +76,4 @@ pub fn Widths.row_bits(self, row: Row) -> Int {
 expect [0, 1, 2, 3, 6, 7].map(number => number_bits(number, 0)) == [1, 3, 3, 5, 5, 7]
 expect [3, 4, 11, 12].map(number => number_bits(number, 2)) == [3, 5, 5, 7]
 expect [0, 1, 2, 3, 4, 5].map(count => code_width(count)) == [1, 1, 1, 2, 2, 3]
+expect block_width(100, 1, 3200) == 4 and block_width(0, 1, 100_000) == max_block_width

@@ -68,7 +68,7 @@ fn RowReader.rotations(edit self) -> List<Cycle> {
   var rotations = List<Cycle>()
   for rotation in 0..@input.number(2) {
     var cycle = List<Code>()
-    for offset in 0..@input.number(3) + 1 {
+    for offset in 0..@input.number(prices.cycle_low_bits) + 1 {
       cycle.push(@code())
       @sources.push(:rotation(Track { rotation, offset }))
     }

@@ -11,7 +11,7 @@ pub fn encode(plan: Plan, widths: Widths) -> List<u8> {
   var first_sources = List<Size>(), next_source = 1
   out.number(plan.rotations.size, 2)
   for cycle in plan.rotations {
-    out.number(cycle.size - 1, 3)
+    out.number(cycle.size - 1, prices.cycle_low_bits)
     for code in cycle { out.fixed(code, widths.code) }
     first_sources.push(next_source)
     next_source += cycle.size

@@ -1,0 +1,34 @@
+import ./cycles
+import ./helpers { FewCodes, cycles_of, labels_for, on_rotation, roster_of }
+import ./invent
+
+fn unpacked(file: [u8]) -> Plan { packed.decode(file).plan }
+
+test "any small roster is restored" (cells: List<FewCodes>, officers: FewCodes) {
+  days = if officers == 0 { cells.size } else { cells.size / officers }
+  rows = List.filled_by(officers, row => List.filled_by(days, day => u32(cells[row * days + day])))
+  given = Roster { labels: labels_for(officers, days), rows }
+  expect unpacked(pack(given)).restore() == given
+}
+
+test "a team on one rotation is stored as that rotation and an offset each" {
+  days = "AABBCCDDDD".repeat(12)
+  found = unpacked(pack(roster_of([copy days[0..100], copy days[4..104]])))
+  expect found.rotations == cycles_of(["AABBCCDDDD"])
+  expect found.rows
+    == [Row { spells: [on_rotation(0, 100, 0, 0)] }, Row { spells: [on_rotation(0, 100, 0, 4)] }]
+}
+
+test "an invented force's rotations are found, and its file is small" {
+  given = invent.force(40, 1000, each(1, 2))
+  file = pack(given)
+  found = unpacked(file)
+  expect found.restore() == given
+
+  // Its absences, swaps and moves come to about half a bit a day, where listing would take four.
+  expect file.size * 8 < 40 * 1000 * 6 / 10
+  for letters in invent.rotations {
+    cycle = letters.bytes.map(letter => u32("ELNDR".find(letter) else panic("it's a shift")))
+    expect found.rotations.has(cycles.standard_form(cycle).0)
+  }
+}

@@ -1,0 +1,122 @@
+// Settles on the rotations that the whole roster shares.
+import parallel
+import ./cycles { Ballot, Stretch }
+import ./exceptions
+import ./library { Library }
+import ./plan { Cycle, Row, Track }
+import ./prices { Widths }
+import ./roster { Code }
+import ./spells
+
+// Days of one officer's row that voted for a cycle, starting at its position `offset`.
+type Supporter { officer: Size, start: Size, end: Size, offset: Size }
+
+type Proposal { cycle: Cycle, supporters: List<Supporter> }
+
+// Takes the cycles that the rows propose, best supported first, and keeps each one that saves more
+// bits than it takes to store. That leaves out a cycle that's only a kept one with a bad vote.
+pub fn discover(held: [List<Code>], max_length: Size, widths: Widths) -> Library {
+  var kept = Library.of([])
+  var on_trial = List<Cycle>()  // the kept cycles, and then the one that's proposed
+  for proposal in gather(parallel.map(held, row => cycles.find(row, max_length, widths))) {
+    on_trial.push(proposal.cycle)
+    var owed = widths.cycle_bits(proposal.cycle)
+    for Supporter { officer, start, end, offset } in proposal.supporters {
+      owed -= saving(held[officer][start..end], kept, on_trial, offset, widths)
+      if owed < 0 { break }
+    }
+
+    if owed < 0 { kept.add(proposal.cycle) } else { on_trial.truncate(kept.rotations.size) }
+  }
+
+  kept
+}
+
+fn gather(stretches_by_officer: [List<Stretch>]) -> List<Proposal> {
+  var by_cycle = Map<List<Code>, List<Supporter>>()
+  for officer, stretches in stretches_by_officer {
+    for Stretch { start, end, cycle, offset } in stretches {
+      by_cycle.get_or_insert(cycle, []).push(Supporter { officer, start, end, offset })
+    }
+  }
+
+  var proposals = by_cycle.map((cycle, supporters) => Proposal { cycle, supporters })
+  proposals.sort_by_int(proposal => -proposal.supporters.sum(days => days.end - days.start))
+  proposals
+}
+
+// Returns the bits that these days save if they may follow the proposed cycle too.
+fn saving(days: [Code], kept: Library, on_trial: [Cycle], offset: Size, widths: Widths) -> Int {
+  var tracks = kept.shortlist(days)
+  without = spells.divide(days, on_trial, tracks, widths).cost
+  tracks.push(Track { rotation: kept.rotations.size, offset })
+  without - spells.divide(days, on_trial, tracks, widths).cost
+}
+
+// Has everyone who follows a rotation vote on it together, which outvotes the leave that one
+// officer took in the same weeks of each cycle. Rotations that nobody follows are left out.
+pub fn revote(held: [List<Code>], rows: [Row], rotations: [Cycle]) -> List<Cycle> {
+  var ballots = rotations.map(cycle => Ballot.new(cycle))
+  for officer, row in rows {
+    for spell in row.spells {
+      :rotation(track) = spell.source else continue
+      days = held[officer][spell.start..spell.end]
+      first = spell.start + track.offset
+      cast_working_days(days, first, rotations[track.rotation].size, edit ballots[track.rotation])
+    }
+  }
+
+  var winners = Set<List<Code>>()
+  for rotation in followed(rows, rotations.size) {
+    winners.add(cycles.standard_form(ballots[rotation].winner()).0)
+  }
+
+  winners.keys().map(cycle => cycle)
+}
+
+// A streak that outlasts the cycle, such as the years before someone joined, says nothing about it.
+fn cast_working_days(days: [Code], first: Size, length: Size, edit ballot: Ballot) {
+  var cast_from: Size = 0, day: Size = 0
+  while day < days.size {
+    end = exceptions.streak_end(days, day)
+    if end - day > length {
+      ballot.cast(first + cast_from, days[cast_from..day])
+      cast_from = end
+    }
+
+    day = end
+  }
+
+  ballot.cast(first + cast_from, days[cast_from..])
+}
+
+// Returns the rotations that some spell follows, the most followed first.
+fn followed(rows: [Row], rotation_count: Size) -> List<Size> {
+  var days = List.filled(rotation_count, 0)
+  for row in rows {
+    for spell in row.spells {
+      if spell.source is :rotation(track) { days[track.rotation] += spell.end - spell.start }
+    }
+  }
+
+  var order = List<Size>()
+  for rotation, count in days {
+    if count > 0 { order.push(rotation) }
+  }
+
+  order.sorted_by(rotation => -days[rotation])
+}
+
+// Returns the rotations that are followed, the most followed first, and renumbers the rows to suit.
+pub fn keep_followed(edit rows: [Row], rotations: [Cycle]) -> List<Cycle> {
+  order = followed(rows, rotations.size)
+  var numbers = List<Size>.filled(rotations.size, 0)
+  for number, rotation in order { numbers[rotation] = number }
+  for edit row in rows {
+    for edit spell in row.spells {
+      if edit spell.source is :rotation(track) { track.rotation = numbers[track.rotation] }
+    }
+  }
+
+  order.map(rotation => rotations[rotation])
+}

@@ -1,0 +1,26 @@
+import ./helpers { cycles_of, on_rotation, row_of }
+
+const widths = Widths { block: 5, code: 3, source: 6 }
+
+test "the best supported cycle comes first, and a near miss of it isn't kept" {
+  held = [
+    row_of("AAAAADD".repeat(20)),
+    row_of("AABBCCDDDD".repeat(14)),
+    row_of("CCDDDDAABB".repeat(14)),
+    row_of("AABBCCDDDF".repeat(2)),
+  ]
+
+  expect discover(held, 371, widths).rotations == cycles_of(["AABBCCDDDD", "AAAAADD"])
+}
+
+test "a revote mends a cycle, and ignores the years before someone joined" {
+  held = [row_of("F".repeat(40) + "AABCAABC"), row_of("ABCA".repeat(2) + "F".repeat(40))]
+  rows = [Row { spells: [on_rotation(0, 48, 1, 0)] }, Row { spells: [on_rotation(0, 48, 1, 1)] }]
+  expect revote(held, rows, cycles_of(["DE", "AABF"])) == cycles_of(["AABC"])
+}
+
+test "rotations that nobody follows are dropped, and the rest are put in order" {
+  var rows = [Row { spells: [on_rotation(0, 2, 1, 1), on_rotation(2, 9, 2, 0)] }]
+  expect keep_followed(edit rows, cycles_of(["AB", "CD", "EF"])) == cycles_of(["EF", "CD"])
+  expect rows[0].spells == [on_rotation(0, 2, 1, 1), on_rotation(2, 9, 0, 0)]
+}
