@@ -3,11 +3,12 @@ import parallel
 import ./exceptions
 import ./library { Library }
 import ./packed { Contents }
-import ./plan { Plan, Row }
+import ./plan { Cycle, Plan, Row }
 import ./prices { Widths }
 import ./roster { Code, Roster }
 import ./rotations
 import ./spells
+import ./swaps
 
 // 53 weeks, so that a yearly pattern is found.
 pub const default_max_cycle = 371
@@ -25,7 +26,7 @@ fn analyze(given: Roster, max_cycle: Size) -> Contents {
   draft = divide_rows(given.rows, proposed, typical)
 
   voted = rotations.revote(given.rows, draft, proposed.rotations)
-  events = draft.sum(row => row.exceptions.size + max(row.spells.size - 1, 0))
+  events = count_events(given.rows, draft, proposed.rotations, typical)
   widths = Widths {
     block: prices.block_width(events, draft.size, given.labels.days.size),
     code: typical.code,
@@ -34,14 +35,32 @@ fn analyze(given: Roster, max_cycle: Size) -> Contents {
 
   var rows = divide_rows(given.rows, Library.of(voted), widths)
   followed = rotations.keep_followed(edit rows, voted)
+  add_departures(given, followed, widths, edit rows)
   Contents { plan: Plan { labels: given.labels, rotations: followed, rows }, widths }
 }
 
 fn divide_rows(held: [List<Code>], known: Library, widths: Widths) -> List<Row> {
   parallel.map(held, codes => {
     division = spells.divide(codes, known.rotations, known.shortlist(codes), widths)
-    var row = Row.of_spells(division.spells, codes)
-    row.exceptions = exceptions.list(codes, row.expected(known.rotations), widths)
-    row
+    Row.of_spells(division.spells, codes)
   })
+}
+
+// Records the days that the spells don't account for, as swaps where it can.
+fn add_departures(given: Roster, cycles: [Cycle], widths: Widths, edit rows: [Row]) {
+  var expected = parallel.map(rows, row => row.expected(cycles))
+  swaps.record(given.rows, expected, given.labels.days.size, edit rows)
+  plan.apply_swaps(rows, edit expected)
+  rows.parallel_each((officer, edit row) => {
+    row.exceptions = exceptions.list(given.rows[officer], expected[officer], widths)
+  })
+}
+
+fn count_events(held: [List<Code>], rows: [Row], cycles: [Cycle], widths: Widths) -> Int {
+  counts = parallel.filled_by(rows.size, officer => {
+    row = rows[officer]
+    max(row.spells.size - 1, 0) + exceptions.list(held[officer], row.expected(cycles), widths).size
+  })
+
+  counts.sum()
 }

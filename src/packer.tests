@@ -19,6 +19,22 @@ test "a team on one rotation is stored as that rotation and an offset each" {
     == [Row { spells: [on_rotation(0, 100, 0, 0)] }, Row { spells: [on_rotation(0, 100, 0, 4)] }]
 }
 
+test "shifts that are swapped for a few days running are swaps, and leave is a run" {
+  days = "AABBCCDDDD".repeat(30)
+  var given = roster_of([copy days[0..280], copy days[4..284], copy days[2..282]])
+  length = each(1..=4)
+  for day in 50..50 + length {
+    (given.rows[0][day], given.rows[2][day]) = (given.rows[2][day], given.rows[0][day])
+  }
+
+  given.rows[1][70..84].fill(5)
+  found = unpacked(pack(given))
+  expect found.rows.all(row => row.spells.size == 1)
+  expect found.rows[0].swaps == List.filled_by(length, i => plan.Swap { day: 50 + i, partner: 2 })
+  expect found.rows.map(row => row.exceptions)
+    == [[], [plan.Exception { start: 70, end: 84, code: 5 }], []]
+}
+
 test "an invented force's rotations are found, and its file is small" {
   given = invent.force(40, 1000, each(1, 2))
   file = pack(given)
