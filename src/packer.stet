@@ -1,5 +1,6 @@
 // Turns a roster into a packed file.
 import parallel
+import ./audit
 import ./exceptions
 import ./library { Library }
 import ./packed { Contents }
@@ -14,8 +15,16 @@ import ./swaps
 pub const default_max_cycle = 371
 
 pub fn pack(given: Roster, max_cycle: Size = default_max_cycle) -> List<u8> {
+  // No file leaves here without passing the audit.
+  claim audit.find_breach(given, result) is none
+
   contents = analyze(given, max_cycle)
-  packed.encode(contents.plan, contents.widths)
+  file = packed.encode(contents.plan, contents.widths)
+  if audit.find_breach(given, file) is some(breach) {
+    panic("the packed file failed its audit: {breach}")
+  }
+
+  file
 }
 
 // The rows are divided twice. The first draft, at typical prices, shows who should vote on each

@@ -1,3 +1,4 @@
+import random
 import ./cycles
 import ./helpers { FewCodes, cycles_of, labels_for, on_rotation, roster_of }
 import ./invent
@@ -47,4 +48,28 @@ test "an invented force's rotations are found, and its file is small" {
     cycle = letters.bytes.map(letter => u32("ELNDR".find(letter) else panic("it's a shift")))
     expect found.rotations.has(cycles.standard_form(cycle).0)
   }
+}
+
+// Rows hop between short cycles every few weeks, under heavy noise, so many changes are close
+// calls.
+test "a restless roster passes the audit" {
+  var rng = random.new(each(0..40))
+  shared: List<Cycle> =
+    List.filled_by(3, _ => List.filled_by(rng.between(1, 9), _ => u32(rng.below(4))))
+  days = rng.between(20, 250)
+  var rows = List<List<Code>>()
+  for _ in 0..5 {
+    var row = List<Code>()
+    while row.size < days {
+      cycle = shared[rng.below(3)]
+      for position in rng.below(9)..rng.between(9, 50) { row.push(cycle[position % cycle.size]) }
+      for _ in 0..rng.below(4) { row.grow_by(rng.between(1, 4), u32(rng.below(6))) }
+    }
+
+    row.truncate(days)
+    rows.push(row)
+  }
+
+  given = Roster { labels: labels_for(5, days), rows }
+  expect unpacked(pack(given)).restore() == given
 }
