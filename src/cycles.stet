@@ -60,7 +60,7 @@ pub fn standard_form(cycle: Cycle) -> (Cycle, Size) {
 pub data Stretch { start: Size, end: Size, cycle: Cycle, offset: Size }
 
 // Returns stretches in order of day. Days that follow no cycle are left out.
-pub fn find(held: [Code], max_length: Size, widths: Widths) -> List<Stretch> {
+pub fn find(held: [Code], max_length: Int, widths: Widths) -> List<Stretch> {
   var found = List<Stretch>()
   if held.is_empty() { return found }
   search = Search { held, turns: Turns.of(held), max_length, widths }
@@ -87,7 +87,7 @@ fn Turns.of(held: [Code]) -> Turns {
 
 // Returns the likely lengths of a cycle in these days, shortest first. Every multiple of the true
 // length matches about as well as it does, so they're the best shift and its good divisors.
-fn Turns.likely_lengths(self, start: Size, end: Size, max_length: Size) -> List<Size> {
+fn Turns.likely_lengths(self, start: Size, end: Size, max_length: Int) -> List<Size> {
   days = end - start
   longest = max(min(max_length, days / 2), 1)
   counts = count_matches(@ahead[start..end], @behind[start..end], longest)
@@ -136,7 +136,7 @@ simd fn count_matches(ahead: [u8], behind: [u8], longest: Size) -> List<Int> {
   counts
 }
 
-type Search { held: [Code], turns: Turns, max_length: Size, widths: Widths }
+type Search { held: [Code], turns: Turns, max_length: Int, widths: Widths }
 
 // A cycle, and an estimate of the bits for the days that don't follow it.
 type Fit { cycle: Cycle, exception_bits: Int }

@@ -2,6 +2,7 @@
 import cli
 import io
 import system
+import ./account
 import ./invent
 import ./packed
 import ./packer
@@ -11,9 +12,20 @@ import ./roster
 data Options { command: Command }
 
 type Command =
-  | pack(roster: cli.FileOrDash, packed: cli.File)  // pack a CSV roster
-  | unpack(packed: cli.FileOrDash, Unpack)          // restore the CSV roster
-  | invent(Invent)                                  // print a made-up roster to try
+  | pack(roster: cli.FileOrDash, packed: cli.File, Pack)  // pack a CSV roster, and sum it up
+  | unpack(packed: cli.FileOrDash, Unpack)  // restore the CSV roster
+  | explain(packed: cli.FileOrDash, Explain)  // list every rotation, and who follows it when
+  | invent(Invent)  // print a made-up roster to try
+
+type CycleLength = Int where it >= 1
+
+data Pack {
+  max_cycle: CycleLength = packer.default_max_cycle,  // the longest rotation to look for, in days
+}
+
+data Explain {
+  officer: Text?,  // list just this officer's spells, swaps and exceptions
+}
 
 data Unpack {
   out: cli.File?,  // save it here instead of printing it
@@ -26,29 +38,54 @@ data Invent {
 }
 
 Options is cli.Cli { command as "COMMAND" }
+Pack is cli.Cli { max_cycle as "--max-cycle DAYS" }
+Explain is cli.Cli { officer as "--officer NAME" }
 Unpack is cli.Cli { out as "-o --out" }
 Invent is cli.Cli
 
 // The command won't go on with what it was given.
 type Refusal = bad_input(Text) | output_is_input
 
+// A long tail of personal rotations would scroll the common ones off the screen.
+const rotations_in_summary = 10
+
 fn run(command: Command) {
   match command {
-    :pack(input, output) => {
-      refuse_same_file(input.path(), output.path())
-      file = packer.pack(read_roster(input))
-      io.save_or_print(output.path(), add => add(file))
-    }
-    :unpack(input, options) => {
-      refuse_same_file(input.path(), options.out?.path())
-      restored = decode(input, read(input)).plan.restore()
-      io.save_or_print(options.out?.path(), add => restored.write_csv(add))
-    }
+    :pack(input, output, options) => pack(input, output.path(), options)
+    :unpack(input, options) => unpack(input, options.out?.path())
+    :explain(input, options) => explain(input, options)
     :invent(options) => {
       made = invent.force(options.officers, options.days, options.seed)
       io.with_stdout(add => made.write_csv(add))
     }
   }
+}
+
+fn pack(input: cli.FileOrDash, output: Path, options: Pack) {
+  refuse_same_file(input.path(), output)
+  file = packer.pack(read_roster(input), options.max_cycle)
+  contents = packed.decode(file) catch _ { panic("the audit has read this file") }
+  io.save(output, file)
+  io.with_stdout(add => add(account.summary(contents.plan, file.size, rotations_in_summary)))
+}
+
+fn unpack(input: cli.FileOrDash, output: Path?) {
+  refuse_same_file(input.path(), output)
+  restored = decode(input, read(input)).plan.restore()
+  io.save_or_print(output, add => restored.write_csv(add))
+}
+
+fn explain(input: cli.FileOrDash, options: Explain) {
+  file = read(input)
+  contents = decode(input, file)
+  text = if options.officer is some(name) {
+    account.diary(contents, name) else fail Refusal.bad_input("no officer is named \"{name}\"")
+  } else {
+    stored = contents.plan
+    account.summary(stored, file.size, stored.rotations.size) + account.officers(contents)
+  }
+
+  io.with_stdout(add => add(text))
 }
 
 fn read(input: cli.FileOrDash) -> List<u8> { io.reader_or_stdin(input.path()).read_all() }

@@ -14,7 +14,7 @@ import ./swaps
 // 53 weeks, so that a yearly pattern is found.
 pub const default_max_cycle = 371
 
-pub fn pack(given: Roster, max_cycle: Size = default_max_cycle) -> List<u8> {
+pub fn pack(given: Roster, max_cycle: Int = default_max_cycle) -> List<u8> {
   // No file leaves here without passing the audit.
   claim audit.find_breach(given, result) is none
 
@@ -29,7 +29,7 @@ pub fn pack(given: Roster, max_cycle: Size = default_max_cycle) -> List<u8> {
 
 // The rows are divided twice. The first draft, at typical prices, shows who should vote on each
 // rotation and how wide the file's fields should be. The second is at the file's real prices.
-fn analyze(given: Roster, max_cycle: Size) -> Contents {
+fn analyze(given: Roster, max_cycle: Int) -> Contents {
   typical = Widths { block: 5, code: prices.code_width(given.labels.codes.size), source: 7 }
   proposed = rotations.discover(given.rows, max_cycle, typical)
   draft = divide_rows(given.rows, proposed, typical)

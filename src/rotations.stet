@@ -15,7 +15,7 @@ type Proposal { cycle: Cycle, supporters: List<Supporter> }
 
 // Takes the cycles that the rows propose, best supported first, and keeps each one that saves more
 // bits than it takes to store. That leaves out a cycle that's only a kept one with a bad vote.
-pub fn discover(held: [List<Code>], max_length: Size, widths: Widths) -> Library {
+pub fn discover(held: [List<Code>], max_length: Int, widths: Widths) -> Library {
   var kept = Library.of([])
   var on_trial = List<Cycle>()  // the kept cycles, and then the one that's proposed
   for proposal in gather(parallel.map(held, row => cycles.find(row, max_length, widths))) {

@@ -1,0 +1,205 @@
+// A readable account of the patterns in a packed file.
+import printf
+import unicode
+import ./audit
+import ./exceptions
+import ./packed { Contents }
+import ./plan { Cycle, Plan, Row, Source, Swap }
+import ./roster { Code, Labels }
+
+// Describes the whole roster, and its first `max_rotations` rotations.
+pub fn summary(stored: Plan, file_size: Size, max_rotations: Size) -> Text {
+  labels = stored.labels
+  var text = "{counted(labels.officers.size, "officer")} over {counted(labels.days.size, "day")}"
+  if not labels.days.is_empty() { text.add(", {span(labels, 0, labels.days.size)}") }
+  text.add("\nPacked into {counted(file_size, "byte")}")
+  duties = labels.officers.size * labels.days.size
+  if duties == 0 { return text + "\n" }
+
+  bits_each = F64(8 * file_size) / F64(duties)
+  text.add(", or {bits_each.to_fixed(2)} bits for each officer's day\n")
+  changes = stored.rows.sum(row => row.spells.size - 1)
+  swaps = stored.rows.sum(row => row.swaps.size)
+  text.add("{counted(changes, "change")} of rotation, and {counted(swaps, "swap")}\n")
+  text + "\n" + rotation_table(stored, duties, max_rotations) + exception_table(stored)
+}
+
+// How much a rotation is followed. An officer who comes back to it counts once.
+type Use { officers: Int = 0, days: Int = 0, last_officer: Size? = none }
+
+fn rotation_table(stored: Plan, duties: Int, max_rotations: Size) -> Text {
+  var uses = List.filled(stored.rotations.size, Use {}), listed = Use {}
+  for officer, row in stored.rows {
+    for spell in row.spells {
+      edit use = if spell.source is :rotation(track) { uses[track.rotation] } else { listed }
+      use.officers += Int(use.last_officer != officer)
+      use.days += spell.end - spell.start
+      use.last_officer = officer
+    }
+  }
+
+  var lines: List<List<Text>> = [["rotation", "length", "officers", "of all days", "cycle"]]
+  for rotation, cycle in stored.rotations.first_items(max_rotations) {
+    use = uses[rotation]
+    lines.push([
+      "{rotation + 1}",
+      "{cycle.size}",
+      use.officers.with_commas(),
+      percent(use.days, duties),
+      cycle_text(stored.labels, cycle),
+    ])
+  }
+
+  if uses.size > max_rotations {
+    days = uses[max_rotations..].sum(use => use.days)
+    lines.push(["{uses.size - max_rotations} more", "", "", percent(days, duties)])
+  }
+
+  if listed.days > 0 {
+    lines.push([
+      "none",
+      "",
+      listed.officers.with_commas(),
+      percent(listed.days, duties),
+      "listed day by day",
+    ])
+  }
+
+  unicode.format_table(lines, [:right, :right, :right, :right])
+}
+
+type Tally { runs: Int = 0, days_in_runs: Int = 0, singles: Int = 0 }
+
+fn exception_table(stored: Plan) -> Text {
+  var tallies = Map<Code, Tally>()
+  for row in stored.rows {
+    for exception in row.exceptions {
+      edit tally = tallies.get_or_insert(exception.code, Tally {})
+      days = exception.end - exception.start
+      if days == 1 {
+        tally.singles += 1
+      } else {
+        tally.runs += 1
+        tally.days_in_runs += days
+      }
+    }
+  }
+
+  if tallies.is_empty() { return "" }
+  var lines: List<List<Text>> = [["exception", "runs", "days in runs", "single days"]]
+  for entry in tallies.entry_list()
+      .sorted_by(entry => -entry.value.days_in_runs - entry.value.singles) {
+    counts = [entry.value.runs, entry.value.days_in_runs, entry.value.singles]
+    lines.push([code_text(stored.labels, entry.key)] + counts.map(count => count.with_commas()))
+  }
+
+  "\n" + unicode.format_table(lines, [:right, :right, :right, :right])
+}
+
+// Lists every officer's spells.
+pub fn officers(contents: Contents) -> Text {
+  held = contents.plan.restore().rows
+  var text = ""
+  for officer, row in contents.plan.rows {
+    entries = spell_entries(contents, row, held[officer])
+    text.add("\n" + section(contents.plan.labels, officer, entries))
+  }
+
+  text
+}
+
+// Lists all that's stored for each officer with this name, or returns none if there isn't one.
+pub fn diary(contents: Contents, name: Str) -> Text? {
+  stored = contents.plan
+  held = stored.restore().rows
+  var sections = List<Text>()
+  for officer, row in stored.rows {
+    if stored.labels.officers[officer] != name { continue }
+    var entries = spell_entries(contents, row, held[officer]) + swap_entries(stored, officer, held)
+    for exception in row.exceptions {
+      days = counted(exception.end - exception.start, "day")
+      what = "{code_text(stored.labels, exception.code)} for {days}"
+      entries.push(Entry { start: exception.start, end: exception.end, what })
+    }
+
+    sections.push(section(stored.labels, officer, entries.sorted_by(entry => entry.start)))
+  }
+
+  if sections.is_empty() { none } else { sections.join("\n") }
+}
+
+// What an officer did from `start` up to `end`.
+type Entry { start: Size, end: Size, what: Text }
+
+fn spell_entries(contents: Contents, row: Row, held: [Code]) -> List<Entry> {
+  savings = audit.savings(held, row, contents.plan.rotations, contents.widths)
+  List.filled_by(row.spells.size, index => {
+    spell = row.spells[index]
+    var what = source_text(spell.source)
+    if index > 0 {
+      what.add(" (the change saves {counted(savings[index - 1], "bit")})")
+    }
+
+    Entry { start: spell.start, end: spell.end, what }
+  })
+}
+
+// A swap is stored only in the earlier of its two rows.
+fn swap_entries(stored: Plan, officer: Size, held: [List<Code>]) -> List<Entry> {
+  var entries = List<Entry>()
+  for first, row in stored.rows {
+    for Swap { day, partner } in row.swaps {
+      other = if first == officer { partner } else if partner == officer { first } else { continue }
+      taken = code_text(stored.labels, held[officer][day])
+      given = code_text(stored.labels, held[other][day])
+      what = "{taken} instead of {given}, swapped with {stored.labels.officers[other]}"
+      entries.push(Entry { start: day, end: day + 1, what })
+    }
+  }
+
+  entries
+}
+
+fn section(labels: Labels, officer: Size, entries: [Entry]) -> Text {
+  lines: List<List<Text>> =
+    entries.map(entry => ["  " + span(labels, entry.start, entry.end), entry.what])
+  printf.replace_control_chars(labels.officers[officer]) + "\n" + unicode.format_table(lines, [])
+}
+
+fn source_text(source: Source) -> Text {
+  match source {
+    :rotation(track) => "rotation {track.rotation + 1}, offset {track.offset}"
+    :listed => "no rotation"
+  }
+}
+
+// Such as "E×2 L N×3".
+fn cycle_text(labels: Labels, cycle: Cycle) -> Text {
+  var streaks = List<Text>(), start: Size = 0
+  while start < cycle.size {
+    end = exceptions.streak_end(cycle, start)
+    code = code_text(labels, cycle[start])
+    streaks.push(if end - start == 1 { code } else { "{code}×{end - start}" })
+    start = end
+  }
+
+  streaks.join(" ")
+}
+
+fn code_text(labels: Labels, code: Code) -> Text {
+  text = labels.codes[code]
+  if text.is_empty() { "(blank)" } else if text.has(' ') { "\"{text}\"" } else { text }
+}
+
+fn span(labels: Labels, start: Size, end: Size) -> Text {
+  first = labels.days[start]
+  printf.replace_control_chars(
+    if end - start == 1 { first } else { "{first} to {labels.days[end - 1]}" }
+  )
+}
+
+fn counted(count: Int, noun: Str) -> Text {
+  "{count.with_commas()} {noun}{if count == 1 { "" } else { "s" }}"
+}
+
+fn percent(part: Int, whole: Int) -> Text { "{(100.0 * F64(part) / F64(whole)).to_fixed(1)}%" }
