@@ -48,9 +48,14 @@ fn gather(stretches_by_officer: [List<Stretch>]) -> List<Proposal> {
 // Returns the bits that these days save if they may follow the proposed cycle too.
 fn saving(days: [Code], kept: Library, on_trial: [Cycle], offset: Size, widths: Widths) -> Int {
   var tracks = kept.shortlist(days)
-  without = spells.divide(days, on_trial, tracks, widths).cost
+  without = spells.divide(days, on_trial, tracks, widths)
   tracks.push(Track { rotation: kept.rotations.size, offset })
-  without - spells.divide(days, on_trial, tracks, widths).cost
+  saved = without.cost - spells.divide(days, on_trial, tracks, widths).cost
+  if without.spells.all(spell => spell.source is :listed) { return saved }
+
+  // Leaving a kept rotation is charged as a change. Otherwise, in a short roster of many officers,
+  // those who happen to share a couple of exceptions would get a rotation of their own.
+  max(saved - widths.change_bits(), 0)
 }
 
 // Has everyone who follows a rotation vote on it together, which outvotes the leave that one

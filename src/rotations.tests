@@ -13,6 +13,12 @@ test "the best supported cycle comes first, and a near miss of it isn't kept" {
   expect discover(held, 371, widths).rotations == cycles_of(["AABBCCDDDD", "AAAAADD"])
 }
 
+test "a few officers who share two odd days don't get a rotation of their own" {
+  held =
+    List.filled(30, row_of("AABBCCDDDD".repeat(4))) + List.filled(3, row_of("AABBCCDDDE".repeat(2)))
+  expect discover(held, 371, widths).rotations == cycles_of(["AABBCCDDDD"])
+}
+
 test "a revote mends a cycle, and ignores the years before someone joined" {
   held = [row_of("F".repeat(40) + "AABCAABC"), row_of("ABCA".repeat(2) + "F".repeat(40))]
   rows = [Row { spells: [on_rotation(0, 48, 1, 0)] }, Row { spells: [on_rotation(0, 48, 1, 1)] }]
