@@ -9,6 +9,7 @@ import ./roster { Code }
 // Returns the first day of the streak that `day` is in.
 pub fn streak_start(held: [Code], day: Size) -> Size {
   require day < held.size
+  claim result <= day and every other in result..day { held[other] == held[day] }
 
   var start = day
   while start > 0 and held[start - 1] == held[day] { start -= 1 }
@@ -18,17 +19,35 @@ pub fn streak_start(held: [Code], day: Size) -> Size {
 // Returns the day after the streak that `day` is in.
 pub fn streak_end(held: [Code], day: Size) -> Size {
   require day < held.size
+  claim day < result <= held.size and every other in day..result { held[other] == held[day] }
 
   var end = day + 1
   while end < held.size and held[end] == held[day] { end += 1 }
   end
 }
 
+spec fn is_true_of(exception: Exception, held: [Code]) -> Bool {
+  exception.end <= held.size
+    and every day in exception.start..exception.end { held[day] == exception.code }
+}
+
+spec fn covers(exceptions: [Exception], day: Int) -> Bool {
+  any exception in exceptions { exception.start <= day < exception.end }
+}
+
 pub fn list(held: [Code], expected: [Code], widths: Widths) -> List<Exception> {
   require held.size == expected.size
 
+  // No exception gives a day the wrong code, and no unexpected day is left out.
+  claim every exception in result { is_true_of(exception, held) }
+  claim every day in 0..held.size { held[day] == expected[day] or covers(result, day) }
+
   var found = List<Exception>(), day: Size = 0
   while day < held.size {
+    invariant day <= held.size
+    invariant every exception in found { is_true_of(exception, held) }
+    invariant every done in 0..day { held[done] == expected[done] or covers(found, done) }
+
     code = held[day]
     if code == expected[day] {
       day += 1
@@ -42,6 +61,9 @@ pub fn list(held: [Code], expected: [Code], widths: Widths) -> List<Exception> {
       found.push(Exception { start, end, code })
     } else {
       for single in day..end {
+        invariant every exception in found { is_true_of(exception, held) }
+        invariant every done in 0..single { held[done] == expected[done] or covers(found, done) }
+
         if expected[single] != code {
           found.push(Exception { start: single, end: single + 1, code })
         }
