@@ -8,6 +8,11 @@ import ./packed
 import ./packer
 import ./roster
 
+// The only packed file that's saved is one that the packer returned, and so has passed the audit.
+claim before io.save(_, bytes, _) {
+  any packer.pack(_, _) returned file { file == bytes }
+}
+
 // Packs years of duty rosters into rotations, offsets and exceptions.
 data Options { command: Command }
 

@@ -4,6 +4,8 @@ part of packed
 pub data Contents { plan: Plan, widths: Widths }
 
 pub fn decode(file: [u8]) -> Contents fails Unreadable {
+  claim never panics
+
   if not file.starts_with(magic) { fail :not_packed }
   if file.size < header_size + checksum_size { fail :damaged }
   if file[header_size - 1] != version { fail :other_version }
