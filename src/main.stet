@@ -67,16 +67,16 @@ fn run(command: Command) {
 }
 
 fn pack(input: cli.FileOrDash, output: Path, options: Pack) {
-  refuse_same_file(input.path(), output)
-  file = packer.pack(read_roster(input), options.max_cycle)
+  file = packer.pack(read_roster(input, output), options.max_cycle)
   contents = packed.decode(file) catch _ { panic("the audit has read this file") }
   io.save(output, file)
-  io.with_stdout(add => add(account.summary(contents.plan, file.size, rotations_in_summary)))
+
+  // The output may be /dev/stdout, so the summary has to go elsewhere.
+  io.print_error(account.summary(contents.plan, file.size, rotations_in_summary).trim_end())
 }
 
 fn unpack(input: cli.FileOrDash, output: Path?) {
-  refuse_same_file(input.path(), output)
-  restored = decode(input, read(input)).plan.restore()
+  restored = decode(input, read(input, output)).plan.restore()
   io.save_or_print(output, add => restored.write_csv(add))
 }
 
@@ -93,21 +93,32 @@ fn explain(input: cli.FileOrDash, options: Explain) {
   io.with_stdout(add => add(text))
 }
 
-fn read(input: cli.FileOrDash) -> List<u8> { io.reader_or_stdin(input.path()).read_all() }
+// Reads all of the input, unless it's the file that `output` would replace.
+fn read(input: cli.FileOrDash, output: Path? = none) -> List<u8> {
+  if input.path() is some(path) {
+    refuse_to_replace(io.stat(path), output)
+    return io.reader(path).read_all()
+  }
 
-fn read_roster(input: cli.FileOrDash) -> roster.Roster {
-  text = read(input)
+  // Standard input is a file too, after `< roster.csv`.
+  file = io.open_stdin() else return io.read_stdin()
+  refuse_to_replace(file.stat(), output)
+  file.read_all()
+}
+
+fn refuse_to_replace(input: io.Stat?, output: Path?) {
+  source = input else return
+  path = output else return
+  if io.stat(path) is some(target) and target.is_same_file(source) { fail Refusal.output_is_input }
+}
+
+fn read_roster(input: cli.FileOrDash, output: Path) -> roster.Roster {
+  text = read(input, output)
   roster.from_csv(text) catch e { fail Refusal.bad_input("{input.text()}: {e}") }
 }
 
 fn decode(input: cli.FileOrDash, file: [u8]) -> packed.Contents {
   packed.decode(file) catch e { fail Refusal.bad_input("{input.text()}: {e}") }
-}
-
-fn refuse_same_file(input: Path?, output: Path?) {
-  if input is some(from) and output is some(to) and io.is_same_file(from, to) {
-    fail Refusal.output_is_input
-  }
 }
 
 fn main() -> u8 {

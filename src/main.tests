@@ -62,12 +62,12 @@ test "whatever fails, the packed file is the old one or the new one" with scenar
 test "pack and explain give an account of the patterns" with scenarios {
   with_tool(() => {
     write_file("weekly.csv", "name{",day".repeat(70)}\nAnn{",D,D,D,D,D,R,R".repeat(10)}\n")
-    summary = run_command("pack weekly.csv a.rota").stdout
+    summary = run_command("pack weekly.csv a.rota").stderr
     expect summary.contains("100.0%  D×5 R×2\n")
     spells = "Ann\n  day to day  rotation 1, offset 0\n"
     expect run_command("explain a.rota") == CommandResult { stdout: "{summary}\n{spells}" }
     expect run_command("explain a.rota --officer Ann") == CommandResult { stdout: spells }
     expect run_command("explain a.rota --officer Bo") == refused(1, "no officer is named \"Bo\"")
-    expect not run_command("pack weekly.csv a.rota --max-cycle 6").stdout.contains("D×5 R×2")
+    expect not run_command("pack weekly.csv a.rota --max-cycle 6").stderr.contains("D×5 R×2")
   })
 }

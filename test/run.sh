@@ -1,8 +1,19 @@
 #!/bin/sh
-# Tries the built program, $PROGRAM. It runs in an empty folder.
+# Tries the built program, $PROGRAM, with real pipes and redirections. It runs in an empty folder.
 set -eu
 
 "$PROGRAM" invent --officers 20 --days 100 > roster.csv
 test "$(wc -l < roster.csv)" = 21
-"$PROGRAM" pack roster.csv roster.rota
+"$PROGRAM" pack roster.csv roster.rota 2> summary
 "$PROGRAM" unpack roster.rota | cmp - roster.csv
+grep -q '^20 officers over 100 days' summary
+
+# The summary stays out of a pipeline.
+"$PROGRAM" pack - /dev/stdout < roster.csv 2> summary | "$PROGRAM" unpack - | cmp - roster.csv
+
+# The input isn't replaced, even when it's given as standard input.
+cp roster.csv before.csv
+code=0
+"$PROGRAM" pack - roster.csv < roster.csv 2> message || code=$?
+test "$code" = 2
+cmp roster.csv before.csv
