@@ -3,7 +3,6 @@
 // It goes through the days in order. For each source, it keeps the cheapest way to store the days
 // so far that ends on that source. The prices are those of the file, and exceptions are counted as
 // exceptions.stet will list them, so no other division over the same tracks is cheaper.
-import ./exceptions
 import ./plan { Cycle, Source, Spell, Track }
 import ./prices { Widths, shortest_run }
 import ./roster { Code }
@@ -18,76 +17,155 @@ pub fn change_cost(widths: Widths) -> Int { 2 * widths.change_bits() }
 // The cheapest known way to store the days so far, whose last spell began on `since`.
 type Way { cost: Int = 0, since: Size = 0 }
 
-// A track, and how things stand for it.
-type Lane {
-  cycle: [Code],
-  position: Size,
-  way: Way = Way {},
-  before_streak: Way = Way {},  // as it stood when the current streak began
-}
-
-// The last spell of the cheapest way to store the days before some day. `lane` is none if it's
-// listed.
-type Leader { lane: Size?, way: Way }
-
-pub fn divide(held: [Code], rotations: [Cycle], tracks: [Track], widths: Widths) -> Division {
-  var lanes = tracks.map(track => Lane { cycle: rotations[track.rotation], position: track.offset })
-  var listed = Way {}, leaders = List<Leader>(), start: Size = 0
-  single = widths.single_bits()
-  change = change_cost(widths)
-  while start < held.size {
-    code = held[start]
-    end = exceptions.streak_end(held, start)
-    for day in start..end {
-      leader = find_leader(lanes, listed)
-      leaders.push(leader)
-      changed = Way { cost: leader.way.cost + change, since: day }
-      listed = cheaper(listed, changed)
-      listed.cost += widths.code
-      for edit lane in lanes {
-        lane.way = cheaper(lane.way, changed)
-        if day == start { lane.before_streak = lane.way }
-        lane.way.cost += Int(lane.cycle[lane.position] != code) * single
-        lane.position = if lane.position + 1 == lane.cycle.size { 0 } else { lane.position + 1 }
-      }
-    }
-
-    // A change inside a run would be no cheaper than one at its start, so it isn't tried.
-    if end - start >= shortest_run {
-      run = widths.run_bits(end - start)
-      for edit lane in lanes {
-        with_run = Way { ..lane.before_streak, cost: lane.before_streak.cost + run }
-        lane.way = cheaper(lane.way, with_run)
-      }
-    }
-
-    start = end
-  }
-
-  leaders.push(find_leader(lanes, listed))
-  Division { spells: trace_back(leaders, tracks), cost: leaders[held.size].way.cost }
-}
-
 fn cheaper(preferred: Way, other: Way) -> Way {
   if other.cost < preferred.cost { other } else { preferred }
 }
 
-// A tie goes to the earliest track.
-fn find_leader(lanes: [Lane], listed: Way) -> Leader {
-  var leader = Leader { lane: none, way: listed }
-  for index, lane in reverse lanes {
-    if lane.way.cost <= leader.way.cost { leader = Leader { lane: index, way: lane.way } }
+// The last spell of the cheapest way to store the days before some day. `track` is its place among
+// the tracks that were tried, or none if it's listed.
+type Leader { track: Size?, way: Way }
+
+const lanes = 4
+const days_per_mask = 64
+
+// The ways of four tracks, side by side. A cost is at most a few hundred bits for each day, so the
+// wrapping sums on it never wrap. They're there to keep the loops vectorized.
+type Group {
+  cost: [Int; lanes] = [0; lanes],
+  since: [Int; lanes] = [0; lanes],
+  cost_before_streak: [Int; lanes] = [0; lanes],
+  since_before_streak: [Int; lanes] = [0; lanes],
+  misses: [u64; lanes] = [0; lanes],  // a bit for each coming day that the track gets wrong
+}
+
+// Moves on by a day, which any track may start by changing.
+inline fn Group.step(edit self, changed: Way, starts_streak: Bool, single_bits: Int) {
+  var cost = @cost, since = @since, misses = @misses
+  for k in 0..lanes {
+    since[k] = if changed.cost < cost[k] { changed.since } else { since[k] }
+    cost[k] = if changed.cost < cost[k] { changed.cost } else { cost[k] }
   }
 
-  leader
+  if starts_streak {
+    @cost_before_streak = cost
+    @since_before_streak = since
+  }
+
+  for k in 0..lanes {
+    cost[k] = cost[k] +% (if misses[k] & 1 == 0 { 0 } else { single_bits })
+    misses[k] >>= 1
+  }
+
+  @cost = cost
+  @since = since
+  @misses = misses
+}
+
+// Stores the streak that has just ended as a run, for each track where that's cheaper. A change
+// inside a run would be no cheaper than one at its start, so it isn't tried.
+inline fn Group.offer_run(edit self, run_bits: Int) {
+  var cost = @cost, since = @since
+  cost_before = @cost_before_streak
+  since_before = @since_before_streak
+  for k in 0..lanes {
+    with_run = cost_before[k] +% run_bits
+    since[k] = if with_run < cost[k] { since_before[k] } else { since[k] }
+    cost[k] = if with_run < cost[k] { with_run } else { cost[k] }
+  }
+
+  @cost = cost
+  @since = since
+}
+
+pub simd fn divide(held: [Code], rotations: [Cycle], tracks: [Track], widths: Widths) -> Division {
+  misses = find_misses(held, rotations, tracks)
+  var groups = List.filled(tracks.size.ceil_div(lanes), Group {}), listed = Way {}
+  var leader = find_leader(groups, listed, none)
+  var leaders: List<Leader> = [leader]
+  var streak_start = 0
+  single_bits = widths.single_bits()
+  change = change_cost(widths)
+  for day, code in held {
+    if day % days_per_mask == 0 {
+      for index, edit group in groups {
+        group.misses = misses[day / days_per_mask * groups.size + index]
+      }
+    }
+
+    changed = Way { cost: leader.way.cost + change, since: day }
+    listed = cheaper(listed, changed)
+    listed.cost += widths.code
+    for edit group in groups { group.step(changed, day == streak_start, single_bits) }
+    if held.get(day + 1) != code {
+      length = day + 1 - streak_start
+      if length >= shortest_run {
+        run_bits = widths.run_bits(length)
+        for edit group in groups { group.offer_run(run_bits) }
+      }
+
+      streak_start = day + 1
+    }
+
+    leader = find_leader(groups, listed, leader.track)
+    leaders.push(leader)
+  }
+
+  Division { spells: trace_back(leaders, tracks), cost: leader.way.cost }
+}
+
+// Returns each group's `misses` for the first 64 days, then for the next 64, and so on. The lanes
+// that are left over repeat the last track, so they never lead it.
+simd fn find_misses(held: [Code], rotations: [Cycle], tracks: [Track]) -> List<[u64; lanes]> {
+  group_count = tracks.size.ceil_div(lanes)
+  mask_count = held.size.ceil_div(days_per_mask)
+  var misses = List.filled(mask_count * group_count, [u64(0); lanes])
+  var padded = copy held, unrolled = List<Code>()
+  padded.grow_to(mask_count * days_per_mask, 0)
+  for lane in 0..group_count * lanes {
+    track = tracks[min(lane, tracks.size - 1)]
+    length = rotations[track.rotation].size
+    unrolled.grow_to(length + days_per_mask, 0)
+    track.fill(rotations, 0, edit unrolled[..length + days_per_mask])
+    for index in 0..mask_count {
+      start = index * days_per_mask
+      days = padded[start..start + days_per_mask]
+      expected = unrolled[start % length..start % length + days_per_mask]
+      var mask = u64(0)
+      for k in 0..days_per_mask {
+        mask |= if days[k] != expected[k] { u64(1) << k } else { 0 }
+      }
+
+      misses[index * group_count + lane / lanes][lane % lanes] = mask
+    }
+  }
+
+  misses
+}
+
+// A tie goes to the track that was leading, or else to the earliest.
+inline fn find_leader(groups: [Group], listed: Way, was_leading: Size?) -> Leader {
+  var lowest = [Int.max_value(); lanes]
+  for group in groups {
+    for k in 0..lanes { lowest[k] = min(lowest[k], group.cost[k]) }
+  }
+
+  cost = min(min(lowest[0], lowest[1]), min(lowest[2], lowest[3]))
+  if listed.cost < cost { return Leader { track: none, way: listed } }
+  var track: Size = was_leading else 0
+  if groups[track / lanes].cost[track % lanes] != cost {
+    track = 0
+    while groups[track / lanes].cost[track % lanes] != cost { track += 1 }
+  }
+
+  Leader { track, way: Way { cost, since: groups[track / lanes].since[track % lanes] } }
 }
 
 // A change always leaves the way that was leading on its day.
 fn trace_back(leaders: [Leader], tracks: [Track]) -> List<Spell> {
   var spells = List<Spell>(), end = leaders.size - 1
   while end > 0 {
-    Leader { lane, way } = leaders[end]
-    source: Source = if lane is some(index) { :rotation(tracks[index]) } else { :listed }
+    Leader { track, way } = leaders[end]
+    source: Source = if track is some(index) { :rotation(tracks[index]) } else { :listed }
     spells.push(Spell { start: way.since, end, source })
     end = way.since
   }

@@ -1,4 +1,5 @@
 import random
+import ./exceptions
 import ./helpers { cycles_of, on_rotation, row_of }
 import ./plan { Row }
 
@@ -68,4 +69,47 @@ test "no division is cheaper than the one that's found" {
   sources: List<Source> = [:listed, :rotation(tracks[1]), :rotation(tracks[2])]
   expect found.cost == least_cost(held, rotations, sources, cheap)
   expect found.cost == real_cost(held, found.spells, rotations, cheap)
+}
+
+// The same search, a track at a time, for the cost alone.
+fn plain_cost(held: [Code], rotations: [Cycle], tried: [Track], prices: Widths) -> Int {
+  var costs = List.filled(tried.size, 0), before_streak = List.filled(tried.size, 0), listed = 0
+  for day, code in held {
+    start = exceptions.streak_start(held, day)
+    ends_run = day > start and exceptions.streak_end(held, day) == day + 1
+    changed = min(listed, costs.min() else listed) + change_cost(prices)
+    listed = min(listed, changed) + prices.code
+    for index, track in tried {
+      cycle = rotations[track.rotation]
+      edit cost = costs[index]
+      cost = min(cost, changed)
+      if day == start { before_streak[index] = cost }
+      if cycle[(day + track.offset) % cycle.size] != code { cost += prices.single_bits() }
+      if ends_run {
+        cost = min(cost, before_streak[index] + prices.run_bits(day + 1 - start))
+      }
+    }
+  }
+
+  min(listed, costs.min() else listed)
+}
+
+test "the vector search agrees with a plain one, on longer rows and more tracks" {
+  var rng = random.new(each(0..5))
+  rotations: List<Cycle> =
+    List.filled_by(3, i => List.filled_by([1, 9, 70][i], _ => u32(rng.below(3))))
+  tried = List.filled_by(each(0, 1, 4, 5, 11), i => {
+    Track { rotation: i % 3, offset: rng.below(rotations[i % 3].size) }
+  })
+
+  var held = List.filled(each(63, 64, 65, 300), u32(4))
+  for start in 0..held.size by 25 {
+    if rng.choice(tried) is some(track) { track.fill(rotations, start, edit held[start..]) }
+    odd = start + rng.below(min(25, held.size - start))
+    held[odd..min(odd + rng.below(6), held.size)].fill(u32(rng.below(4)))
+  }
+
+  found = divide(held, rotations, tried, widths)
+  expect found.cost == plain_cost(held, rotations, tried, widths)
+  expect found.cost == real_cost(held, found.spells, rotations, widths)
 }
