@@ -54,7 +54,7 @@ pub fn from_csv(input: [u8]) -> Roster fails Invalid {
     has_crlf: text.cut('\n').0.ends_with("\r"),
   }
 
-  var numbers = Map<Text, Code>(), rows = List<List<Code>>()
+  var book = CodeBook {}, rows = List<List<Code>>()
   while next_row(edit reader) {
     cells = reader.row[1..]
     if cells.size != labels.days.size {
@@ -62,11 +62,21 @@ pub fn from_csv(input: [u8]) -> Roster fails Invalid {
     }
 
     labels.officers.push(reader.row[0])
-    rows.push(cells.map(cell => numbers.get_or_insert(cell, u32(numbers.size))))
+    rows.push(cells.map(cell => book.code_for(cell)))
   }
 
-  labels.codes = numbers.keys()
+  labels.codes = book.by_text.keys()
   Roster { labels, rows }
+}
+
+// Most codes are one letter, and a table finds those faster than hashing does.
+type CodeBook { by_text: Map<Text, Code> = Map(), by_letter: [Code?; 256] = [none; 256] }
+
+fn CodeBook.code_for(edit self, cell: Str) -> Code {
+  if cell.size == 1 and @by_letter[cell[0]] is some(known) { return known }
+  code = @by_text.get_or_insert(cell, u32(@by_text.size))
+  if cell.size == 1 { @by_letter[cell[0]] = code }
+  code
 }
 
 fn next_row(edit reader: csv.Reader) -> Bool fails Invalid {
