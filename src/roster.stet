@@ -51,7 +51,7 @@ pub fn from_csv(input: [u8]) -> Roster fails Invalid {
     officers: [],
     codes: [],
     has_byte_order_mark: text.starts_with(byte_order_mark),
-    has_crlf: text.cut('\n').0.ends_with("\r"),
+    has_crlf: first_row_ends_in_crlf(text),
   }
 
   var book = CodeBook {}, rows = List<List<Code>>()
@@ -67,6 +67,17 @@ pub fn from_csv(input: [u8]) -> Roster fails Invalid {
 
   labels.codes = book.by_text.keys()
   Roster { labels, rows }
+}
+
+// A line break inside quotes is part of a cell.
+fn first_row_ends_in_crlf(text: [u8]) -> Bool {
+  var is_quoted = false
+  for at, byte in text {
+    if byte == '"' { is_quoted = not is_quoted }
+    if byte == '\n' and not is_quoted { return text[..at].ends_with("\r") }
+  }
+
+  false
 }
 
 // Most codes are one letter, and a table finds those faster than hashing does.

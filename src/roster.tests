@@ -17,6 +17,8 @@ test "a roster is written as it was read" {
     "name,1,2\nAnn,E, E\nAnn,e,Ü\n",
     "\u{feff}name,1\r\n\"Day, Ann\",\"say \"\"no\"\"\"\r\n",
     "name,1\nAnn,\"two\nlines\"\n",
+    "\"full\nname\",1\r\nAnn,E\r\n",
+    "\"full\r\nname\",1\nAnn,E\n",
     "name,1,2\n",
     "name\nAnn\n\"\"\n",
     ",\n,\n",
