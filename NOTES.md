@@ -14,4 +14,23 @@
 2. A swap is recorded only when two people really hold each other's expected shifts on that day.
 3. A row changes rotation only where doing so saves bits over listing exceptions.
 4. A damaged file is refused. It never unpacks to a wrong roster, and never crashes the command.
-5. A command that fails leaves my files as they were, and no command writes over its own input.
+5. An output file is saved whole or not at all, and never over the command's own input.
+
+## Other rules
+- Every cell's text comes back, with the first row's line ending and any byte-order mark. Needless
+  quotes and blank lines don't, and the last line always gets an ending.
+- A row with more or fewer codes than the heading has days is refused, and its line is named.
+- Officers may share a name. `explain --officer` then shows each of them.
+- A change of rotation has to save its own bits twice over, since exceptions can be paired at about
+  half the price. So a few swapped days are swaps, but a long exchange of lines is a spell each.
+- Any two officers who hold each other's expected shifts count as a swap, even by coincidence. If
+  several could be partners, near rows are paired first. Nobody is in two swaps on one day.
+- A run covers all the consecutive days that have its code. Leave that's broken by rest days is
+  several runs.
+- A rotation is only found if some officer follows it at least twice round. Rotations are numbered
+  from the most followed.
+- `pack` prints its summary on standard error, with the ten most followed rotations. `explain`
+  prints them all, on standard output.
+- `pack` and `unpack -o` replace an existing output file.
+- The whole roster is held in memory. A packed file can stand for one that's thousands of times its
+  size.
