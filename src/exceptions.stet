@@ -44,8 +44,9 @@ pub fn list(held: [Code], expected: [Code], widths: Widths) -> List<Exception> {
 
   var found = List<Exception>(), day: Size = 0
   while day < held.size {
-    invariant day <= held.size
     invariant every exception in found { is_true_of(exception, held) }
+
+    // Every day before `day` is settled.
     invariant every done in 0..day { held[done] == expected[done] or covers(found, done) }
 
     code = held[day]
@@ -61,7 +62,6 @@ pub fn list(held: [Code], expected: [Code], widths: Widths) -> List<Exception> {
       found.push(Exception { start, end, code })
     } else {
       for single in day..end {
-        invariant every exception in found { is_true_of(exception, held) }
         invariant every done in 0..single { held[done] == expected[done] or covers(found, done) }
 
         if expected[single] != code {

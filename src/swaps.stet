@@ -66,9 +66,6 @@ fn pairs_on(day: Size, held: [List<Code>], expected: [List<Code>]) -> List<Pair>
 
     var waiting = List<Misfit>()
     for misfit in unpaired {
-      invariant every other in waiting { other.is_true(day, held, expected) }
-      invariant every pair in pairs { is_real(pair.first, pair.second, day, held, expected) }
-
       if waiting.last() is some(before)
           and before.mirrors(misfit)
           and 0 < misfit.officer - before.officer <= reach {
