@@ -1,5 +1,8 @@
 // Ways to write small rosters in tests.
-import ./plan { Cycle, Exception, Plan, Row, Spell, Swap, Track }
+import crc
+import random
+import ./plan { Cycle, Exception, Plan, Row, Source, Spell, Swap, Track }
+import ./prices { Widths }
 import ./roster { Code, Labels, Roster }
 
 // With only three codes, generated days often match.
@@ -50,4 +53,63 @@ pub fn sample_plan() -> Plan {
 // Reads a roster whose rows have a letter from A to F for each day.
 pub fn roster_of(rows: [Text]) -> Roster {
   Roster { labels: labels_for(rows.size, rows[0].size), rows: rows.map(row => row_of(row)) }
+}
+
+// Ends a forged file with a right checksum, so that the damage reaches the reader.
+pub fn with_checksum(take body: List<u8>) -> List<u8> {
+  body.put_le32(crc.crc32(0, body))
+  body
+}
+
+// Widths that fit any plan from `any_plan`.
+pub fn any_widths(edit rng: random.Rng) -> Widths {
+  Widths { block: rng.between(0, 10), code: rng.between(3, 32), source: rng.between(5, 32) }
+}
+
+// Any plan that the format can hold. Its swaps and changes needn't keep the roster's rules.
+pub fn any_plan(edit rng: random.Rng) -> Plan {
+  officers = rng.below(5)
+  days = rng.below(if rng.chance(0.5) { 4 } else { 80 })
+  rotations: List<Cycle> =
+    List.filled_by(rng.below(3), _ => any_codes(edit rng, rng.between(1, 12)))
+  rows = List.filled_by(officers, officer => {
+    spells = any_spells(edit rng, days, rotations)
+    var row = Row.of_spells(spells, any_codes(edit rng, days)), free_from = 0
+    for day in 0..days {
+      if officer + 1 < officers and rng.chance(0.2) {
+        row.swaps.push(Swap { day, partner: rng.between(officer + 1, officers - 1) })
+      }
+
+      if day >= free_from and rng.chance(0.2) {
+        free_from = if rng.chance(0.5) { day + 1 } else { rng.between(day + 1, days) }
+        row.exceptions.push(Exception { start: day, end: free_from, code: u32(rng.below(6)) })
+      }
+    }
+
+    row
+  })
+
+  Plan { labels: labels_for(officers, days), rotations, rows }
+}
+
+fn any_codes(edit rng: random.Rng, count: Size) -> List<Code> {
+  List.filled_by(count, _ => u32(rng.below(6)))
+}
+
+pub fn any_spells(edit rng: random.Rng, days: Size, rotations: [Cycle]) -> List<Spell> {
+  var spells = List<Spell>(), start = 0
+  while start < days {
+    end = rng.between(start + 1, days)
+    rotation = rng.below(rotations.size + 1)
+    source: Source = if rotations.get(rotation) is some(cycle) {
+      :rotation(Track { rotation, offset: rng.below(cycle.size) })
+    } else {
+      :listed
+    }
+
+    spells.push(Spell { start, end, source })
+    start = end
+  }
+
+  spells
 }

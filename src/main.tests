@@ -1,5 +1,7 @@
 // These tests run the real main on a simulated machine.
 import server/scenarios { CommandResult, check_all_or_nothing, read_file, run_command, write_file }
+import ./helpers { sample_plan, with_checksum }
+import ./prices { Widths }
 
 const sample = "name,Mon,Tue,Wed\nAnn,E,L,R\n\"Day, Bo\",AL,AL,\n"
 
@@ -69,5 +71,31 @@ test "pack and explain give an account of the patterns" with scenarios {
     expect run_command("explain a.rota --officer Ann") == CommandResult { stdout: spells }
     expect run_command("explain a.rota --officer Bo") == refused(1, "no officer is named \"Bo\"")
     expect not run_command("pack weekly.csv a.rota --max-cycle 6").stderr.contains("D×5 R×2")
+  })
+}
+
+// The sample's widths, rotations and rows are in the 16 bytes before its checksum.
+test "a forged file with a right checksum is refused by every command, or by none" with scenarios {
+  file = packed.encode(sample_plan(), Widths { block: 2, code: 3, source: 3 })
+  with_tool(() => {
+    var accepted = 0
+    for bit in 0..16 * 8 {
+      var body = copy file[..file.size - 4]
+      body[body.size - 1 - bit / 8] ^= u8(1) << (bit % 8)
+      forged = with_checksum(body)
+      write_file("forged", forged)
+      is_readable = (packed.decode(forged).plan.rows.size catch _ { 0 }) > 0
+      accepted += Int(is_readable)
+      for command in ["unpack forged", "explain forged", "explain forged --officer 'PC 2'"] {
+        outcome = run_command(command)
+        if is_readable {
+          expect outcome.exit_code == 0 and outcome.stderr == "" and outcome.stdout.contains("PC 2")
+        } else {
+          expect outcome == refused(1, "forged: it's damaged or incomplete")
+        }
+      }
+    }
+
+    expect 20 < accepted < 108
   })
 }

@@ -1,5 +1,7 @@
 import codec
-import ./helpers { labels_for, sample_plan, to_csv }
+import random
+import ./account
+import ./helpers { any_plan, any_widths, labels_for, sample_plan, to_csv, with_checksum }
 
 const widths = Widths { block: 2, code: 3, source: 3 }
 
@@ -70,13 +72,26 @@ test "a file with any bit flipped, any end lost or a byte added is refused" {
   expect decode(concat(["ROTA", [2], file[5..]])) fails :other_version
 }
 
-// Gives the file a right checksum, so that the damage reaches the reader.
-fn check_forgery(take body: List<u8>) {
-  body.put_le32(crc.crc32(0, body))
-  contents = decode(body) catch _ { return }
+// Does all that unpack and explain do with a file.
+fn check_usable(contents: Contents) {
   restored = contents.plan.restore()
   expect restored.rows.all(row => row.size == restored.labels.days.size)
   _ = to_csv(restored)
+  _ = account.summary(contents.plan, 100, contents.plan.rotations.size)
+  _ = account.officers(contents)
+  for name in restored.labels.officers { expect account.diary(contents, name) is not none }
+}
+
+fn check_forgery(take body: List<u8>) {
+  contents = decode(with_checksum(body)) catch _ { return }
+  check_usable(contents)
+}
+
+test "any plan reads back, and can be unpacked and explained" (seed: Int) {
+  var rng = random.new(seed)
+  given = Contents { plan: any_plan(edit rng), widths: any_widths(edit rng) }
+  expect decode(encode(given.plan, given.widths)) == given
+  check_usable(given)
 }
 
 test "a forged byte is refused, or gives a whole roster" {
