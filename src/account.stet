@@ -1,11 +1,11 @@
 // A readable account of the patterns in a packed file.
 import printf
 import unicode
-import ./audit
 import ./exceptions
 import ./packed { Contents }
 import ./plan { Cycle, Plan, Row, Source, Swap }
 import ./roster { Code, Labels }
+import ./savings
 
 // Describes the whole roster, and its first `max_rotations` rotations.
 pub fn summary(stored: Plan, file_size: Size, max_rotations: Size) -> Text {
@@ -132,12 +132,12 @@ pub fn diary(contents: Contents, name: Str) -> Text? {
 type Entry { start: Size, end: Size, what: Text }
 
 fn spell_entries(contents: Contents, row: Row, held: [Code]) -> List<Entry> {
-  savings = audit.savings(held, row, contents.plan.rotations, contents.widths)
+  saved = savings.of_changes(held, row, contents.plan.rotations, contents.widths)
   List.filled_by(row.spells.size, index => {
     spell = row.spells[index]
     var what = source_text(spell.source)
     if index > 0 {
-      what.add(" (the change saves {counted(savings[index - 1], "bit")})")
+      what.add(" (the change saves {counted(saved[index - 1], "bit")})")
     }
 
     Entry { start: spell.start, end: spell.end, what }

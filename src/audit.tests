@@ -1,7 +1,6 @@
-import ./helpers { cycles_of, labels_for, on_rotation, roster_of }
-import ./invent
-import ./packer
-import ./plan { Exception, Spell }
+import ./helpers { cycles_of, on_rotation, roster_of }
+import ./plan { Exception, Row }
+import ./prices { Widths }
 
 const widths = Widths { block: 5, code: 3, source: 3 }
 
@@ -37,46 +36,4 @@ test "a change that only breaks even is caught" {
   expect breach_in([late], ["ABAA"]) == :wasteful_change
   early = Row { spells: [on_rotation(0, 2, 0, 0), on_rotation(2, 4, 0, 1)] }
   expect breach_in([early], ["ABBA"]) is none
-}
-
-// Returns the row's spells with one of them given another's source, and equal neighbors joined.
-fn with_source(spells: [Spell], changed: Size, source: Source) -> List<Spell> {
-  var joined = List<Spell>()
-  for index, spell in spells {
-    next = if index == changed { Spell { ..spell, source } } else { spell }
-    if edit joined.last() is some(last) and last.source == next.source {
-      last.end = next.end
-    } else {
-      joined.push(next)
-    }
-  }
-
-  joined
-}
-
-// Measures real files: eight copies of a row take as many bytes as one copy takes bits.
-fn measured_bits(held: [Code], spells: [Spell], contents: packed.Contents) -> Int {
-  var row = Row.of_spells(spells, held)
-  row.exceptions = exceptions.list(held, row.expected(contents.plan.rotations), contents.widths)
-  labels = roster.Labels { ..contents.plan.labels, officers: labels_for(8, 0).officers }
-  packed.encode(Plan { ..contents.plan, labels, rows: List.filled(8, row) }, contents.widths).size
-}
-
-test "undoing a change either way makes the file larger, by the saving that's reported" {
-  given = invent.force(25, 1200, each(3, 4))
-  contents = packed.decode(packer.pack(given))
-  var changes = 0
-  for officer, row in contents.plan.rows {
-    held = given.rows[officer]
-    packed_bits = measured_bits(held, row.spells, contents)
-    for before, saving in savings(held, row, contents.plan.rotations, contents.widths) {
-      stayed = with_source(row.spells, before + 1, row.spells[before].source)
-      expect measured_bits(held, stayed, contents) - packed_bits == saving and saving > 0
-      moved_sooner = with_source(row.spells, before, row.spells[before + 1].source)
-      expect measured_bits(held, moved_sooner, contents) > packed_bits
-      changes += 1
-    }
-  }
-
-  expect changes > 10
 }
