@@ -30,6 +30,22 @@ test "a swap that restores the roster, but didn't happen, is caught" {
     == :false_swap
 }
 
+// Each swap is real by itself, and an exception mends the day that the two leave wrong.
+test "an officer who is in two swaps on one day is caught" {
+  with_second = Row { ..steady(0), swaps: [Swap { day: 0, partner: 1 }] }
+  with_third = Row { ..steady(0), swaps: [Swap { day: 0, partner: 2 }] }
+  mended = Row { ..with_third, exceptions: [Exception { start: 0, end: 1, code: 1 }] }
+  expect breach_in([with_third, mended, steady(1)], ["BBAB", "BBAB", "AABA"]) == :double_swap
+
+  between = Row { ..with_third, spells: steady(1).spells }
+  last = Row { ..steady(0), exceptions: mended.exceptions }
+  held: List<Text> = ["BBAB", "AABA", "BBAB"]
+  expect breach_in([with_second, between, last], held) == :double_swap
+
+  next_day = Row { ..steady(0), swaps: [Swap { day: 1, partner: 2 }] }
+  expect breach_in([with_third, next_day, steady(1)], ["BBAB", "AAAB", "ABBA"]) is none
+}
+
 // A change and a single day both cost 11 bits.
 test "a change that only breaks even is caught" {
   late = Row { spells: [on_rotation(0, 3, 0, 0), on_rotation(3, 4, 0, 1)] }
