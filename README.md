@@ -41,7 +41,8 @@ line or a file that can't be read or written.
 2. A cycle is kept if it saves more bits than it takes, and then everyone who follows it votes on it
    again (src/rotations.stet).
 3. Dynamic programming divides each row into spells, at the file's exact prices (src/spells.stet).
-   Someone who follows no rotation has their days listed.
+   Someone who follows no rotation has their days listed. A short spell that's only one half of an
+   exchange of lines is taken back, so that its days can be paired (src/exchanges.stet).
 4. Swapped shifts are paired (src/swaps.stet), and what's left becomes runs and single days
    (src/exceptions.stet). The file's format is described at the top of src/packed.stet.
 

@@ -2,6 +2,7 @@
 import parallel
 import ./audit
 import ./exceptions
+import ./exchanges
 import ./library { Library }
 import ./packed { Contents }
 import ./plan { Cycle, Plan, Row }
@@ -43,6 +44,7 @@ fn analyze(given: Roster, max_cycle: Int) -> Contents {
   }
 
   var rows = divide_rows(given.rows, Library.of(voted), widths)
+  exchanges.rejoin(given.rows, voted, given.labels.days.size, widths, edit rows)
   followed = rotations.keep_followed(edit rows, voted)
   add_departures(given, followed, widths, edit rows)
   Contents { plan: Plan { labels: given.labels, rotations: followed, rows }, widths }

@@ -1,0 +1,129 @@
+// Keeps the two halves of an exchange of lines together.
+//
+// Rows are divided one at a time, and the two officers' exceptions needn't cost the same. So for a
+// week or so, one may be given a spell and not the other, and then their days can't be paired. Such
+// a spell is taken back here, which leaves those days to be swaps.
+import parallel
+import ./plan { Cycle, Row, Spell, Track }
+import ./prices { Widths }
+import ./roster { Code }
+import ./savings
+
+// If only one officer moves for longer than this, the other's days are a few long runs, which take
+// far fewer bits than a swap for every day.
+const longest_visit = 28
+
+// A short spell away from a `home` track, which the officer is on both before and after it. It may
+// also start or end the roster.
+type Visit { spell: Spell, home: Track }
+
+// An officer who holds a shift that wasn't expected of them on some day, and so may be covering it.
+type Cover { officer: Size, held: Code, expected: Code }
+
+pub fn rejoin(
+  held: [List<Code>],
+  rotations: [Cycle],
+  days: Size,
+  widths: Widths,
+  edit rows: [Row],
+) {
+  visits = rows.map(row => visits_in(row.spells))
+  var is_visited = List.filled(days, false)
+  for row_visits in visits {
+    for visit in row_visits { is_visited[visit.spell.start..visit.spell.end].fill(true) }
+  }
+
+  covers = find_covers(held, rows, rotations, is_visited)
+  rows.parallel_each((officer, edit row) => {
+    for visit in visits[officer] {
+      if not is_covered(visit, held[officer], rotations, covers) { continue }
+      stayed = Row.of_spells(without(row.spells, visit), held[officer])
+      if changes_pay(held[officer], stayed, rotations, widths) { row = stayed }
+    }
+  })
+}
+
+fn visits_in(spells: [Spell]) -> List<Visit> {
+  var visits = List<Visit>()
+  for index, spell in spells {
+    neighbors = [spells.get(index - 1), spells.get(index + 1)].filter_map(other => other?.source)
+    some(:rotation(home)) = neighbors.first() else continue
+    if neighbors.last() == neighbors.first() and spell.end - spell.start <= longest_visit {
+      visits.push(Visit { spell, home })
+    }
+  }
+
+  visits
+}
+
+// Returns the covers on each visited day. Leave is left out, since it's on no rotation.
+fn find_covers(
+  held: [List<Code>],
+  rows: [Row],
+  rotations: [Cycle],
+  is_visited: [Bool],
+) -> List<List<Cover>> {
+  var shifts = Set<Code>()
+  for cycle in rotations { shifts.extend(cycle) }
+  expected = parallel.map(rows, row => row.expected(rotations))
+  parallel.filled_by(is_visited.size, day => {
+    var covers = List<Cover>()
+    if not is_visited[day] { return covers }
+    for officer, row in held {
+      cover = Cover { officer, held: row[day], expected: expected[officer][day] }
+      if cover.held != cover.expected and shifts.has(cover.held) { covers.push(cover) }
+    }
+
+    covers
+  })
+}
+
+// Whether, on most of the days when the visitor is off their home track, one other officer could be
+// paired with them. It needn't be every day, since either may be on leave for some.
+fn is_covered(visit: Visit, held: [Code], rotations: [Cycle], covers: [List<Cover>]) -> Bool {
+  Spell { start, end, .. } = visit.spell
+  var at_home = List.filled(end - start, u32(0)), days_away = 0, days_covered = Map<Size, Int>()
+  visit.home.fill(rotations, start, edit at_home)
+  for day in start..end {
+    if held[day] == at_home[day - start] { continue }
+    days_away += 1
+    for other in covers[day] {
+      if other.held == at_home[day - start] and other.expected == held[day] {
+        days_covered.increment(other.officer)
+      }
+    }
+  }
+
+  days_covered.any((_, count) => 2 * count > days_away)
+}
+
+// Returns the spells with the visit's days spent at home, and equal neighbors joined.
+fn without(spells: [Spell], visit: Visit) -> List<Spell> {
+  var joined = List<Spell>()
+  for spell in spells {
+    next = if spell == visit.spell {
+      Spell { ..spell, source: :rotation(visit.home) }
+    } else {
+      spell
+    }
+
+    if edit joined.last() is some(last) and last.source == next.source {
+      last.end = next.end
+    } else {
+      joined.push(next)
+    }
+  }
+
+  joined
+}
+
+// The row's other changes still have to save their own bits twice over.
+fn changes_pay(held: [Code], row: Row, rotations: [Cycle], widths: Widths) -> Bool {
+  for before, saving in savings.of_changes(held, row, rotations, widths) {
+    if saving < savings.changes_paid_for(row.spells, before + 1) * widths.change_bits() {
+      return false
+    }
+  }
+
+  true
+}

@@ -1,0 +1,82 @@
+import ./helpers { cycles_of, on_rotation, roster_of, row_of }
+import ./packed
+import ./packer
+import ./plan { Swap }
+import ./roster { Roster }
+
+const days = 365
+
+fn line(cycle: Str, offset: Size) -> Text { copy cycle.repeat(days)[offset..offset + days] }
+
+// Ten officers on one rotation for a year, of whom the first two exchange lines for a while. The
+// second may follow another.
+fn team(second: Text, start: Size, length: Size) -> Roster {
+  var lines = [0, 4, 1, 2, 3, 5, 6, 7, 8, 9].map(offset => line("AABBCCDDDD", offset))
+  lines[1] = second
+  var given = roster_of(lines)
+  for day in start..start + length {
+    (given.rows[0][day], given.rows[1][day]) = (given.rows[1][day], given.rows[0][day])
+  }
+
+  given
+}
+
+fn packed_rows(given: Roster) -> List<Row> { packed.decode(packer.pack(given)).plan.rows }
+
+type Stored = as_swaps | as_spells
+
+// Fails the test if the exchange is stored in neither way.
+fn store(second: Text, start: Size, length: Size) -> Stored {
+  given = team(second, start, length)
+  rows = packed_rows(given)
+  if rows[0].spells.size > 1 and rows[1].spells.size > 1 { return :as_spells }
+
+  var swapped = List<Swap>()
+  for day in start..start + length {
+    if given.rows[0][day] != given.rows[1][day] { swapped.push(Swap { day, partner: 1 }) }
+  }
+
+  expect rows.all(row => row.spells.size == 1) and rows[0].swaps == swapped
+  expect rows.all(row => row.exceptions.is_empty())
+  :as_swaps
+}
+
+test "an exchange of lines is swaps up to some length, and then a spell each" {
+  length = each(1..=30)
+  expect store(line("AABBCCDDDD", 4), 100, length)
+    == if length <= 8 { :as_swaps } else { :as_spells }
+}
+
+test "no exchange is a spell for just one officer, wherever it falls" {
+  second = each(line("AABBCCDDDD", 1), line("AABBCCDDDD", 7), line("EEEEEDD", 0))
+  length = each(2..=16)
+  _ = store(second, each(0, 103, days - length), length)
+}
+
+test "a day's leave doesn't stop the rest of an exchange from being swaps" {
+  var given = team(line("AABBCCDDDD", 4), 100, 8)
+  given.rows[each(0, 1)][102] = 5
+  rows = packed_rows(given)
+  expect rows[0].spells.size == rows[1].spells.size
+  expect rows[0].spells.size > 1 or rows[0].swaps.size == 7
+}
+
+test "a week on another line stays a spell if nobody covers it" {
+  var given = team(line("AABBCCDDDD", 4), 100, 7)
+  given.rows[0] = row_of(line("AABBCCDDDD", 0))
+  expect packed_rows(given)[1].spells
+    == [on_rotation(0, 100, 0, 4), on_rotation(100, 107, 0, 0), on_rotation(107, days, 0, 4)]
+}
+
+// A change and a single day both cost 11 bits. The change on day 20 gains eight days, and without
+// the visit it loses the visit's. So it still saves its bits twice over only if those are six.
+test "a visit is kept if an earlier change would stop paying without it" {
+  end = 28 + each(6, 7)
+  held = ["AB".repeat(10) + "CD".repeat(4) + "AB".repeat(4), "AB".repeat(14) + "CD".repeat(4)].map(
+    letters => row_of(letters[..end])
+  )
+  spells = [on_rotation(0, 20, 0, 0), on_rotation(20, 28, 1, 0), on_rotation(28, end, 0, 0)]
+  var rows = [Row { spells }, Row { spells: [on_rotation(0, end, 0, 0)] }]
+  rejoin(held, cycles_of(["AB", "CD"]), end, Widths { block: 5, code: 3, source: 3 }, edit rows)
+  expect rows[0].spells.size == if end == 34 { 2 } else { 3 }
+}
