@@ -10,6 +10,7 @@ import ./roster { Code }
 pub fn streak_start(held: [Code], day: Size) -> Size {
   require day < held.size
   claim result <= day and every other in result..day { held[other] == held[day] }
+  claim result == 0 or held[result - 1] != held[day]
 
   var start = day
   while start > 0 and held[start - 1] == held[day] { start -= 1 }
@@ -20,6 +21,7 @@ pub fn streak_start(held: [Code], day: Size) -> Size {
 pub fn streak_end(held: [Code], day: Size) -> Size {
   require day < held.size
   claim day < result <= held.size and every other in day..result { held[other] == held[day] }
+  claim result == held.size or held[result] != held[day]
 
   var end = day + 1
   while end < held.size and held[end] == held[day] { end += 1 }
@@ -42,9 +44,17 @@ pub fn list(held: [Code], expected: [Code], widths: Widths) -> List<Exception> {
   claim every exception in result { is_true_of(exception, held) }
   claim every day in 0..held.size { held[day] == expected[day] or covers(result, day) }
 
+  // They're in order and never overlap, as the file's writer and reader need.
+  claim plan.exceptions_are_in_order(result, held.size)
+
   var found = List<Exception>(), day: Size = 0
+  spec var settled = 0
   while day < held.size {
     invariant every exception in found { is_true_of(exception, held) }
+
+    // A streak that has an exception is settled whole, so the next run can't reach back into it.
+    invariant settled <= day and plan.exceptions_are_in_order(found, settled)
+    invariant settled == 0 or settled == held.size or held[settled - 1] != held[settled]
 
     // Every day before `day` is settled.
     invariant every done in 0..day { held[done] == expected[done] or covers(found, done) }
@@ -63,6 +73,7 @@ pub fn list(held: [Code], expected: [Code], widths: Widths) -> List<Exception> {
     } else {
       for single in day..end {
         invariant every done in 0..single { held[done] == expected[done] or covers(found, done) }
+        invariant plan.exceptions_are_in_order(found, single)
 
         if expected[single] != code {
           found.push(Exception { start: single, end: single + 1, code })
@@ -71,6 +82,7 @@ pub fn list(held: [Code], expected: [Code], widths: Widths) -> List<Exception> {
     }
 
     day = end
+    spec settled = end
   }
 
   found

@@ -16,6 +16,13 @@ pub data Spell { start: Size, end: Size, source: Source } where start < end
 // One code that's held on each day from `start` up to `end`, whatever was expected.
 pub data Exception { start: Size, end: Size, code: Code } where start < end
 
+pub spec fn exceptions_are_in_order(exceptions: [Exception], days: Int) -> Bool {
+  (every exception in exceptions { exception.end <= days })
+    and every later, exception in exceptions {
+      every earlier in 0..later { exceptions[earlier].end <= exception.start }
+    }
+}
+
 // On `day`, this officer and a later one hold each other's expected shifts.
 pub data Swap { day: Size, partner: Size }
 
