@@ -26,6 +26,28 @@ pub spec fn exceptions_are_in_order(exceptions: [Exception], days: Int) -> Bool 
 // On `day`, this officer and a later one hold each other's expected shifts.
 pub data Swap { day: Size, partner: Size }
 
+// Each of this officer's swaps is on a later day than the one before, and with a later officer.
+pub spec fn swaps_are_in_order(swaps: [Swap], officer: Int, officers: Int, days: Int) -> Bool {
+  (every swap in swaps { swap.day < days and officer < swap.partner < officers })
+    and every later, swap in swaps {
+      every earlier in 0..later { swaps[earlier].day < swap.day }
+    }
+}
+
+// Two rows' swaps on the same day have no officer in common. With `swaps_are_in_order`, which
+// allows a row only one swap a day, nobody is in two.
+pub spec fn swaps_are_apart(rows: [Row]) -> Bool {
+  every later, row in rows {
+    every earlier in 0..later {
+      every swap in row.swaps {
+        every other in rows[earlier].swaps {
+          if other.day == swap.day { other.partner != later and other.partner != swap.partner }
+        }
+      }
+    }
+  }
+}
+
 // One officer's days. Each list is in order of day, and the spells cover every day once.
 pub data Row {
   spells: List<Spell>,

@@ -6,6 +6,20 @@ import ./roster { Code }
 // Two officers' rows, the earlier one first.
 data Pair { first: Size, second: Size }
 
+spec fn Pair.has(self, officer: Int) -> Bool { @first == officer or @second == officer }
+
+spec fn is_paired(pairs: [Pair], officer: Int) -> Bool {
+  any pair in pairs { pair.has(officer) }
+}
+
+spec fn are_apart(pairs: [Pair]) -> Bool {
+  every later, pair in pairs {
+    every earlier in 0..later {
+      not pairs[earlier].has(pair.first) and not pairs[earlier].has(pair.second)
+    }
+  }
+}
+
 // The two officers hold each other's expected shifts on this day, and those aren't the same shift.
 spec fn is_real(
   first: Int,
@@ -29,14 +43,41 @@ spec fn has_day(officer: Int, day: Int, held: [List<Code>], expected: [List<Code
 
 // Gives `rows` their swaps. `held` and `expected` have a row of codes for each officer.
 pub fn record(held: [List<Code>], expected: [List<Code>], days: Size, edit rows: [Row]) {
-  claim if old rows.all(row => row.swaps.is_empty()) {
-    every officer, row in rows {
-      every swap in row.swaps { is_real(officer, swap.partner, swap.day, held, expected) }
-    }
+  require rows.size == held.size, rows.all(row => row.swaps.is_empty())
+
+  claim every officer, row in rows {
+    every swap in row.swaps { is_real(officer, swap.partner, swap.day, held, expected) }
   }
 
+  // Nobody is in two swaps on one day.
+  claim every officer, row in rows { plan.swaps_are_in_order(row.swaps, officer, rows.size, days) }
+  claim plan.swaps_are_apart(rows)
+
+  claim every officer, row in rows { row == Row { ..(old rows)[officer], swaps: row.swaps } }
+
   for day, pairs in parallel.filled_by(days, day => pairs_on(day, held, expected)) {
-    for Pair { first, second } in pairs { rows[first].swaps.push(Swap { day, partner: second }) }
+    invariant every officer, row in rows {
+      plan.swaps_are_in_order(row.swaps, officer, rows.size, day)
+    }
+
+    invariant plan.swaps_are_apart(rows)
+
+    for done, Pair { first, second } in pairs {
+      invariant every officer, row in rows {
+        plan.swaps_are_in_order(row.swaps, officer, rows.size, day + 1)
+      }
+
+      invariant plan.swaps_are_apart(rows)
+      invariant every officer, row in rows {
+        every swap in row.swaps {
+          if swap.day == day {
+            every pair in pairs[done..] { not pair.has(officer) and not pair.has(swap.partner) }
+          }
+        }
+      }
+
+      rows[first].swaps.push(Swap { day, partner: second })
+    }
   }
 }
 
@@ -54,18 +95,43 @@ fn Misfit.mirrors(self, other: Misfit) -> Bool {
   @held == other.expected and @expected == other.held
 }
 
+// Misfits are sorted by the two codes that they're between, and then by their rows.
+spec fn Misfit.precedes(self, other: Misfit) -> Bool {
+  (min(@held, @expected), max(@held, @expected), @officer)
+    < (min(other.held, other.expected), max(other.held, other.expected), other.officer)
+}
+
+spec fn are_sorted(misfits: [Misfit]) -> Bool {
+  every later, misfit in misfits {
+    every earlier in 0..later { misfits[earlier].precedes(misfit) }
+  }
+}
+
 // A roster doesn't say who swapped with whom if several could have. Near rows are paired first,
 // since they're likelier to be colleagues, and a near partner takes fewer bits.
 fn pairs_on(day: Size, held: [List<Code>], expected: [List<Code>]) -> List<Pair> {
   claim every pair in result { is_real(pair.first, pair.second, day, held, expected) }
+  claim are_apart(result)
 
   var unpaired = misfits_on(day, held, expected), pairs = List<Pair>(), reach = 1
   while reach < 2 * held.size {
     invariant every misfit in unpaired { misfit.is_true(day, held, expected) }
     invariant every pair in pairs { is_real(pair.first, pair.second, day, held, expected) }
+    invariant are_sorted(unpaired) and are_apart(pairs)
+    invariant every misfit in unpaired { not is_paired(pairs, misfit.officer) }
 
     var waiting = List<Misfit>()
-    for misfit in unpaired {
+    for done, misfit in unpaired {
+      invariant every other in waiting { other.is_true(day, held, expected) }
+      invariant every pair in pairs { is_real(pair.first, pair.second, day, held, expected) }
+      invariant are_sorted(waiting) and are_apart(pairs)
+      invariant every other in waiting {
+        every next in done..unpaired.size { other.precedes(unpaired[next]) }
+      }
+
+      invariant every other in waiting { not is_paired(pairs, other.officer) }
+      invariant every next in done..unpaired.size { not is_paired(pairs, unpaired[next].officer) }
+
       if waiting.last() is some(before)
           and before.mirrors(misfit)
           and 0 < misfit.officer - before.officer <= reach {
@@ -87,9 +153,15 @@ fn pairs_on(day: Size, held: [List<Code>], expected: [List<Code>]) -> List<Pair>
 // in the order of their rows.
 fn misfits_on(day: Size, held: [List<Code>], expected: [List<Code>]) -> List<Misfit> {
   claim every misfit in result { misfit.is_true(day, held, expected) }
+  claim are_sorted(result)
 
   var misfits = List<Misfit>(), vacated = Set<Code>()
   for officer, row in held {
+    invariant every misfit in misfits { misfit.officer < officer }
+    invariant every later, misfit in misfits {
+      every earlier in 0..later { misfits[earlier].officer < misfit.officer }
+    }
+
     misfit = Misfit { officer, held: row[day], expected: expected[officer][day] }
     if misfit.held != misfit.expected {
       misfits.push(misfit)
