@@ -34,6 +34,14 @@ pub spec fn swaps_are_in_order(swaps: [Swap], officer: Int, officers: Int, days:
     }
 }
 
+pub spec fn is_in_a_swap(rows: [Row], officer: Int, day: Int) -> Bool {
+  any first, row in rows {
+    any swap in row.swaps {
+      swap.day == day and (first == officer or swap.partner == officer)
+    }
+  }
+}
+
 // Two rows' swaps on the same day have no officer in common. With `swaps_are_in_order`, which
 // allows a row only one swap a day, nobody is in two.
 pub spec fn swaps_are_apart(rows: [Row]) -> Bool {

@@ -41,6 +41,16 @@ spec fn has_day(officer: Int, day: Int, held: [List<Code>], expected: [List<Code
     and 0 <= day < min(held[officer].size, expected[officer].size)
 }
 
+spec fn has_every_swap(rows: [Row], day: Int, held: [List<Code>], expected: [List<Code>]) -> Bool {
+  every first in 0..held.size {
+    every second in 0..held.size {
+      if is_real(first, second, day, held, expected) {
+        plan.is_in_a_swap(rows, first, day) or plan.is_in_a_swap(rows, second, day)
+      }
+    }
+  }
+}
+
 // Gives `rows` their swaps. `held` and `expected` have a row of codes for each officer.
 pub fn record(held: [List<Code>], expected: [List<Code>], days: Size, edit rows: [Row]) {
   require rows.size == held.size, rows.all(row => row.swaps.is_empty())
@@ -53,6 +63,9 @@ pub fn record(held: [List<Code>], expected: [List<Code>], days: Size, edit rows:
   claim every officer, row in rows { plan.swaps_are_in_order(row.swaps, officer, rows.size, days) }
   claim plan.swaps_are_apart(rows)
 
+  // No swap is missed. Of two officers who could be paired, at least one is in a swap that day.
+  claim every day in 0..days { has_every_swap(rows, day, held, expected) }
+
   claim every officer, row in rows { row == Row { ..(old rows)[officer], swaps: row.swaps } }
 
   for day, pairs in parallel.filled_by(days, day => pairs_on(day, held, expected)) {
@@ -61,6 +74,7 @@ pub fn record(held: [List<Code>], expected: [List<Code>], days: Size, edit rows:
     }
 
     invariant plan.swaps_are_apart(rows)
+    invariant every earlier in 0..day { has_every_swap(rows, earlier, held, expected) }
 
     for done, Pair { first, second } in pairs {
       invariant every officer, row in rows {
@@ -68,6 +82,11 @@ pub fn record(held: [List<Code>], expected: [List<Code>], days: Size, edit rows:
       }
 
       invariant plan.swaps_are_apart(rows)
+      invariant every earlier in 0..day { has_every_swap(rows, earlier, held, expected) }
+      invariant every pair in pairs[..done] {
+        plan.is_in_a_swap(rows, pair.first, day) and plan.is_in_a_swap(rows, pair.second, day)
+      }
+
       invariant every officer, row in rows {
         every swap in row.swaps {
           if swap.day == day {
@@ -107,18 +126,40 @@ spec fn are_sorted(misfits: [Misfit]) -> Bool {
   }
 }
 
+spec fn is_among(misfits: [Misfit], officer: Int) -> Bool {
+  any misfit in misfits { misfit.officer == officer }
+}
+
+spec fn has_no_mirrors(misfits: [Misfit]) -> Bool {
+  every later, misfit in misfits {
+    every earlier in 0..later { not misfits[earlier].mirrors(misfit) }
+  }
+}
+
 // A roster doesn't say who swapped with whom if several could have. Near rows are paired first,
 // since they're likelier to be colleagues, and a near partner takes fewer bits.
 fn pairs_on(day: Size, held: [List<Code>], expected: [List<Code>]) -> List<Pair> {
   claim every pair in result { is_real(pair.first, pair.second, day, held, expected) }
   claim are_apart(result)
+  claim every first in 0..held.size {
+    every second in 0..held.size {
+      if is_real(first, second, day, held, expected) {
+        is_paired(result, first) or is_paired(result, second)
+      }
+    }
+  }
 
   var unpaired = misfits_on(day, held, expected), pairs = List<Pair>(), reach = 1
+  spec all = unpaired
   while reach < 2 * held.size {
     invariant every misfit in unpaired { misfit.is_true(day, held, expected) }
     invariant every pair in pairs { is_real(pair.first, pair.second, day, held, expected) }
     invariant are_sorted(unpaired) and are_apart(pairs)
     invariant every misfit in unpaired { not is_paired(pairs, misfit.officer) }
+    invariant every misfit in all { is_paired(pairs, misfit.officer) or unpaired.has(misfit) }
+
+    // The last pass reaches every row, and so leaves no two who could be paired.
+    invariant reach >= 1 and if reach >= 2 * held.size { has_no_mirrors(unpaired) }
 
     var waiting = List<Misfit>()
     for done, misfit in unpaired {
@@ -131,6 +172,11 @@ fn pairs_on(day: Size, held: [List<Code>], expected: [List<Code>]) -> List<Pair>
 
       invariant every other in waiting { not is_paired(pairs, other.officer) }
       invariant every next in done..unpaired.size { not is_paired(pairs, unpaired[next].officer) }
+      invariant every other in all {
+        is_paired(pairs, other.officer) or waiting.has(other) or unpaired[done..].has(other)
+      }
+
+      invariant if reach >= held.size { has_no_mirrors(waiting) }
 
       if waiting.last() is some(before)
           and before.mirrors(misfit)
@@ -154,10 +200,23 @@ fn pairs_on(day: Size, held: [List<Code>], expected: [List<Code>]) -> List<Pair>
 fn misfits_on(day: Size, held: [List<Code>], expected: [List<Code>]) -> List<Misfit> {
   claim every misfit in result { misfit.is_true(day, held, expected) }
   claim are_sorted(result)
+  claim every first in 0..held.size {
+    every second in 0..held.size {
+      if is_real(first, second, day, held, expected) {
+        is_among(result, first) and is_among(result, second)
+      }
+    }
+  }
 
   var misfits = List<Misfit>(), vacated = Set<Code>()
   for officer, row in held {
     invariant every misfit in misfits { misfit.officer < officer }
+    invariant every earlier in 0..officer {
+      if held[earlier][day] != expected[earlier][day] {
+        is_among(misfits, earlier) and vacated.has(expected[earlier][day])
+      }
+    }
+
     invariant every later, misfit in misfits {
       every earlier in 0..later { misfits[earlier].officer < misfit.officer }
     }
