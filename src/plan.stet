@@ -1,4 +1,6 @@
 // A roster as it's stored: rotations that officers follow, and the days on which they don't.
+part meaning
+
 import ./roster { Code, Labels, Roster }
 
 // The codes of a rotation, from its first day to its last.
@@ -16,45 +18,8 @@ pub data Spell { start: Size, end: Size, source: Source } where start < end
 // One code that's held on each day from `start` up to `end`, whatever was expected.
 pub data Exception { start: Size, end: Size, code: Code } where start < end
 
-pub spec fn exceptions_are_in_order(exceptions: [Exception], days: Int) -> Bool {
-  (every exception in exceptions { exception.end <= days })
-    and every later, exception in exceptions {
-      every earlier in 0..later { exceptions[earlier].end <= exception.start }
-    }
-}
-
 // On `day`, this officer and a later one hold each other's expected shifts.
 pub data Swap { day: Size, partner: Size }
-
-// Each of this officer's swaps is on a later day than the one before, and with a later officer.
-pub spec fn swaps_are_in_order(swaps: [Swap], officer: Int, officers: Int, days: Int) -> Bool {
-  (every swap in swaps { swap.day < days and officer < swap.partner < officers })
-    and every later, swap in swaps {
-      every earlier in 0..later { swaps[earlier].day < swap.day }
-    }
-}
-
-pub spec fn is_in_a_swap(rows: [Row], officer: Int, day: Int) -> Bool {
-  any first, row in rows {
-    any swap in row.swaps {
-      swap.day == day and (first == officer or swap.partner == officer)
-    }
-  }
-}
-
-// Two rows' swaps on the same day have no officer in common. With `swaps_are_in_order`, which
-// allows a row only one swap a day, nobody is in two.
-pub spec fn swaps_are_apart(rows: [Row]) -> Bool {
-  every later, row in rows {
-    every earlier in 0..later {
-      every swap in row.swaps {
-        every other in rows[earlier].swaps {
-          if other.day == swap.day { other.partner != later and other.partner != swap.partner }
-        }
-      }
-    }
-  }
-}
 
 // One officer's days. Each list is in order of day, and the spells cover every day once.
 pub data Row {
@@ -68,8 +33,13 @@ pub data Plan { labels: Labels, rotations: List<Cycle>, rows: List<Row> }
 
 // Fills `out` by going round the cycle, from its position `first`.
 pub fn repeat(cycle: Cycle, first: Size, edit out: [Code]) {
+  claim every at, code in out { code == cycle[(first + at) % cycle.size] }
+
   var position = first % cycle.size, done = 0
   while done < out.size {
+    invariant done == out.size or position == (first + done) % cycle.size
+    invariant every at in 0..done { out[at] == cycle[(first + at) % cycle.size] }
+
     count = min(cycle.size - position, out.size - done)
     out[done..done + count].copy_from(cycle[position..position + count])
     done += count
@@ -79,6 +49,8 @@ pub fn repeat(cycle: Cycle, first: Size, edit out: [Code]) {
 
 // Fills `out` with the track's codes for the days from `start` on.
 pub fn Track.fill(self, rotations: [Cycle], start: Size, edit out: [Code]) {
+  claim every at, code in out { code == @code_on(rotations, start + at) }
+
   repeat(rotations[@rotation], start + @offset, edit out)
 }
 
@@ -94,8 +66,26 @@ pub fn Row.of_spells(take spells: List<Spell>, held: [Code]) -> Row {
 
 // Returns the code that the spells give for each day, before any swap or exception.
 pub fn Row.expected(self, rotations: [Cycle]) -> List<Code> {
+  claim if spells_are_in_order(@spells) {
+    result.size == days_in(@spells)
+      and every day, code in result { code == @expected_on(rotations, day) }
+  }
+
+  proof if spells_are_in_order(@spells) { spells_are_apart(@spells) }
   var codes = List<Code>(), used = 0
-  for spell in @spells {
+  for index, spell in @spells {
+    invariant used == listed_days(@spells[..index])
+    invariant if spells_are_in_order(@spells) {
+      codes.size == days_in(@spells[..index])
+        and every day, code in codes { code == @expected_on(rotations, day) }
+    }
+
+    prove if spells_are_in_order(@spells) {
+      every day in spell.start..spell.end {
+        @expected_on(rotations, day) == @code_in_spell(index, rotations, day)
+      }
+    }
+
     length = spell.end - spell.start
     match spell.source {
       :rotation(track) => {

@@ -1,0 +1,86 @@
+// What a plan means, a day at a time. Only claims use these, so they're as plain as they can be.
+part of plan
+
+// The first spell starts on day 0, and each of the others where the one before it ends.
+pub spec fn spells_are_in_order(spells: [Spell]) -> Bool {
+  every index, spell in spells {
+    spell.start == if index == 0 { 0 } else { spells[index - 1].end }
+  }
+}
+
+pub spec fn days_in(spells: [Spell]) -> Int { spells.last()?.end else 0 }
+
+pub spec fn spells_cover(spells: [Spell], days: Int) -> Bool {
+  spells_are_in_order(spells) and days_in(spells) == days
+}
+
+pub spec fn listed_days(spells: [Spell]) -> Int {
+  spells.sum(spell => if spell.source is :listed { spell.end - spell.start } else { 0 })
+}
+
+pub spec fn exceptions_are_in_order(exceptions: [Exception], days: Int) -> Bool {
+  (every exception in exceptions { exception.end <= days })
+    and every later, exception in exceptions {
+      every earlier in 0..later { exceptions[earlier].end <= exception.start }
+    }
+}
+
+// Each of this officer's swaps is on a later day than the one before, and with a later officer.
+pub spec fn swaps_are_in_order(swaps: [Swap], officer: Int, officers: Int, days: Int) -> Bool {
+  (every swap in swaps { swap.day < days and officer < swap.partner < officers })
+    and every later, swap in swaps {
+      every earlier in 0..later { swaps[earlier].day < swap.day }
+    }
+}
+
+pub spec fn is_in_a_swap(rows: [Row], officer: Int, day: Int) -> Bool {
+  any first, row in rows {
+    any swap in row.swaps {
+      swap.day == day and (first == officer or swap.partner == officer)
+    }
+  }
+}
+
+// Two rows' swaps on the same day have no officer in common. With `swaps_are_in_order`, which
+// allows a row only one swap a day, nobody is in two.
+pub spec fn swaps_are_apart(rows: [Row]) -> Bool {
+  every later, row in rows {
+    every earlier in 0..later {
+      every swap in row.swaps {
+        every other in rows[earlier].swaps {
+          if other.day == swap.day { other.partner != later and other.partner != swap.partner }
+        }
+      }
+    }
+  }
+}
+
+pub spec fn Track.code_on(self, rotations: [Cycle], day: Int) -> Code {
+  cycle = rotations.get(@rotation) else return 0
+  cycle[(day + @offset).floor_mod(cycle.size)]
+}
+
+// The code that the officer was expected to hold.
+pub spec fn Row.expected_on(self, rotations: [Cycle], day: Int) -> Code {
+  index = @spells.find_where(spell => day < spell.end) else return 0
+  @code_in_spell(index, rotations, day)
+}
+
+pub spec fn Row.code_in_spell(self, index: Int, rotations: [Cycle], day: Int) -> Code {
+  spell = @spells.get(index) else return 0
+  match spell.source {
+    :rotation(track) => track.code_on(rotations, day)
+    :listed => @listed.get(listed_days(@spells[..index]) + day - spell.start) else 0
+  }
+}
+
+// Each day is in just one spell.
+pub proof fn spells_are_apart(spells: [Spell]) {
+  require spells_are_in_order(spells)
+
+  claim every later, spell in spells {
+    every earlier in 0..later { spells[earlier].end <= spell.start }
+  }
+
+  if spells.size > 0 { spells_are_apart(spells[..spells.size - 1]) }
+}
