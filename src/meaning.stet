@@ -74,6 +74,54 @@ pub spec fn Row.code_in_spell(self, index: Int, rotations: [Cycle], day: Int) ->
   }
 }
 
+pub spec fn Row.is_in_order(self, officer: Int, officers: Int, days: Int) -> Bool {
+  spells_cover(@spells, days)
+    and swaps_are_in_order(@swaps, officer, officers, days)
+    and exceptions_are_in_order(@exceptions, days)
+}
+
+pub spec fn Plan.is_in_order(self) -> Bool {
+  @rows.size == @labels.officers.size
+    and every officer, row in @rows { row.is_in_order(officer, @rows.size, @labels.days.size) }
+}
+
+pub spec fn is_excepted(exceptions: [Exception], day: Int) -> Bool {
+  any exception in exceptions { exception.start <= day < exception.end }
+}
+
+// Whether the plan says that the officer held this code on this day. That's an exception's code if
+// there is one, or else the expected code of whoever they swapped with, or else their own.
+pub spec fn Plan.gives(self, officer: Int, day: Int, code: Code) -> Bool {
+  own = @rows.get(officer) else return false
+  if is_excepted(own.exceptions, day) {
+    every exception in own.exceptions {
+      if exception.start <= day < exception.end { code == exception.code }
+    }
+  } else if is_in_a_swap(@rows, officer, day) {
+    every other, row in @rows {
+      if have_swapped(@rows, officer, other, day) or have_swapped(@rows, other, officer, day) {
+        code == row.expected_on(@rotations, day)
+      }
+    }
+  } else {
+    code == own.expected_on(@rotations, day)
+  }
+}
+
+pub spec fn have_swapped(rows: [Row], first: Int, second: Int, day: Int) -> Bool {
+  0 <= first < rows.size
+    and any swap in rows[first].swaps { swap.day == day and swap.partner == second }
+}
+
+// The plan gives every officer's code on every day, and has all of the roster's text.
+pub spec fn Plan.describes(self, roster: Roster) -> Bool {
+  roster.labels == @labels
+    and roster.rows.size == @rows.size
+    and every officer, held in roster.rows {
+      held.size == @labels.days.size and every day, code in held { @gives(officer, day, code) }
+    }
+}
+
 // Each day is in just one spell.
 pub proof fn spells_are_apart(spells: [Spell]) {
   require spells_are_in_order(spells)

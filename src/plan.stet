@@ -102,21 +102,85 @@ pub fn Row.expected(self, rotations: [Cycle]) -> List<Code> {
   codes
 }
 
+spec fn can_swap(rows: [Row], codes: [List<Code>]) -> Bool {
+  rows.size == codes.size and swaps_are_apart(rows) and every officer, row in rows {
+    codes[officer].size == codes[0].size
+      and swaps_are_in_order(row.swaps, officer, rows.size, codes[0].size)
+  }
+}
+
+// The swaps of the rows before `next_row` have been made, and so have its first `done`.
+spec fn are_swapped(
+  rows: [Row],
+  next_row: Int,
+  done: Int,
+  before: [List<Code>],
+  after: [List<Code>],
+) -> Bool {
+  (every first, row in rows {
+    every index, swap in row.swaps {
+      if first < next_row or (first == next_row and index < done) {
+        code_at(after, first, swap.day) == code_at(before, swap.partner, swap.day)
+          and code_at(after, swap.partner, swap.day) == code_at(before, first, swap.day)
+      } else {
+        code_at(after, first, swap.day) == code_at(before, first, swap.day)
+          and code_at(after, swap.partner, swap.day) == code_at(before, swap.partner, swap.day)
+      }
+    }
+  })
+    and every officer, codes in after {
+      every day, code in codes {
+        is_in_a_swap(rows, officer, day) or code == code_at(before, officer, day)
+      }
+    }
+}
+
+spec fn code_at(codes: [List<Code>], officer: Int, day: Int) -> Code {
+  if 0 <= officer < codes.size and 0 <= day < codes[officer].size { codes[officer][day] } else { 0 }
+}
+
 // Exchanges the codes of each pair of officers that `rows` records a swap for.
 pub fn apply_swaps(rows: [Row], edit codes: [List<Code>]) {
+  claim every officer, row in codes { row.size == (old codes)[officer].size }
+  claim if can_swap(rows, old codes) { are_swapped(rows, rows.size, 0, old codes, codes) }
+
   for officer, row in rows {
-    for Swap { day, partner } in row.swaps {
+    invariant every other, days in codes { days.size == (old codes)[other].size }
+    invariant if can_swap(rows, old codes) { are_swapped(rows, officer, 0, old codes, codes) }
+
+    for done, Swap { day, partner } in row.swaps {
+      invariant every other, days in codes { days.size == (old codes)[other].size }
+      invariant if can_swap(rows, old codes) { are_swapped(rows, officer, done, old codes, codes) }
+
       (codes[officer][day], codes[partner][day]) = (codes[partner][day], codes[officer][day])
     }
   }
 }
 
 pub fn apply_exceptions(exceptions: [Exception], edit codes: [Code]) {
-  for exception in exceptions { codes[exception.start..exception.end].fill(exception.code) }
+  claim every day, code in codes { is_excepted(exceptions, day) or code == (old codes)[day] }
+  claim if exceptions_are_in_order(exceptions, codes.size) {
+    every exception in exceptions {
+      every day in exception.start..exception.end { codes[day] == exception.code }
+    }
+  }
+
+  for done, exception in exceptions {
+    invariant every day, code in codes { is_excepted(exceptions, day) or code == (old codes)[day] }
+    invariant if exceptions_are_in_order(exceptions, codes.size) {
+      every earlier in exceptions[..done] {
+        every day in earlier.start..earlier.end { codes[day] == earlier.code }
+      }
+    }
+
+    codes[exception.start..exception.end].fill(exception.code)
+  }
 }
 
 // Spells come first, then swaps, and exceptions have the last word.
 pub fn Plan.restore(self) -> Roster {
+  claim if @is_in_order() and swaps_are_apart(@rows) { @describes(result) }
+
   var codes = @rows.map(row => row.expected(@rotations))
   apply_swaps(@rows, edit codes)
   for officer, row in @rows { apply_exceptions(row.exceptions, edit codes[officer]) }
