@@ -27,6 +27,10 @@ pub fn rejoin(
   widths: Widths,
   edit rows: [Row],
 ) {
+  claim every officer, row in rows {
+    if (old rows)[officer].is_divided(days) { row.is_divided(days) }
+  }
+
   visits = rows.map(row => visits_in(row.spells))
   var is_visited = List.filled(days, false)
   for row_visits in visits {
@@ -99,8 +103,14 @@ fn is_covered(visit: Visit, held: [Code], rotations: [Cycle], covers: [List<Cove
 
 // Returns the spells with the visit's days spent at home, and equal neighbors joined.
 fn without(spells: [Spell], visit: Visit) -> List<Spell> {
+  claim if plan.spells_are_in_order(spells) { plan.spells_cover(result, plan.days_in(spells)) }
+
   var joined = List<Spell>()
-  for spell in spells {
+  for done, spell in spells {
+    invariant if plan.spells_are_in_order(spells) {
+      plan.spells_cover(joined, plan.days_in(spells[..done]))
+    }
+
     next = if spell == visit.spell {
       Spell { ..spell, source: :rotation(visit.home) }
     } else {

@@ -14,6 +14,11 @@ pub spec fn spells_cover(spells: [Spell], days: Int) -> Bool {
   spells_are_in_order(spells) and days_in(spells) == days
 }
 
+// The row has spells for all of these days, and no swaps or exceptions yet.
+pub spec fn Row.is_divided(self, days: Int) -> Bool {
+  spells_cover(@spells, days) and @swaps.is_empty() and @exceptions.is_empty()
+}
+
 pub spec fn listed_days(spells: [Spell]) -> Int {
   spells.sum(spell => if spell.source is :listed { spell.end - spell.start } else { 0 })
 }
@@ -120,6 +125,42 @@ pub spec fn Plan.describes(self, roster: Roster) -> Bool {
     and every officer, held in roster.rows {
       held.size == @labels.days.size and every day, code in held { @gives(officer, day, code) }
     }
+}
+
+// A plan describes only one roster, and that's the one that it restores.
+pub proof fn restores_what_it_describes(stored: Plan, given: Roster) {
+  require stored.is_in_order(), swaps_are_apart(stored.rows), stored.describes(given)
+
+  claim if stored.restore() returns restored { restored == given }
+
+  if stored.restore() returns restored {
+    prove every officer, held in given.rows { restored.rows[officer] == held } by {
+      prove every day, code in held { restored.rows[officer][day] == code } by {
+        gives_one_code(stored, officer, day, code, restored.rows[officer][day])
+      }
+    }
+  }
+}
+
+proof fn gives_one_code(stored: Plan, officer: Int, day: Int, code: Code, other: Code) {
+  require stored.is_in_order(), stored.gives(officer, day, code), stored.gives(officer, day, other)
+
+  claim code == other
+
+  rows = stored.rows
+  prove if is_in_a_swap(rows, officer, day) and not is_excepted(rows[officer].exceptions, day) {
+    every first, row in rows {
+      every swap in row.swaps {
+        if swap.day == day and (first == officer or swap.partner == officer) {
+          have_swapped(rows, first, swap.partner, day)
+            and code == rows[if first == officer { swap.partner } else { first }].expected_on(
+              stored.rotations, day,
+            )
+            and code == other
+        }
+      }
+    }
+  }
 }
 
 // Each day is in just one spell.

@@ -16,6 +16,8 @@ import ./swaps
 pub const default_max_cycle = 371
 
 pub fn pack(given: Roster, max_cycle: Int = default_max_cycle) -> List<u8> {
+  proved require given.is_rectangular()
+
   // No file leaves here without passing the audit.
   claim audit.find_breach(given, result) is none
 
@@ -31,6 +33,12 @@ pub fn pack(given: Roster, max_cycle: Int = default_max_cycle) -> List<u8> {
 // The rows are divided twice. The first draft, at typical prices, shows who should vote on each
 // rotation and how wide the file's fields should be. The second is at the file's real prices.
 fn analyze(given: Roster, max_cycle: Int) -> Contents {
+  proved require given.is_rectangular()
+
+  // Whatever the search finds, its spells, swaps and exceptions together give back every code.
+  claim result.plan.describes(given)
+  claim result.plan.is_in_order() and plan.swaps_are_apart(result.plan.rows)
+
   typical = Widths { block: 5, code: prices.code_width(given.labels.codes.size), source: 7 }
   proposed = rotations.discover(given.rows, max_cycle, typical)
   draft = divide_rows(given.rows, proposed, typical)
@@ -51,6 +59,9 @@ fn analyze(given: Roster, max_cycle: Int) -> Contents {
 }
 
 fn divide_rows(held: [List<Code>], known: Library, widths: Widths) -> List<Row> {
+  claim result.size == held.size
+    and every officer, row in result { row.is_divided(held[officer].size) }
+
   parallel.map(held, codes => {
     division = spells.divide(codes, known.rotations, known.shortlist(codes), widths)
     Row.of_spells(division.spells, codes)
@@ -59,6 +70,13 @@ fn divide_rows(held: [List<Code>], known: Library, widths: Widths) -> List<Row> 
 
 // Records the days that the spells don't account for, as swaps where it can.
 fn add_departures(given: Roster, cycles: [Cycle], widths: Widths, edit rows: [Row]) {
+  proved require given.is_rectangular() and rows.size == given.rows.size
+  proved require every row in rows { row.is_divided(given.labels.days.size) }
+
+  claim Plan { labels: given.labels, rotations: copy cycles, rows: copy rows }.describes(given)
+  claim every officer, row in rows { row.is_in_order(officer, rows.size, given.labels.days.size) }
+  claim plan.swaps_are_apart(rows)
+
   var expected = parallel.map(rows, row => row.expected(cycles))
   swaps.record(given.rows, expected, given.labels.days.size, edit rows)
   plan.apply_swaps(rows, edit expected)

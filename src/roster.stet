@@ -18,6 +18,10 @@ pub data Labels {
 // `rows` has a row for each officer, with a code for each day.
 pub data Roster { labels: Labels, rows: List<List<Code>> }
 
+pub spec fn Roster.is_rectangular(self) -> Bool {
+  @rows.size == @labels.officers.size and every row in @rows { row.size == @labels.days.size }
+}
+
 pub type Invalid =
   | not_utf8
   | empty
@@ -42,6 +46,8 @@ const byte_order_mark = "\u{feff}"
 
 // Codes are numbered in the order in which they first appear.
 pub fn from_csv(input: [u8]) -> Roster fails Invalid {
+  claim if succeeds { result.is_rectangular() }
+
   text = input.utf8() else fail :not_utf8
   var reader = csv.reader(text, ',')
   if not next_row(edit reader) { fail :empty }

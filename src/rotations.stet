@@ -114,6 +114,12 @@ fn followed(rows: [Row], rotation_count: Size) -> List<Size> {
 
 // Returns the rotations that are followed, the most followed first, and renumbers the rows to suit.
 pub fn keep_followed(edit rows: [Row], rotations: [Cycle]) -> List<Cycle> {
+  claim every officer, row in rows {
+    every days: Size {
+      if (old rows)[officer].is_divided(days) { row.is_divided(days) }
+    }
+  }
+
   order = followed(rows, rotations.size)
   var numbers = List<Size>.filled(rotations.size, 0)
   for number, rotation in order { numbers[rotation] = number }

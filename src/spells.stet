@@ -78,6 +78,8 @@ inline fn Group.offer_run(edit self, run_bits: Int) {
 }
 
 pub simd fn divide(held: [Code], rotations: [Cycle], tracks: [Track], widths: Widths) -> Division {
+  claim plan.spells_cover(result.spells, held.size)
+
   misses = find_misses(held, rotations, tracks)
   var groups = List.filled(tracks.size.ceil_div(lanes), Group {}), listed = Way {}
   var leader = find_leader(groups, listed, none)
@@ -86,6 +88,8 @@ pub simd fn divide(held: [Code], rotations: [Cycle], tracks: [Track], widths: Wi
   single_bits = widths.single_bits()
   change = change_cost(widths)
   for day, code in held {
+    invariant leaders.size == day + 1
+
     if day % days_per_mask == 0 {
       for index, edit group in groups {
         group.misses = misses[day / days_per_mask * groups.size + index]
@@ -162,8 +166,15 @@ inline fn find_leader(groups: [Group], listed: Way, was_leading: Size?) -> Leade
 
 // A change always leaves the way that was leading on its day.
 fn trace_back(leaders: [Leader], tracks: [Track]) -> List<Spell> {
+  claim if leaders.size > 0 { plan.spells_cover(result, leaders.size - 1) }
+
   var spells = List<Spell>(), end = leaders.size - 1
   while end > 0 {
+    invariant end == (spells.last()?.start else leaders.size - 1)
+    invariant every index, spell in spells {
+      spell.end == if index == 0 { leaders.size - 1 } else { spells[index - 1].start }
+    }
+
     Leader { track, way } = leaders[end]
     source: Source = if track is some(index) { :rotation(tracks[index]) } else { :listed }
     spells.push(Spell { start: way.since, end, source })

@@ -1,6 +1,8 @@
 part of packed
 
 pub fn encode(plan: Plan, widths: Widths) -> List<u8> {
+  proved require plan.is_in_order()
+
   var out = fields.Writer.append_to(concat([magic, [version]]))
   write_labels(plan.labels, edit out)
   partner_width = cheapest_partner_width(plan.rows)
