@@ -90,6 +90,36 @@ pub spec fn Plan.is_in_order(self) -> Bool {
     and every officer, row in @rows { row.is_in_order(officer, @rows.size, @labels.days.size) }
 }
 
+pub spec fn is_known(source: Source, rotations: [Cycle]) -> Bool {
+  if source is :rotation(track) {
+    track.rotation < rotations.size and track.offset < rotations[track.rotation].size
+  } else {
+    true
+  }
+}
+
+// The row has all that its spells refer to.
+pub spec fn Row.has_its_sources(self, rotations: [Cycle]) -> Bool {
+  @listed.size == listed_days(@spells)
+    and every spell in @spells { is_known(spell.source, rotations) }
+}
+
+pub spec fn Row.has_codes_below(self, limit: Int) -> Bool {
+  (every code in @listed { code < limit })
+    and every exception in @exceptions { exception.code < limit }
+}
+
+// Everything is in order, and every day, code, track and partner is in range.
+pub spec fn Plan.is_whole(self) -> Bool {
+  @is_in_order()
+    and (every cycle in @rotations {
+      every code in cycle { code < @labels.codes.size }
+    })
+    and every row in @rows {
+      row.has_its_sources(@rotations) and row.has_codes_below(@labels.codes.size)
+    }
+}
+
 pub spec fn is_excepted(exceptions: [Exception], day: Int) -> Bool {
   any exception in exceptions { exception.start <= day < exception.end }
 }

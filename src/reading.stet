@@ -1,10 +1,11 @@
 part of packed
 
-// What a file holds. Every day, code, track and partner in it is in range.
+// What a file holds.
 pub data Contents { plan: Plan, widths: Widths }
 
 pub fn decode(file: [u8]) -> Contents fails Unreadable {
   claim never panics
+  claim if succeeds { result.plan.is_whole() }
 
   if not file.starts_with(magic) { fail :not_packed }
   if file.size < header_size + checksum_size { fail :damaged }
@@ -15,6 +16,8 @@ pub fn decode(file: [u8]) -> Contents fails Unreadable {
 }
 
 fn read_contents(body: [u8]) -> Contents {
+  claim if succeeds { result.plan.is_whole() }
+
   var input = fields.Reader.new(body)
   labels = read_labels(edit input)
   widths = Widths {
@@ -35,7 +38,21 @@ fn read_contents(body: [u8]) -> Contents {
 
   rotations = reader.rotations()
   var rows = List<Row>()
-  for officer in 0..labels.officers.size { rows.push(reader.row(officer)) }
+  for officer in 0..labels.officers.size {
+    invariant rows.size == officer
+    invariant reader.days == labels.days.size
+      and reader.officers == labels.officers.size
+      and reader.codes == labels.codes.size
+    invariant every source in reader.sources { plan.is_known(source, rotations) }
+    invariant every earlier, row in rows {
+      row.is_in_order(earlier, labels.officers.size, labels.days.size)
+        and row.has_its_sources(rotations)
+        and row.has_codes_below(labels.codes.size)
+    }
+
+    rows.push(reader.row(officer))
+  }
+
   reader.input.finish()
   Contents { plan: Plan { labels, rotations, rows }, widths }
 }
@@ -67,10 +84,28 @@ type RowReader {
 }
 
 fn RowReader.rotations(edit self) -> List<Cycle> {
+  claim if succeeds {
+    (every cycle in result {
+      every code in cycle { code < @codes }
+    }) and every source in @sources { (old @sources).has(source) or plan.is_known(source, result) }
+  }
+
   var rotations = List<Cycle>()
   for rotation in 0..@input.number(2) {
+    invariant rotations.size == rotation
+    invariant every source in @sources {
+      (old @sources).has(source) or plan.is_known(source, rotations)
+    }
+
     var cycle = List<Code>()
     for offset in 0..@input.number(prices.cycle_low_bits) + 1 {
+      invariant cycle.size == offset
+      invariant every source in @sources {
+        (old @sources).has(source)
+          or plan.is_known(source, rotations)
+          or (source is :rotation(track) and track.rotation == rotation and track.offset < offset)
+      }
+
       cycle.push(@code())
       @sources.push(:rotation(Track { rotation, offset }))
     }
@@ -82,10 +117,27 @@ fn RowReader.rotations(edit self) -> List<Cycle> {
 }
 
 fn RowReader.row(edit self, officer: Size) -> Row {
+  claim if succeeds {
+    result.is_in_order(officer, @officers, @days)
+      and result.has_codes_below(@codes)
+      and result.listed.size == plan.listed_days(result.spells)
+      and every spell in result.spells { @sources.has(spell.source) }
+  }
+
   if @days == 0 { return Row { spells: [] } }
   var row = Row { spells: [Spell { start: 0, end: @days, source: @source() }] }
   for block_start in 0..@days by 1 << @widths.block {
+    invariant row.is_in_order(officer, @officers, @days)
+      and row.has_codes_below(@codes)
+      and row.listed.is_empty()
+    invariant every spell in row.spells { @sources.has(spell.source) }
+
     while @input.flag() {
+      invariant row.is_in_order(officer, @officers, @days)
+        and row.has_codes_below(@codes)
+        and row.listed.is_empty()
+      invariant every spell in row.spells { @sources.has(spell.source) }
+
       day = block_start + @input.fixed(@widths.block)
       if day >= @days { fail Malformed {} }
       match Kind.all[@input.fixed(kind_width)] {
@@ -97,9 +149,17 @@ fn RowReader.row(edit self, officer: Size) -> Row {
     }
   }
 
-  for spell in row.spells {
+  for done, spell in row.spells {
+    invariant row.listed.size == plan.listed_days(row.spells[..done])
+      and row.has_codes_below(@codes)
+
     if spell.source is :listed {
-      for _ in spell.start..spell.end { row.listed.push(@code()) }
+      for day in spell.start..spell.end {
+        invariant row.listed.size == plan.listed_days(row.spells[..done]) + day - spell.start
+        invariant row.has_codes_below(@codes)
+
+        row.listed.push(@code())
+      }
     }
   }
 
