@@ -98,6 +98,8 @@ fn exception_table(stored: Plan) -> Text {
 
 // Lists every officer's spells.
 pub fn officers(contents: Contents) -> Text {
+  proved require contents.plan.is_whole()
+
   held = contents.plan.restore().rows
   var text = ""
   for officer, row in contents.plan.rows {
@@ -110,6 +112,8 @@ pub fn officers(contents: Contents) -> Text {
 
 // Lists all that's stored for each officer with this name, or returns none if there isn't one.
 pub fn diary(contents: Contents, name: Str) -> Text? {
+  proved require contents.plan.is_whole()
+
   stored = contents.plan
   held = stored.restore().rows
   var sections = List<Text>()

@@ -2,7 +2,7 @@
 //
 // A *streak* is as many days in a row as hold the same code. Each streak is settled by itself, as
 // one run over all of it or as single days, whichever is cheaper. So leave becomes runs.
-import ./plan { Exception }
+import ./plan { Exception, is_excepted }
 import ./prices { Widths, shortest_run }
 import ./roster { Code }
 
@@ -33,16 +33,12 @@ spec fn is_true_of(exception: Exception, held: [Code]) -> Bool {
     and every day in exception.start..exception.end { held[day] == exception.code }
 }
 
-spec fn covers(exceptions: [Exception], day: Int) -> Bool {
-  any exception in exceptions { exception.start <= day < exception.end }
-}
-
 pub fn list(held: [Code], expected: [Code], widths: Widths) -> List<Exception> {
   require held.size == expected.size
 
   // No exception gives a day the wrong code, and no unexpected day is left out.
   claim every exception in result { is_true_of(exception, held) }
-  claim every day in 0..held.size { held[day] == expected[day] or covers(result, day) }
+  claim every day in 0..held.size { held[day] == expected[day] or is_excepted(result, day) }
 
   // They're in order and never overlap, as the file's writer and reader need.
   claim plan.exceptions_are_in_order(result, held.size)
@@ -57,7 +53,7 @@ pub fn list(held: [Code], expected: [Code], widths: Widths) -> List<Exception> {
     invariant settled == 0 or settled == held.size or held[settled - 1] != held[settled]
 
     // Every day before `day` is settled.
-    invariant every done in 0..day { held[done] == expected[done] or covers(found, done) }
+    invariant every done in 0..day { held[done] == expected[done] or is_excepted(found, done) }
 
     code = held[day]
     if code == expected[day] {
@@ -72,7 +68,10 @@ pub fn list(held: [Code], expected: [Code], widths: Widths) -> List<Exception> {
       found.push(Exception { start, end, code })
     } else {
       for single in day..end {
-        invariant every done in 0..single { held[done] == expected[done] or covers(found, done) }
+        invariant every done in 0..single {
+          held[done] == expected[done] or is_excepted(found, done)
+        }
+
         invariant plan.exceptions_are_in_order(found, single)
 
         if expected[single] != code {

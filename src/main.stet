@@ -76,6 +76,8 @@ fn pack(input: cli.FileOrDash, output: Path, options: Pack) {
 }
 
 fn unpack(input: cli.FileOrDash, output: Path?) {
+  claim never panics
+
   restored = decode(input, read(input, output)).plan.restore()
   io.save_or_print(output, add => restored.write_csv(add))
 }

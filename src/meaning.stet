@@ -159,7 +159,7 @@ pub spec fn Plan.describes(self, roster: Roster) -> Bool {
 
 // A plan describes only one roster, and that's the one that it restores.
 pub proof fn restores_what_it_describes(stored: Plan, given: Roster) {
-  require stored.is_in_order(), swaps_are_apart(stored.rows), stored.describes(given)
+  require stored.is_whole(), swaps_are_apart(stored.rows), stored.describes(given)
 
   claim if stored.restore() returns restored { restored == given }
 

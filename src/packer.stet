@@ -78,11 +78,41 @@ fn add_departures(given: Roster, cycles: [Cycle], widths: Widths, edit rows: [Ro
   claim plan.swaps_are_apart(rows)
 
   var expected = parallel.map(rows, row => row.expected(cycles))
+  spec by_spells = expected
   swaps.record(given.rows, expected, given.labels.days.size, edit rows)
   plan.apply_swaps(rows, edit expected)
+  spec swapped = rows
+  prove every officer, row in swapped {
+    every day in 0..given.labels.days.size {
+      row.expected_on(cycles, day) == by_spells[officer][day]
+    }
+  }
+
   rows.parallel_each((officer, edit row) => {
     row.exceptions = exceptions.list(given.rows[officer], expected[officer], widths)
   })
+
+  prove every officer, row in rows {
+    row == Row { ..swapped[officer], exceptions: row.exceptions }
+  }
+
+  prove every officer, row in rows {
+    every day in 0..given.labels.days.size {
+      row.expected_on(cycles, day) == by_spells[officer][day]
+    }
+  }
+
+  prove every officer in 0..rows.size {
+    every day in 0..given.labels.days.size {
+      plan.is_in_a_swap(rows, officer, day) == plan.is_in_a_swap(swapped, officer, day)
+    }
+  }
+
+  prove every officer, row in rows {
+    every day, code in given.rows[officer] {
+      plan.is_excepted(row.exceptions, day) or code == expected[officer][day]
+    }
+  }
 }
 
 fn count_events(held: [List<Code>], rows: [Row], cycles: [Cycle], widths: Widths) -> Int {

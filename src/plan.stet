@@ -33,6 +33,7 @@ pub data Plan { labels: Labels, rotations: List<Cycle>, rows: List<Row> }
 
 // Fills `out` by going round the cycle, from its position `first`.
 pub fn repeat(cycle: Cycle, first: Size, edit out: [Code]) {
+  claim never panics
   claim every at, code in out { code == cycle[(first + at) % cycle.size] }
 
   var position = first % cycle.size, done = 0
@@ -102,8 +103,8 @@ pub fn Row.expected(self, rotations: [Cycle]) -> List<Code> {
   codes
 }
 
-spec fn can_swap(rows: [Row], codes: [List<Code>]) -> Bool {
-  rows.size == codes.size and swaps_are_apart(rows) and every officer, row in rows {
+spec fn has_room_for_swaps(rows: [Row], codes: [List<Code>]) -> Bool {
+  rows.size == codes.size and every officer, row in rows {
     codes[officer].size == codes[0].size
       and swaps_are_in_order(row.swaps, officer, rows.size, codes[0].size)
   }
@@ -135,42 +136,68 @@ spec fn are_swapped(
     }
 }
 
+spec fn are_below(rows: [List<Code>], limit: Int) -> Bool {
+  every row in rows {
+    every code in row { code < limit }
+  }
+}
+
 spec fn code_at(codes: [List<Code>], officer: Int, day: Int) -> Code {
   if 0 <= officer < codes.size and 0 <= day < codes[officer].size { codes[officer][day] } else { 0 }
 }
 
 // Exchanges the codes of each pair of officers that `rows` records a swap for.
 pub fn apply_swaps(rows: [Row], edit codes: [List<Code>]) {
+  proved require has_room_for_swaps(rows, codes)
+
+  claim never panics
   claim every officer, row in codes { row.size == (old codes)[officer].size }
-  claim if can_swap(rows, old codes) { are_swapped(rows, rows.size, 0, old codes, codes) }
+  claim every limit: Size {
+    if are_below(old codes, limit) { are_below(codes, limit) }
+  }
+
+  claim if swaps_are_apart(rows) { are_swapped(rows, rows.size, 0, old codes, codes) }
 
   for officer, row in rows {
+    invariant every limit: Size {
+      if are_below(old codes, limit) { are_below(codes, limit) }
+    }
+
     invariant every other, days in codes { days.size == (old codes)[other].size }
-    invariant if can_swap(rows, old codes) { are_swapped(rows, officer, 0, old codes, codes) }
+    invariant if swaps_are_apart(rows) { are_swapped(rows, officer, 0, old codes, codes) }
 
     for done, Swap { day, partner } in row.swaps {
+      invariant every limit: Size {
+        if are_below(old codes, limit) { are_below(codes, limit) }
+      }
+
       invariant every other, days in codes { days.size == (old codes)[other].size }
-      invariant if can_swap(rows, old codes) { are_swapped(rows, officer, done, old codes, codes) }
+      invariant if swaps_are_apart(rows) { are_swapped(rows, officer, done, old codes, codes) }
 
       (codes[officer][day], codes[partner][day]) = (codes[partner][day], codes[officer][day])
     }
   }
 }
 
-pub fn apply_exceptions(exceptions: [Exception], edit codes: [Code]) {
-  claim every day, code in codes { is_excepted(exceptions, day) or code == (old codes)[day] }
-  claim if exceptions_are_in_order(exceptions, codes.size) {
-    every exception in exceptions {
-      every day in exception.start..exception.end { codes[day] == exception.code }
+spec fn are_applied(exceptions: [Exception], before: [Code], after: [Code]) -> Bool {
+  after.size == before.size
+    and exceptions_are_in_order(exceptions, after.size)
+    and (every day, code in after { is_excepted(exceptions, day) or code == before[day] })
+    and every exception in exceptions {
+      every day in exception.start..exception.end { after[day] == exception.code }
     }
-  }
+}
+
+pub fn apply_exceptions(exceptions: [Exception], edit codes: [Code]) {
+  proved require exceptions_are_in_order(exceptions, codes.size)
+
+  claim never panics
+  claim are_applied(exceptions, old codes, codes)
 
   for done, exception in exceptions {
     invariant every day, code in codes { is_excepted(exceptions, day) or code == (old codes)[day] }
-    invariant if exceptions_are_in_order(exceptions, codes.size) {
-      every earlier in exceptions[..done] {
-        every day in earlier.start..earlier.end { codes[day] == earlier.code }
-      }
+    invariant every earlier in exceptions[..done] {
+      every day in earlier.start..earlier.end { codes[day] == earlier.code }
     }
 
     codes[exception.start..exception.end].fill(exception.code)
@@ -179,10 +206,27 @@ pub fn apply_exceptions(exceptions: [Exception], edit codes: [Code]) {
 
 // Spells come first, then swaps, and exceptions have the last word.
 pub fn Plan.restore(self) -> Roster {
-  claim if @is_in_order() and swaps_are_apart(@rows) { @describes(result) }
+  proved require @is_whole()
+
+  claim never panics
+  claim result.labels == @labels and result.is_whole()
+  claim if swaps_are_apart(@rows) { @describes(result) }
 
   var codes = @rows.map(row => row.expected(@rotations))
+  prove every row in codes { row.size == @labels.days.size }
+  prove are_below(codes, @labels.codes.size)
   apply_swaps(@rows, edit codes)
-  for officer, row in @rows { apply_exceptions(row.exceptions, edit codes[officer]) }
+  spec swapped = codes
+  prove are_below(swapped, @labels.codes.size)
+  for officer, row in @rows {
+    invariant every later in officer..codes.size { codes[later] == swapped[later] }
+    invariant every done in 0..officer {
+      are_applied(@rows[done].exceptions, swapped[done], codes[done])
+    }
+
+    apply_exceptions(row.exceptions, edit codes[officer])
+  }
+
+  prove are_below(codes, @labels.codes.size)
   Roster { labels: @labels, rows: codes }
 }

@@ -22,6 +22,12 @@ pub spec fn Roster.is_rectangular(self) -> Bool {
   @rows.size == @labels.officers.size and every row in @rows { row.size == @labels.days.size }
 }
 
+pub spec fn Roster.is_whole(self) -> Bool {
+  @is_rectangular() and every row in @rows {
+    every code in row { code < @labels.codes.size }
+  }
+}
+
 pub type Invalid =
   | not_utf8
   | empty
