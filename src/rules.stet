@@ -1,0 +1,134 @@
+// The specification's three rules, as claims state them. None of this is built, and it shares no
+// code with the packer or the audit.
+import ./plan { Cycle, Row, Source }
+import ./prices { Widths }
+import ./roster { Code }
+
+// The bits that the row saves by the change to this spell. It's compared with the same row staying
+// on the earlier spell's source, with both of them listing their exceptions.
+pub spec fn saving(held: [Code], row: Row, index: Int, rotations: [Cycle], widths: Widths) -> Int {
+  if not 1 <= index < row.spells.size { return 0 }
+  spell = row.spells[index]
+  earlier = row.spells[index - 1].source
+  goes_back = index + 1 < row.spells.size and row.spells[index + 1].source == earlier
+  change_bits = event_bits(widths) + widths.source
+  staying = bits_from(0, held, codes_if_stayed(held, row, index, rotations), widths)
+    + listed_bits(earlier, spell.end - spell.start, widths)
+  moving = bits_from(0, held, expected_codes(row, rotations, held.size), widths)
+    + listed_bits(spell.source, spell.end - spell.start, widths)
+    + if goes_back { 2 * change_bits } else { change_bits }
+  staying - moving
+}
+
+pub spec fn expected_codes(row: Row, rotations: [Cycle], days: Int) -> [Code] {
+  range_list(0, days).map(day => row.expected_on(rotations, day))
+}
+
+pub spec fn codes_if_stayed(held: [Code], row: Row, index: Int, rotations: [Cycle]) -> [Code] {
+  if not 1 <= index < row.spells.size { return [] }
+  range_list(0, held.size).map(day => {
+    if not row.spells[index].start <= day < row.spells[index].end {
+      row.expected_on(rotations, day)
+    } else if row.spells[index - 1].source is :rotation(track) {
+      track.code_on(rotations, day)
+    } else {
+      held.get(day) else 0
+    }
+  })
+}
+
+pub spec fn listed_bits(source: Source, days: Int, widths: Widths) -> Int {
+  if source is :listed { days * widths.code } else { 0 }
+}
+
+// The bits of the exceptions from `start` to the end of the row, a streak at a time.
+pub spec fn bits_from(start: Int, held: [Code], expected: [Code], widths: Widths) -> Int {
+  decreases held.size - start
+
+  if not 0 <= start < held.size { return 0 }
+  end = end_of_streak(held, start)
+  streak_bits(end - start, misses(held, expected, start, end), widths)
+    + bits_from(end, held, expected, widths)
+}
+
+pub spec fn end_of_streak(held: [Code], day: Int) -> Int {
+  decreases held.size - day
+  claim day < result and if 0 <= day < held.size { result <= held.size }
+
+  if is_between_streaks(held, day + 1) { day + 1 } else { end_of_streak(held, day + 1) }
+}
+
+pub spec fn is_between_streaks(held: [Code], day: Int) -> Bool {
+  day <= 0 or day >= held.size or held[day - 1] != held[day]
+}
+
+pub spec fn misses(held: [Code], expected: [Code], start: Int, end: Int) -> Int {
+  range_list(start, end).count(day => held.get(day) != expected.get(day))
+}
+
+// A streak is stored as an exception for each day that's missed, or as one run if that's cheaper.
+pub spec fn streak_bits(days: Int, missed: Int, widths: Widths) -> Int {
+  single = event_bits(widths) + widths.code
+  if days < 2 { missed * single } else { min(missed * single, single + length_bits(days)) }
+}
+
+// A 1 bit, the day within its block, and 2 bits for the kind.
+pub spec fn event_bits(widths: Widths) -> Int { 1 + widths.block + 2 }
+
+// A run's length, less 2, is a number(2): a zero for each bit of h after its first, then h, and
+// then 2 low bits.
+pub spec fn length_bits(days: Int) -> Int {
+  h = (days - 2) / 4 + 1
+  (binary_digits(h) - 1) + binary_digits(h) + 2
+}
+
+pub spec fn binary_digits(number: Int) -> Int {
+  claim result >= 0
+
+  if number <= 0 { 0 } else { 1 + binary_digits(number / 2) }
+}
+
+pub proof fn counts_digits(number: Size) {
+  claim number.bit_width() == binary_digits(number)
+
+  if number > 0 {
+    counts_digits(number / 2)
+    prove number.bit_width() == 1 + (number / 2).bit_width()
+  }
+}
+
+// Two versions of a row cost the same over whole streaks on which they expect the same codes.
+pub proof fn same_codes_cost_the_same(
+  from: Int,
+  to: Int,
+  held: [Code],
+  one: [Code],
+  other: [Code],
+  widths: Widths,
+) {
+  require 0 <= from <= to <= held.size, is_between_streaks(held, to)
+  require every day in from..to { one.get(day) == other.get(day) }
+  decreases to - from
+
+  claim bits_from(from, held, one, widths) - bits_from(to, held, one, widths)
+    == bits_from(from, held, other, widths) - bits_from(to, held, other, widths)
+
+  if from < to {
+    end = end_of_streak(held, from)
+    streak_ends_by(held, from, to)
+    prove misses(held, one, from, end) == misses(held, other, from, end)
+    same_codes_cost_the_same(end, to, held, one, other, widths)
+  }
+}
+
+pub proof fn streak_ends_by(held: [Code], start: Int, end: Int) {
+  require 0 <= start < end <= held.size, is_between_streaks(held, end)
+  decreases end - start
+
+  claim end_of_streak(held, start) <= end
+  claim if every day in start..end { held[day] == held[start] } {
+    end_of_streak(held, start) == end
+  }
+
+  if start + 1 < end { streak_ends_by(held, start + 1, end) }
+}
