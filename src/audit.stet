@@ -3,11 +3,17 @@ import parallel
 import ./packed
 import ./plan { Plan, Row, Swap }
 import ./roster { Code, Roster }
+import ./rules
 import ./savings
 
 pub type Breach = unreadable | not_restored | false_swap | double_swap | wasteful_change
 
 pub fn find_breach(given: Roster, file: [u8]) -> Breach? {
+  // A file passes if it can be read and keeps every rule, and not otherwise.
+  claim (result is none)
+    == (packed.decode(file) returns read and rules.are_kept(given, read.plan, read.widths))
+  claim if result is none { packed.decode(file).plan.restore() == given }
+
   contents = packed.decode(file) catch _ { return :unreadable }
   stored = contents.plan
   if stored.restore() != given { return :not_restored }
@@ -22,6 +28,11 @@ pub fn find_breach(given: Roster, file: [u8]) -> Breach? {
 }
 
 fn has_only_real_swaps(held: [List<Code>], stored: Plan) -> Bool {
+  proved require stored.is_whole() and held.size == stored.rows.size
+  proved require every row in held { row.size == stored.labels.days.size }
+
+  claim result == rules.has_only_real_swaps(held, stored)
+
   expected = parallel.map(stored.rows, row => row.expected(stored.rotations))
   for officer, row in stored.rows {
     for Swap { day, partner } in row.swaps {
@@ -36,9 +47,36 @@ fn has_only_real_swaps(held: [List<Code>], stored: Plan) -> Bool {
 }
 
 fn has_double_swap(rows: [Row]) -> Bool {
+  proved require every officer, row in rows {
+    plan.swaps_are_in_order(row.swaps, officer, rows.size, 1 << 56)
+  }
+
+  claim result == not plan.swaps_are_apart(rows)
+
   var swapped = Set<(Size, Size)>()  // an officer and a day
   for officer, row in rows {
-    for Swap { day, partner } in row.swaps {
+    invariant plan.swaps_are_apart(rows[..officer])
+    invariant every who: Size {
+      every on: Size {
+        swapped.has((who, on)) == plan.is_in_a_swap(rows[..officer], who, on)
+      }
+    }
+
+    for done, Swap { day, partner } in row.swaps {
+      invariant every swap in row.swaps[..done] {
+        not plan.is_in_a_swap(rows[..officer], officer, swap.day)
+          and not plan.is_in_a_swap(rows[..officer], swap.partner, swap.day)
+      }
+
+      invariant every who: Size {
+        every on: Size {
+          swapped.has((who, on))
+            == (plan.is_in_a_swap(rows[..officer], who, on) or any swap in row.swaps[..done] {
+              swap.day == on and (who == officer or who == swap.partner)
+            })
+        }
+      }
+
       if swapped.has((officer, day)) or swapped.has((partner, day)) { return true }
       swapped.add((officer, day))
       swapped.add((partner, day))

@@ -7,10 +7,18 @@ import ./invent
 import ./packed
 import ./packer
 import ./roster
+import ./rules
 
 // The only packed file that's saved is one that the packer returned, and so has passed the audit.
 claim before io.save(_, bytes, _) {
   any packer.pack(_, _) returned file { file == bytes }
+}
+
+// And it keeps the rules for the roster that was read.
+claim before io.save(_, bytes, _) {
+  any roster.from_csv(_) returned given {
+    packed.decode(bytes) returns read and rules.are_kept(given, read.plan, read.widths)
+  }
 }
 
 // Packs years of duty rosters into rotations, offsets and exceptions.

@@ -9,6 +9,7 @@ import ./plan { Cycle, Plan, Row }
 import ./prices { Widths }
 import ./roster { Code, Roster }
 import ./rotations
+import ./rules
 import ./spells
 import ./swaps
 
@@ -20,6 +21,10 @@ pub fn pack(given: Roster, max_cycle: Int = default_max_cycle) -> List<u8> {
 
   // No file leaves here without passing the audit.
   claim audit.find_breach(given, result) is none
+
+  // So it reads back as a plan that keeps all three rules, and unpacks to the same roster.
+  claim packed.decode(result) returns read and rules.are_kept(given, read.plan, read.widths)
+  claim packed.decode(result).plan.restore() == given
 
   contents = analyze(given, max_cycle)
   file = packed.encode(contents.plan, contents.widths)
@@ -38,6 +43,7 @@ fn analyze(given: Roster, max_cycle: Int) -> Contents {
   // Whatever the search finds, its spells, swaps and exceptions together give back every code.
   claim result.plan.describes(given)
   claim result.plan.is_in_order() and plan.swaps_are_apart(result.plan.rows)
+  claim rules.has_only_real_swaps(given.rows, result.plan)
 
   typical = Widths { block: 5, code: prices.code_width(given.labels.codes.size), source: 7 }
   proposed = rotations.discover(given.rows, max_cycle, typical)
@@ -76,6 +82,11 @@ fn add_departures(given: Roster, cycles: [Cycle], widths: Widths, edit rows: [Ro
   claim Plan { labels: given.labels, rotations: copy cycles, rows: copy rows }.describes(given)
   claim every officer, row in rows { row.is_in_order(officer, rows.size, given.labels.days.size) }
   claim plan.swaps_are_apart(rows)
+  claim rules.has_only_real_swaps(given.rows, Plan {
+    labels: given.labels,
+    rotations: copy cycles,
+    rows: copy rows,
+  })
 
   var expected = parallel.map(rows, row => row.expected(cycles))
   spec by_spells = expected

@@ -1,8 +1,45 @@
 // The specification's three rules, as claims state them. None of this is built, and it shares no
 // code with the packer or the audit.
-import ./plan { Cycle, Row, Source }
+import ./plan { Cycle, Plan, Row, Source }
 import ./prices { Widths }
-import ./roster { Code }
+import ./roster { Code, Roster }
+
+pub spec fn are_kept(given: Roster, stored: Plan, widths: Widths) -> Bool {
+  stored.is_whole()
+    and stored.describes(given)
+    and has_only_real_swaps(given.rows, stored)
+    and plan.swaps_are_apart(stored.rows)
+    and has_only_worthwhile_changes(given.rows, stored, widths)
+}
+
+// The two officers of each swap hold each other's expected shifts that day, and those differ.
+pub spec fn has_only_real_swaps(held: [List<Code>], stored: Plan) -> Bool {
+  every officer, row in stored.rows {
+    every swap in row.swaps { is_real_swap(officer, swap.partner, swap.day, held, stored) }
+  }
+}
+
+pub spec fn is_real_swap(
+  first: Int,
+  second: Int,
+  day: Int,
+  held: [List<Code>],
+  stored: Plan,
+) -> Bool {
+  0 <= first < second < min(held.size, stored.rows.size)
+    and 0 <= day < min(held[first].size, held[second].size)
+    and held[first][day] == stored.rows[second].expected_on(stored.rotations, day)
+    and held[second][day] == stored.rows[first].expected_on(stored.rotations, day)
+    and held[first][day] != held[second][day]
+}
+
+pub spec fn has_only_worthwhile_changes(held: [List<Code>], stored: Plan, widths: Widths) -> Bool {
+  held.size == stored.rows.size and every officer, row in stored.rows {
+    every index in 1..row.spells.size {
+      saving(held[officer], row, index, stored.rotations, widths) > 0
+    }
+  }
+}
 
 // The bits that the row saves by the change to this spell. It's compared with the same row staying
 // on the earlier spell's source, with both of them listing their exceptions.
