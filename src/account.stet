@@ -9,6 +9,10 @@ import ./savings
 
 // Describes the whole roster, and its first `max_rotations` rotations.
 pub fn summary(stored: Plan, file_size: Size, max_rotations: Size) -> Text {
+  proved require stored.is_whole() and stored.labels.is_countable()
+
+  claim never panics
+
   labels = stored.labels
   var text = "{counted(labels.officers.size, "officer")} over {counted(labels.days.size, "day")}"
   if not labels.days.is_empty() { text.add(", {span(labels, 0, labels.days.size)}") }
@@ -18,19 +22,56 @@ pub fn summary(stored: Plan, file_size: Size, max_rotations: Size) -> Text {
 
   bits_each = F64(8 * file_size) / F64(duties)
   text.add(", or {bits_each.to_fixed(2)} bits for each officer's day\n")
+  proof counts_fit(stored)
+  proof sum_bounds(stored.rows, row => row.spells.size - 1, 0, labels.days.size)
+  proof sum_bounds(stored.rows, row => row.swaps.size, 0, labels.days.size)
   changes = stored.rows.sum(row => row.spells.size - 1)
   swaps = stored.rows.sum(row => row.swaps.size)
   text.add("{counted(changes, "change")} of rotation, and {counted(swaps, "swap")}\n")
   text + "\n" + rotation_table(stored, duties, max_rotations) + exception_table(stored)
 }
 
+// A row has no more spells or swaps than it has days.
+proof fn counts_fit(stored: Plan) {
+  require stored.is_in_order()
+
+  claim every row in stored.rows {
+    row.spells.size <= stored.labels.days.size and row.swaps.size <= stored.labels.days.size
+  }
+
+  prove every row in stored.rows { row.spells.size <= stored.labels.days.size } by {
+    prove every index in 0..row.spells.size { index < row.spells[index].end }
+  }
+
+  prove every row in stored.rows { row.swaps.size <= stored.labels.days.size } by {
+    prove every index in 0..row.swaps.size { index <= row.swaps[index].day }
+  }
+}
+
 // How much a rotation is followed. An officer who comes back to it counts once.
 type Use { officers: Int = 0, days: Int = 0, last_officer: Size? = none }
 
+spec fn are_within(uses: [Use], listed: Use, duties: Int) -> Bool {
+  (every use in uses { 0 <= use.officers <= use.days <= duties })
+    and 0 <= listed.officers <= listed.days <= duties
+    and uses.sum(use => use.days) <= duties
+}
+
 fn rotation_table(stored: Plan, duties: Int, max_rotations: Size) -> Text {
+  proved require stored.is_whole() and stored.labels.is_countable()
+
+  claim never panics
+
   var uses = List.filled(stored.rotations.size, Use {}), listed = Use {}
+  spec days_each = stored.labels.days.size
   for officer, row in stored.rows {
-    for spell in row.spells {
+    invariant are_within(uses, listed, officer * days_each)
+
+    prove (officer + 1) * days_each <= stored.rows.size * days_each
+    proof plan.spells_are_apart(row.spells)
+    for done, spell in row.spells {
+      invariant are_within(uses, listed, officer * days_each + plan.days_in(row.spells[..done]))
+
       edit use = if spell.source is :rotation(track) { uses[track.rotation] } else { listed }
       use.officers += Int(use.last_officer != officer)
       use.days += spell.end - spell.start
@@ -70,10 +111,29 @@ fn rotation_table(stored: Plan, duties: Int, max_rotations: Size) -> Text {
 
 type Tally { runs: Int = 0, days_in_runs: Int = 0, singles: Int = 0 }
 
+spec fn Tally.is_within(self, duties: Int) -> Bool {
+  0 <= @runs <= @days_in_runs and 0 <= @singles and @days_in_runs + @singles <= duties
+}
+
 fn exception_table(stored: Plan) -> Text {
+  proved require stored.is_whole() and stored.labels.is_countable()
+
+  claim never panics
+
   var tallies = Map<Code, Tally>()
-  for row in stored.rows {
-    for exception in row.exceptions {
+  spec days_each = stored.labels.days.size
+  for officer, row in stored.rows {
+    invariant every code, tally in tallies {
+      code < stored.labels.codes.size and tally.is_within(officer * days_each)
+    }
+
+    prove (officer + 1) * days_each <= stored.rows.size * days_each
+    for done, exception in row.exceptions {
+      invariant every code, tally in tallies {
+        code < stored.labels.codes.size
+          and tally.is_within(officer * days_each + (row.exceptions[..done].last()?.end else 0))
+      }
+
       edit tally = tallies.get_or_insert(exception.code, Tally {})
       days = exception.end - exception.start
       if days == 1 {
@@ -100,6 +160,8 @@ fn exception_table(stored: Plan) -> Text {
 pub fn officers(contents: Contents) -> Text {
   proved require contents.plan.is_whole()
 
+  claim never panics
+
   held = contents.plan.restore().rows
   var text = ""
   for officer, row in contents.plan.rows {
@@ -114,6 +176,8 @@ pub fn officers(contents: Contents) -> Text {
 pub fn diary(contents: Contents, name: Str) -> Text? {
   proved require contents.plan.is_whole()
 
+  claim never panics
+
   stored = contents.plan
   held = stored.restore().rows
   var sections = List<Text>()
@@ -121,6 +185,8 @@ pub fn diary(contents: Contents, name: Str) -> Text? {
     if stored.labels.officers[officer] != name { continue }
     var entries = spell_entries(contents, row, held[officer]) + swap_entries(stored, officer, held)
     for exception in row.exceptions {
+      invariant every entry in entries { entry.start < entry.end <= stored.labels.days.size }
+
       days = counted(exception.end - exception.start, "day")
       what = "{code_text(stored.labels, exception.code)} for {days}"
       entries.push(Entry { start: exception.start, end: exception.end, what })
@@ -136,6 +202,14 @@ pub fn diary(contents: Contents, name: Str) -> Text? {
 type Entry { start: Size, end: Size, what: Text }
 
 fn spell_entries(contents: Contents, row: Row, held: [Code]) -> List<Entry> {
+  proved require plan.spells_cover(row.spells, held.size)
+    and held.size == contents.plan.labels.days.size
+  proved require row.has_its_sources(contents.plan.rotations)
+
+  claim never panics
+  claim every entry in result { entry.start < entry.end <= held.size }
+
+  proof plan.spells_are_apart(row.spells)
   saved = savings.of_changes(held, row, contents.plan.rotations, contents.widths)
   List.filled_by(row.spells.size, index => {
     spell = row.spells[index]
@@ -150,6 +224,10 @@ fn spell_entries(contents: Contents, row: Row, held: [Code]) -> List<Entry> {
 
 // A swap is stored only in the earlier of its two rows.
 fn swap_entries(stored: Plan, officer: Size, held: [List<Code>]) -> List<Entry> {
+  proved require stored.is_whole()
+
+  claim every entry in result { entry.start < entry.end <= stored.labels.days.size }
+
   var entries = List<Entry>()
   for first, row in stored.rows {
     for Swap { day, partner } in row.swaps {
@@ -165,6 +243,11 @@ fn swap_entries(stored: Plan, officer: Size, held: [List<Code>]) -> List<Entry> 
 }
 
 fn section(labels: Labels, officer: Size, entries: [Entry]) -> Text {
+  proved require officer < labels.officers.size
+  proved require every entry in entries { entry.start < entry.end <= labels.days.size }
+
+  claim never panics
+
   lines: List<List<Text>> =
     entries.map(entry => ["  " + span(labels, entry.start, entry.end), entry.what])
   printf.replace_control_chars(labels.officers[officer]) + "\n" + unicode.format_table(lines, [])

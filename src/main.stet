@@ -91,6 +91,8 @@ fn unpack(input: cli.FileOrDash, output: Path?) {
 }
 
 fn explain(input: cli.FileOrDash, options: Explain) {
+  claim never panics
+
   file = read(input)
   contents = decode(input, file)
   text = if options.officer is some(name) {

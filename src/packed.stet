@@ -26,7 +26,7 @@ import time
 import ./fields { Malformed }
 import ./plan { Cycle, Exception, Plan, Row, Source, Spell, Swap, Track }
 import ./prices { BlockWidth, CodeWidth, Width, Widths, kind_width, run_low_bits, shortest_run }
-import ./roster { Code, Labels }
+import ./roster { Code, Labels, max_duties }
 
 const magic = "ROTA"
 const version = 1

@@ -5,7 +5,7 @@ pub data Contents { plan: Plan, widths: Widths }
 
 pub fn decode(file: [u8]) -> Contents fails Unreadable {
   claim never panics
-  claim if succeeds { result.plan.is_whole() }
+  claim if succeeds { result.plan.is_whole() and result.plan.labels.is_countable() }
 
   if not file.starts_with(magic) { fail :not_packed }
   if file.size < header_size + checksum_size { fail :damaged }
@@ -16,7 +16,7 @@ pub fn decode(file: [u8]) -> Contents fails Unreadable {
 }
 
 fn read_contents(body: [u8]) -> Contents {
-  claim if succeeds { result.plan.is_whole() }
+  claim if succeeds { result.plan.is_whole() and result.plan.labels.is_countable() }
 
   var input = fields.Reader.new(body)
   labels = read_labels(edit input)
@@ -70,6 +70,7 @@ fn read_labels(edit input: fields.Reader) -> Labels {
     input.texts()
   }
 
+  if i128(officers.size) * days.size > max_duties { fail Malformed {} }
   Labels { title, days, officers, codes, has_byte_order_mark, has_crlf }
 }
 

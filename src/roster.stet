@@ -15,6 +15,12 @@ pub data Labels {
   has_crlf: Bool = false,
 }
 
+// No list has this many items, so no larger roster was ever read or packed.
+pub const max_duties = 1 << 48
+
+// There are few enough codes, over all the officers and days, that no count of them overflows.
+pub spec fn Labels.is_countable(self) -> Bool { @officers.size * @days.size <= max_duties }
+
 // `rows` has a row for each officer, with a code for each day.
 pub data Roster { labels: Labels, rows: List<List<Code>> }
 
