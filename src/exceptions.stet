@@ -5,6 +5,7 @@
 import ./plan { Exception, is_excepted }
 import ./prices { Widths, shortest_run }
 import ./roster { Code }
+import ./rules { bits_from }
 
 // Returns the first day of the streak that `day` is in.
 pub fn streak_start(held: [Code], day: Size) -> Size {
@@ -43,6 +44,10 @@ pub fn list(held: [Code], expected: [Code], widths: Widths) -> List<Exception> {
   // They're in order and never overlap, as the file's writer and reader need.
   claim plan.exceptions_are_in_order(result, held.size)
 
+  // They cost just what a change of rotation is compared with.
+  claim result.sum(exception => rules.exception_bits(exception, widths))
+    == bits_from(0, held, expected, widths)
+
   var found = List<Exception>(), day: Size = 0
   spec var settled = 0
   while day < held.size {
@@ -51,6 +56,9 @@ pub fn list(held: [Code], expected: [Code], widths: Widths) -> List<Exception> {
     // A streak that has an exception is settled whole, so the next run can't reach back into it.
     invariant settled <= day and plan.exceptions_are_in_order(found, settled)
     invariant settled == 0 or settled == held.size or held[settled - 1] != held[settled]
+    invariant every done in settled..day { held[done] == expected[done] }
+    invariant found.sum(exception => rules.exception_bits(exception, widths))
+      == bits_from(0, held, expected, widths) - bits_from(settled, held, expected, widths)
 
     // Every day before `day` is settled.
     invariant every done in 0..day { held[done] == expected[done] or is_excepted(found, done) }
@@ -64,6 +72,12 @@ pub fn list(held: [Code], expected: [Code], widths: Widths) -> List<Exception> {
     start = streak_start(held, day)
     end = streak_end(held, day)
     as_singles = expected[day..end].count(other => other != code) * widths.single_bits()
+    proof rules.expected_days_are_free(settled, start, held, expected, widths)
+    proof rules.streak_ends_by(held, start, end)
+    prove rules.misses(held, expected, start, day) == 0
+    prove rules.misses(held, expected, day, end) == expected[day..end].count(other => other != code)
+    prove rules.misses(held, expected, start, end) == rules.misses(held, expected, day, end)
+    spec before = found.sum(exception => rules.exception_bits(exception, widths))
     if end - start >= shortest_run and widths.run_bits(end - start) <= as_singles {
       found.push(Exception { start, end, code })
     } else {
@@ -73,6 +87,8 @@ pub fn list(held: [Code], expected: [Code], widths: Widths) -> List<Exception> {
         }
 
         invariant plan.exceptions_are_in_order(found, single)
+        invariant found.sum(exception => rules.exception_bits(exception, widths))
+          == before + rules.misses(held, expected, day, single) * widths.single_bits()
 
         if expected[single] != code {
           found.push(Exception { start: single, end: single + 1, code })
@@ -84,5 +100,6 @@ pub fn list(held: [Code], expected: [Code], widths: Widths) -> List<Exception> {
     spec settled = end
   }
 
+  proof rules.expected_days_are_free(settled, held.size, held, expected, widths)
   found
 }

@@ -3,6 +3,7 @@
 // These are exact, and an event's price doesn't depend on the events around it. That's what lets
 // dynamic programming find the cheapest way to store a row.
 import ./plan { Cycle, Exception, Row }
+import ./rules
 
 pub const max_block_width = 10
 pub type BlockWidth = Int where 0 <= it <= max_block_width
@@ -57,6 +58,9 @@ pub fn Widths.single_bits(self) -> Int { @event_bits() + @code }
 pub fn Widths.run_bits(self, length: Size) -> Int {
   require length >= shortest_run
 
+  claim result == rules.event_bits(self) + @code + rules.length_bits(length)
+
+  proof rules.counts_digits((length - 2) / 4 + 1)
   @single_bits() + number_bits(length - shortest_run, run_low_bits)
 }
 

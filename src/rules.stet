@@ -1,6 +1,6 @@
 // The specification's three rules, as claims state them. None of this is built, and it shares no
 // code with the packer or the audit.
-import ./plan { Cycle, Plan, Row, Source }
+import ./plan { Cycle, Exception, Plan, Row, Source }
 import ./prices { Widths }
 import ./roster { Code, Roster }
 
@@ -109,6 +109,11 @@ pub spec fn streak_bits(days: Int, missed: Int, widths: Widths) -> Int {
   if days < 2 { missed * single } else { min(missed * single, single + length_bits(days)) }
 }
 
+pub spec fn exception_bits(exception: Exception, widths: Widths) -> Int {
+  days = exception.end - exception.start
+  event_bits(widths) + widths.code + if days < 2 { 0 } else { length_bits(days) }
+}
+
 // A 1 bit, the day within its block, and 2 bits for the kind.
 pub spec fn event_bits(widths: Widths) -> Int { 1 + widths.block + 2 }
 
@@ -168,4 +173,24 @@ pub proof fn streak_ends_by(held: [Code], start: Int, end: Int) {
   }
 
   if start + 1 < end { streak_ends_by(held, start + 1, end) }
+}
+
+pub proof fn expected_days_are_free(
+  from: Int,
+  to: Int,
+  held: [Code],
+  expected: [Code],
+  widths: Widths,
+) {
+  require 0 <= from <= to <= held.size, is_between_streaks(held, to)
+  require every day in from..to { held.get(day) == expected.get(day) }
+  decreases to - from
+
+  claim bits_from(from, held, expected, widths) == bits_from(to, held, expected, widths)
+
+  if from < to {
+    streak_ends_by(held, from, to)
+    prove misses(held, expected, from, end_of_streak(held, from)) == 0
+    expected_days_are_free(end_of_streak(held, from), to, held, expected, widths)
+  }
 }
