@@ -21,6 +21,12 @@ claim before io.save(_, bytes, _) {
   }
 }
 
+// A file is only written by a call that saves it whole, and only after `read` has been shown its
+// path, which refuses the input's own file.
+claim never uses files except [files.read, io.save, io.save_or_print]
+claim before io.save(path, _, _) { read(output: some(path)) returned _ }
+claim before io.save_or_print(path, _) { read(output: path) returned _ }
+
 // Packs years of duty rosters into rotations, offsets and exceptions.
 data Options { command: Command }
 

@@ -61,6 +61,13 @@ test "whatever fails, the packed file is the old one or the new one" with scenar
   })
 }
 
+test "whatever fails, the unpacked roster is the old one or the new one" with scenarios {
+  with_tool(() => {
+    expect run_command("pack - a.rota", input: "name,Mon\nAnn,N\n").exit_code == 0
+    check_all_or_nothing("unpack a.rota -o in.csv")
+  })
+}
+
 test "pack and explain give an account of the patterns" with scenarios {
   with_tool(() => {
     write_file("weekly.csv", "name{",day".repeat(70)}\nAnn{",D,D,D,D,D,R,R".repeat(10)}\n")

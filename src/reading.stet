@@ -7,6 +7,11 @@ pub fn decode(file: [u8]) -> Contents fails Unreadable {
   claim never panics
   claim if succeeds { result.plan.is_whole() and result.plan.labels.is_countable() }
 
+  // Only a file with a right checksum is read.
+  claim if succeeds {
+    file.size >= 4 and file.le32(file.size - 4) == crc.crc32(0, file[..file.size - 4])
+  }
+
   if not file.starts_with(magic) { fail :not_packed }
   if file.size < header_size + checksum_size { fail :damaged }
   if file[header_size - 1] != version { fail :other_version }

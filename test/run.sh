@@ -17,3 +17,28 @@ code=0
 "$PROGRAM" pack - roster.csv < roster.csv 2> message || code=$?
 test "$code" = 2
 cmp roster.csv before.csv
+
+# Nor is it replaced under another name, by either command.
+refused() {
+  code=0
+  "$PROGRAM" "$@" 2> message || code=$?
+  test "$code" = 2
+  grep -q 'the output would replace the input' message
+}
+
+cp roster.rota before.rota
+for kind in csv rota; do
+  ln -s "roster.$kind" "soft.$kind"
+  ln "roster.$kind" "hard.$kind"
+done
+
+for link in soft hard; do
+  refused pack roster.csv "$link.csv"
+  refused pack "$link.csv" roster.csv
+  refused unpack roster.rota -o "$link.rota"
+  refused unpack "$link.rota" -o roster.rota
+done
+
+refused unpack - -o roster.rota < roster.rota
+cmp roster.csv before.csv
+cmp roster.rota before.rota
