@@ -2,6 +2,7 @@ import random
 import ./cycles
 import ./helpers { FewCodes, cycles_of, labels_for, on_rotation, roster_of }
 import ./invent
+import ./savings
 
 fn unpacked(file: [u8]) -> Plan { packed.decode(file).plan }
 
@@ -52,8 +53,7 @@ test "an invented force's rotations are found, and its file is small" {
 
 // Rows hop between short cycles every few weeks, under heavy noise, so many changes are close
 // calls.
-test "a restless roster passes the audit" {
-  var rng = random.new(each(0..40))
+fn restless(edit rng: random.Rng) -> Roster {
   shared: List<Cycle> =
     List.filled_by(3, _ => List.filled_by(rng.between(1, 9), _ => u32(rng.below(4))))
   days = rng.between(20, 250)
@@ -70,6 +70,31 @@ test "a restless roster passes the audit" {
     rows.push(row)
   }
 
-  given = Roster { labels: labels_for(5, days), rows }
+  Roster { labels: labels_for(5, days), rows }
+}
+
+test "a restless roster passes the audit" {
+  var rng = random.new(each(0..40))
+  given = restless(edit rng)
   expect unpacked(pack(given)).restore() == given
+}
+
+test "with exchanges of lines as well, each change saves its bits twice over" (seed: Int) {
+  var rng = random.new(seed)
+  var given = restless(edit rng)
+  days = given.labels.days.size
+  for _ in 0..rng.below(8) {
+    (first, second, start) = (rng.below(5), rng.below(5), rng.below(days))
+    for day in start..min(start + rng.between(1, 14), days) {
+      (given.rows[first][day], given.rows[second][day]) =
+        (given.rows[second][day], given.rows[first][day])
+    }
+  }
+
+  Contents { plan: found, widths } = packed.decode(pack(given))
+  for officer, row in found.rows {
+    for before, saving in savings.of_changes(given.rows[officer], row, found.rotations, widths) {
+      expect saving >= savings.changes_paid_for(row.spells, before + 1) * widths.change_bits()
+    }
+  }
 }

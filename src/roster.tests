@@ -32,6 +32,30 @@ test "any text survives in any cell" (title: Text, day: Text, officer: Text, cod
   expect from_csv(to_csv(given)) == given
 }
 
+// Codes that are alike, on both sides of the table of one-letter codes.
+const awkward: List<Text> = ["E", "e", "E ", "EE", "", " ", "é", ",", "\"", "\r", "\n", "\r\n", "0"]
+
+type Cell = u8 where it < 13
+type Columns = u8 where 1 <= it <= 5
+
+// The audit starts from what was read, so it can't see a code that was read as another.
+test "every cell of a larger roster is read as its own text" (cells: List<Cell>, columns: Columns) {
+  grid = List.filled_by(1 + cells.size / columns, line => {
+    List.filled_by(columns, at => awkward[cells.get(line * columns + at) else 0])
+  })
+
+  quoted = grid.map(line => line.map(cell => "\"{cell.replace("\"", "\"\"")}\"").join(","))
+  found = from_csv(quoted.join(each("\n", "\r\n")))
+  expect [found.labels.title] + found.labels.days == grid[0]
+  expect found.rows.size == grid.size - 1
+  for officer, row in found.rows {
+    expect [found.labels.officers[officer]] + row.map(code => found.labels.codes[code])
+      == grid[officer + 1]
+  }
+
+  expect from_csv(to_csv(found)) == found
+}
+
 test "what isn't a roster is refused" {
   expect from_csv("") fails :empty
   expect from_csv([0xff]) fails :not_utf8
