@@ -29,7 +29,7 @@ pub fn streak_end(held: [Code], day: Size) -> Size {
   end
 }
 
-spec fn is_true_of(exception: Exception, held: [Code]) -> Bool {
+pub spec fn is_true_of(exception: Exception, held: [Code]) -> Bool {
   exception.end <= held.size
     and every day in exception.start..exception.end { held[day] == exception.code }
 }

@@ -1,4 +1,6 @@
 // Turns a roster into a packed file.
+part proofs/packer
+
 import parallel
 import ./audit
 import ./exceptions
@@ -35,15 +37,21 @@ pub fn pack(given: Roster, max_cycle: Int = default_max_cycle) -> List<u8> {
   file
 }
 
+spec fn is_faithful(given: Roster, stored: Plan) -> Bool {
+  stored.is_in_order()
+    and stored.describes(given)
+    and rules.has_only_real_swaps(given.rows, stored)
+    and rules.has_every_swap(given.rows, stored)
+    and plan.swaps_are_apart(stored.rows)
+}
+
 // The rows are divided twice. The first draft, at typical prices, shows who should vote on each
 // rotation and how wide the file's fields should be. The second is at the file's real prices.
 fn analyze(given: Roster, max_cycle: Int) -> Contents {
   proved require given.is_rectangular()
 
   // Whatever the search finds, its spells, swaps and exceptions together give back every code.
-  claim result.plan.describes(given)
-  claim result.plan.is_in_order() and plan.swaps_are_apart(result.plan.rows)
-  claim rules.has_only_real_swaps(given.rows, result.plan)
+  claim is_faithful(given, result.plan)
 
   typical = Widths { block: 5, code: prices.code_width(given.labels.codes.size), source: 7 }
   proposed = rotations.discover(given.rows, max_cycle, typical)
@@ -79,51 +87,24 @@ fn add_departures(given: Roster, cycles: [Cycle], widths: Widths, edit rows: [Ro
   proved require given.is_rectangular() and rows.size == given.rows.size
   proved require every row in rows { row.is_divided(given.labels.days.size) }
 
-  claim Plan { labels: given.labels, rotations: copy cycles, rows: copy rows }.describes(given)
-  claim every officer, row in rows { row.is_in_order(officer, rows.size, given.labels.days.size) }
-  claim plan.swaps_are_apart(rows)
-  claim rules.has_only_real_swaps(given.rows, Plan {
-    labels: given.labels,
-    rotations: copy cycles,
-    rows: copy rows,
-  })
+  claim is_faithful(given, Plan { labels: given.labels, rotations: copy cycles, rows: copy rows })
 
   var expected = parallel.map(rows, row => row.expected(cycles))
   spec by_spells = expected
   swaps.record(given.rows, expected, given.labels.days.size, edit rows)
   plan.apply_swaps(rows, edit expected)
   spec swapped = rows
-  prove every officer, row in swapped {
-    every day in 0..given.labels.days.size {
-      row.expected_on(cycles, day) == by_spells[officer][day]
-    }
-  }
-
   rows.parallel_each((officer, edit row) => {
     row.exceptions = exceptions.list(given.rows[officer], expected[officer], widths)
   })
 
-  prove every officer, row in rows {
-    row == Row { ..swapped[officer], exceptions: row.exceptions }
-  }
-
-  prove every officer, row in rows {
-    every day in 0..given.labels.days.size {
-      row.expected_on(cycles, day) == by_spells[officer][day]
-    }
-  }
-
-  prove every officer in 0..rows.size {
-    every day in 0..given.labels.days.size {
-      plan.is_in_a_swap(rows, officer, day) == plan.is_in_a_swap(swapped, officer, day)
-    }
-  }
-
-  prove every officer, row in rows {
-    every day, code in given.rows[officer] {
-      plan.is_excepted(row.exceptions, day) or code == expected[officer][day]
-    }
-  }
+  // A rule at a time, which keeps the search short.
+  spec stored = Plan { labels: given.labels, rotations: copy cycles, rows: copy rows }
+  prove is_laid_over(given, stored, swapped, by_spells)
+  prove stored.is_in_order() and plan.swaps_are_apart(stored.rows)
+  prove rules.has_only_real_swaps(given.rows, stored)
+  proof misses_no_swap(given, stored, swapped, by_spells)
+  proof gives_every_code(given, stored, swapped, by_spells, expected)
 }
 
 fn count_events(held: [List<Code>], rows: [Row], cycles: [Cycle], widths: Widths) -> Int {

@@ -111,7 +111,7 @@ spec fn has_room_for_swaps(rows: [Row], codes: [List<Code>]) -> Bool {
 }
 
 // The swaps of the rows before `next_row` have been made, and so have its first `done`.
-spec fn are_swapped(
+pub spec fn are_swapped(
   rows: [Row],
   next_row: Int,
   done: Int,

@@ -33,6 +33,20 @@ pub spec fn is_real_swap(
     and held[first][day] != held[second][day]
 }
 
+// Of any two officers who could be paired on a day, at least one is in a swap. The audit doesn't
+// ask for this, since a file with a swap missed would still keep the rules.
+pub spec fn has_every_swap(held: [List<Code>], stored: Plan) -> Bool {
+  every day in 0..stored.labels.days.size {
+    every first in 0..held.size {
+      every second in 0..held.size {
+        if is_real_swap(first, second, day, held, stored) {
+          plan.is_in_a_swap(stored.rows, first, day) or plan.is_in_a_swap(stored.rows, second, day)
+        }
+      }
+    }
+  }
+}
+
 pub spec fn has_only_worthwhile_changes(held: [List<Code>], stored: Plan, widths: Widths) -> Bool {
   held.size == stored.rows.size and every officer, row in stored.rows {
     every index in 1..row.spells.size {

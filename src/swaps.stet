@@ -21,7 +21,7 @@ spec fn are_apart(pairs: [Pair]) -> Bool {
 }
 
 // The two officers hold each other's expected shifts on this day, and those aren't the same shift.
-spec fn is_real(
+pub spec fn is_real(
   first: Int,
   second: Int,
   day: Int,
@@ -41,7 +41,12 @@ spec fn has_day(officer: Int, day: Int, held: [List<Code>], expected: [List<Code
     and 0 <= day < min(held[officer].size, expected[officer].size)
 }
 
-spec fn has_every_swap(rows: [Row], day: Int, held: [List<Code>], expected: [List<Code>]) -> Bool {
+pub spec fn has_every_swap(
+  rows: [Row],
+  day: Int,
+  held: [List<Code>],
+  expected: [List<Code>],
+) -> Bool {
   every first in 0..held.size {
     every second in 0..held.size {
       if is_real(first, second, day, held, expected) {

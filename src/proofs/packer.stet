@@ -1,0 +1,57 @@
+// Why swaps and then exceptions, laid over the spells, make a faithful plan.
+part of packer
+
+// `by_spells` has the codes that the plan's spells give, and `swapped` has the plan's swaps.
+spec fn is_laid_over(given: Roster, stored: Plan, swapped: [Row], by_spells: [List<Code>]) -> Bool {
+  given.is_rectangular()
+    and stored.labels == given.labels
+    and stored.rows.size == given.rows.size
+    and swapped.size == given.rows.size
+    and by_spells.size == given.rows.size
+    and every officer, row in stored.rows {
+      row.swaps == swapped[officer].swaps
+        and by_spells[officer].size == given.labels.days.size
+        and every day, code in by_spells[officer] { code == row.expected_on(stored.rotations, day) }
+    }
+}
+
+proof fn misses_no_swap(given: Roster, stored: Plan, swapped: [Row], by_spells: [List<Code>]) {
+  require is_laid_over(given, stored, swapped, by_spells)
+  require every day in 0..given.labels.days.size {
+    swaps.has_every_swap(swapped, day, given.rows, by_spells)
+  }
+
+  claim rules.has_every_swap(given.rows, stored)
+
+  prove every day in 0..given.labels.days.size {
+    every first in 0..given.rows.size {
+      every second in 0..given.rows.size {
+        if rules.is_real_swap(first, second, day, given.rows, stored) {
+          swaps.is_real(first, second, day, given.rows, by_spells)
+        }
+      }
+    }
+  }
+}
+
+// `after_swaps` has the codes that the exceptions were listed against.
+proof fn gives_every_code(
+  given: Roster,
+  stored: Plan,
+  swapped: [Row],
+  by_spells: [List<Code>],
+  after_swaps: [List<Code>],
+) {
+  require is_laid_over(given, stored, swapped, by_spells), stored.is_in_order()
+  require after_swaps.size == given.rows.size,
+    every row in after_swaps { row.size == given.labels.days.size }
+  require plan.are_swapped(swapped, swapped.size, 0, by_spells, after_swaps)
+  require every officer, row in stored.rows {
+    (every exception in row.exceptions { exceptions.is_true_of(exception, given.rows[officer]) })
+      and every day, code in given.rows[officer] {
+        plan.is_excepted(row.exceptions, day) or code == after_swaps[officer][day]
+      }
+  }
+
+  claim stored.describes(given)
+}
