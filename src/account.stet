@@ -127,7 +127,6 @@ fn exception_table(stored: Plan) -> Text {
       code < stored.labels.codes.size and tally.is_within(officer * days_each)
     }
 
-    prove (officer + 1) * days_each <= stored.rows.size * days_each
     for done, exception in row.exceptions {
       invariant every code, tally in tallies {
         code < stored.labels.codes.size

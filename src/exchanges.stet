@@ -106,11 +106,7 @@ fn without(spells: [Spell], visit: Visit) -> List<Spell> {
   claim if plan.spells_are_in_order(spells) { plan.spells_cover(result, plan.days_in(spells)) }
 
   var joined = List<Spell>()
-  for done, spell in spells {
-    invariant if plan.spells_are_in_order(spells) {
-      plan.spells_cover(joined, plan.days_in(spells[..done]))
-    }
-
+  for spell in spells {
     next = if spell == visit.spell {
       Spell { ..spell, source: :rotation(visit.home) }
     } else {

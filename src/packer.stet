@@ -101,7 +101,6 @@ fn add_departures(given: Roster, cycles: [Cycle], widths: Widths, edit rows: [Ro
   // A rule at a time, which keeps the search short.
   spec stored = Plan { labels: given.labels, rotations: copy cycles, rows: copy rows }
   prove is_laid_over(given, stored, swapped, by_spells)
-  prove stored.is_in_order() and plan.swaps_are_apart(stored.rows)
   prove rules.has_only_real_swaps(given.rows, stored)
   proof misses_no_swap(given, stored, swapped, by_spells)
   proof gives_every_code(given, stored, swapped, by_spells, expected)

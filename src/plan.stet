@@ -39,7 +39,6 @@ pub fn repeat(cycle: Cycle, first: Size, edit out: [Code]) {
   var position = first % cycle.size, done = 0
   while done < out.size {
     invariant done == out.size or position == (first + done) % cycle.size
-    invariant every at in 0..done { out[at] == cycle[(first + at) % cycle.size] }
 
     count = min(cycle.size - position, out.size - done)
     out[done..done + count].copy_from(cycle[position..position + count])
@@ -159,19 +158,9 @@ pub fn apply_swaps(rows: [Row], edit codes: [List<Code>]) {
   claim if swaps_are_apart(rows) { are_swapped(rows, rows.size, 0, old codes, codes) }
 
   for officer, row in rows {
-    invariant every limit: Size {
-      if are_below(old codes, limit) { are_below(codes, limit) }
-    }
-
-    invariant every other, days in codes { days.size == (old codes)[other].size }
     invariant if swaps_are_apart(rows) { are_swapped(rows, officer, 0, old codes, codes) }
 
     for done, Swap { day, partner } in row.swaps {
-      invariant every limit: Size {
-        if are_below(old codes, limit) { are_below(codes, limit) }
-      }
-
-      invariant every other, days in codes { days.size == (old codes)[other].size }
       invariant if swaps_are_apart(rows) { are_swapped(rows, officer, done, old codes, codes) }
 
       (codes[officer][day], codes[partner][day]) = (codes[partner][day], codes[officer][day])
@@ -194,14 +183,7 @@ pub fn apply_exceptions(exceptions: [Exception], edit codes: [Code]) {
   claim never panics
   claim are_applied(exceptions, old codes, codes)
 
-  for done, exception in exceptions {
-    invariant every day, code in codes { is_excepted(exceptions, day) or code == (old codes)[day] }
-    invariant every earlier in exceptions[..done] {
-      every day in earlier.start..earlier.end { codes[day] == earlier.code }
-    }
-
-    codes[exception.start..exception.end].fill(exception.code)
-  }
+  for exception in exceptions { codes[exception.start..exception.end].fill(exception.code) }
 }
 
 // Spells come first, then swaps, and exceptions have the last word.

@@ -45,10 +45,6 @@ fn read_contents(body: [u8]) -> Contents {
   var rows = List<Row>()
   for officer in 0..labels.officers.size {
     invariant rows.size == officer
-    invariant reader.days == labels.days.size
-      and reader.officers == labels.officers.size
-      and reader.codes == labels.codes.size
-    invariant every source in reader.sources { plan.is_known(source, rotations) }
     invariant every earlier, row in rows {
       row.is_in_order(earlier, labels.officers.size, labels.days.size)
         and row.has_its_sources(rotations)
@@ -106,11 +102,6 @@ fn RowReader.rotations(edit self) -> List<Cycle> {
     var cycle = List<Code>()
     for offset in 0..@input.number(prices.cycle_low_bits) + 1 {
       invariant cycle.size == offset
-      invariant every source in @sources {
-        (old @sources).has(source)
-          or plan.is_known(source, rotations)
-          or (source is :rotation(track) and track.rotation == rotation and track.offset < offset)
-      }
 
       cycle.push(@code())
       @sources.push(:rotation(Track { rotation, offset }))
@@ -136,13 +127,11 @@ fn RowReader.row(edit self, officer: Size) -> Row {
     invariant row.is_in_order(officer, @officers, @days)
       and row.has_codes_below(@codes)
       and row.listed.is_empty()
-    invariant every spell in row.spells { @sources.has(spell.source) }
 
     while @input.flag() {
       invariant row.is_in_order(officer, @officers, @days)
         and row.has_codes_below(@codes)
         and row.listed.is_empty()
-      invariant every spell in row.spells { @sources.has(spell.source) }
 
       day = block_start + @input.fixed(@widths.block)
       if day >= @days { fail Malformed {} }

@@ -147,10 +147,7 @@ pub spec fn binary_digits(number: Int) -> Int {
 pub proof fn counts_digits(number: Size) {
   claim number.bit_width() == binary_digits(number)
 
-  if number > 0 {
-    counts_digits(number / 2)
-    prove number.bit_width() == 1 + (number / 2).bit_width()
-  }
+  if number > 0 { counts_digits(number / 2) }
 }
 
 // Two versions of a row cost the same over whole streaks on which they expect the same codes.
@@ -171,8 +168,6 @@ pub proof fn same_codes_cost_the_same(
 
   if from < to {
     end = end_of_streak(held, from)
-    streak_ends_by(held, from, to)
-    prove misses(held, one, from, end) == misses(held, other, from, end)
     same_codes_cost_the_same(end, to, held, one, other, widths)
   }
 }
@@ -203,8 +198,6 @@ pub proof fn expected_days_are_free(
   claim bits_from(from, held, expected, widths) == bits_from(to, held, expected, widths)
 
   if from < to {
-    streak_ends_by(held, from, to)
-    prove misses(held, expected, from, end_of_streak(held, from)) == 0
     expected_days_are_free(end_of_streak(held, from), to, held, expected, widths)
   }
 }

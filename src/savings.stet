@@ -113,7 +113,6 @@ fn exception_bits(held: [Code], expected: [Code], from: Size, to: Size, widths: 
     while end < to and held[end] == held[start] {
       invariant start <= end <= to and 0 <= misses <= end - start
       invariant misses == rules.misses(held, expected, start, end)
-      invariant every day in start..end { held[day] == held[start] }
 
       misses += Int(expected[end] != held[end])
       end += 1

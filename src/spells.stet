@@ -88,8 +88,6 @@ pub simd fn divide(held: [Code], rotations: [Cycle], tracks: [Track], widths: Wi
   single_bits = widths.single_bits()
   change = change_cost(widths)
   for day, code in held {
-    invariant leaders.size == day + 1
-
     if day % days_per_mask == 0 {
       for index, edit group in groups {
         group.misses = misses[day / days_per_mask * groups.size + index]

@@ -79,14 +79,8 @@ pub fn record(held: [List<Code>], expected: [List<Code>], days: Size, edit rows:
     }
 
     invariant plan.swaps_are_apart(rows)
-    invariant every earlier in 0..day { has_every_swap(rows, earlier, held, expected) }
 
     for done, Pair { first, second } in pairs {
-      invariant every officer, row in rows {
-        plan.swaps_are_in_order(row.swaps, officer, rows.size, day + 1)
-      }
-
-      invariant plan.swaps_are_apart(rows)
       invariant every earlier in 0..day { has_every_swap(rows, earlier, held, expected) }
       invariant every pair in pairs[..done] {
         plan.is_in_a_swap(rows, pair.first, day) and plan.is_in_a_swap(rows, pair.second, day)
@@ -161,6 +155,8 @@ fn pairs_on(day: Size, held: [List<Code>], expected: [List<Code>]) -> List<Pair>
     invariant every pair in pairs { is_real(pair.first, pair.second, day, held, expected) }
     invariant are_sorted(unpaired) and are_apart(pairs)
     invariant every misfit in unpaired { not is_paired(pairs, misfit.officer) }
+
+    // No misfit is dropped, except by being paired.
     invariant every misfit in all { is_paired(pairs, misfit.officer) or unpaired.has(misfit) }
 
     // The last pass reaches every row, and so leaves no two who could be paired.
@@ -169,13 +165,11 @@ fn pairs_on(day: Size, held: [List<Code>], expected: [List<Code>]) -> List<Pair>
     var waiting = List<Misfit>()
     for done, misfit in unpaired {
       invariant every other in waiting { other.is_true(day, held, expected) }
-      invariant every pair in pairs { is_real(pair.first, pair.second, day, held, expected) }
       invariant are_sorted(waiting) and are_apart(pairs)
       invariant every other in waiting {
         every next in done..unpaired.size { other.precedes(unpaired[next]) }
       }
 
-      invariant every other in waiting { not is_paired(pairs, other.officer) }
       invariant every next in done..unpaired.size { not is_paired(pairs, unpaired[next].officer) }
       invariant every other in all {
         is_paired(pairs, other.officer) or waiting.has(other) or unpaired[done..].has(other)

@@ -22,16 +22,6 @@ proof fn misses_no_swap(given: Roster, stored: Plan, swapped: [Row], by_spells: 
   }
 
   claim rules.has_every_swap(given.rows, stored)
-
-  prove every day in 0..given.labels.days.size {
-    every first in 0..given.rows.size {
-      every second in 0..given.rows.size {
-        if rules.is_real_swap(first, second, day, given.rows, stored) {
-          swaps.is_real(first, second, day, given.rows, by_spells)
-        }
-      }
-    }
-  }
 }
 
 // `after_swaps` has the codes that the exceptions were listed against.
