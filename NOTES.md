@@ -24,8 +24,9 @@
 - A change of rotation has to save its own bits twice over, since exceptions can be paired at about
   half the price. So a few swapped days are swaps, but a long exchange of lines is a spell each.
 - If an exchange of lines is only worth a spell to one of the two, it's stored as swaps, even where
-  that takes a little more room. The spell stays if it's over four weeks long, if leave breaks half
-  of the exchange, or if another of the row's changes would stop paying without it.
+  that takes a little more room. The spell stays if it's over four weeks long, if the other officer
+  only covers part of it, if leave takes half of its days, or if another of the row's changes would
+  stop paying without it.
 - Any two officers who hold each other's expected shifts count as a swap, even by coincidence. If
   several could be partners, near rows are paired first. Nobody is in two swaps on one day.
 - A run covers all the consecutive days that have its code. Leave that's broken by rest days is

@@ -37,10 +37,13 @@ pub fn rejoin(
     for visit in row_visits { is_visited[visit.spell.start..visit.spell.end].fill(true) }
   }
 
-  covers = find_covers(held, rows, rotations, is_visited)
+  // A code that's on no rotation is taken to be leave.
+  var shifts = Set<Code>()
+  for cycle in rotations { shifts.extend(cycle) }
+  covers = find_covers(held, rows, rotations, shifts, is_visited)
   rows.parallel_each((officer, edit row) => {
     for visit in visits[officer] {
-      if not is_covered(visit, held[officer], rotations, covers) { continue }
+      if not is_covered(visit, officer, held, rotations, shifts, covers) { continue }
       stayed = Row.of_spells(without(row.spells, visit), held[officer])
       if changes_pay(held[officer], stayed, rotations, widths) { row = stayed }
     }
@@ -60,15 +63,14 @@ fn visits_in(spells: [Spell]) -> List<Visit> {
   visits
 }
 
-// Returns the covers on each visited day. Leave is left out, since it's on no rotation.
+// Returns the covers on each visited day.
 fn find_covers(
   held: [List<Code>],
   rows: [Row],
   rotations: [Cycle],
+  shifts: Set<Code>,
   is_visited: [Bool],
 ) -> List<List<Cover>> {
-  var shifts = Set<Code>()
-  for cycle in rotations { shifts.extend(cycle) }
   expected = parallel.map(rows, row => row.expected(rotations))
   parallel.filled_by(is_visited.size, day => {
     var covers = List<Cover>()
@@ -82,23 +84,36 @@ fn find_covers(
   })
 }
 
-// Whether, on most of the days when the visitor is off their home track, one other officer could be
-// paired with them. It needn't be every day, since either may be on leave for some.
-fn is_covered(visit: Visit, held: [Code], rotations: [Cycle], covers: [List<Cover>]) -> Bool {
+// Whether one other officer could be paired with the visitor on each day that they're off their
+// home track. Either may be on leave for some of those, but not for half. Any looser match happens
+// by chance in a large force, and would turn good spells into exceptions.
+fn is_covered(
+  visit: Visit,
+  visitor: Size,
+  held: [List<Code>],
+  rotations: [Cycle],
+  shifts: Set<Code>,
+  covers: [List<Cover>],
+) -> Bool {
   Spell { start, end, .. } = visit.spell
-  var at_home = List.filled(end - start, u32(0)), days_away = 0, days_covered = Map<Size, Int>()
+  var at_home = List.filled(end - start, u32(0)), days_away = List<Size>()
+  var days_covered = Map<Size, List<Size>>()  // by officer
   visit.home.fill(rotations, start, edit at_home)
   for day in start..end {
-    if held[day] == at_home[day - start] { continue }
-    days_away += 1
+    if held[visitor][day] == at_home[day - start] { continue }
+    days_away.push(day)
     for other in covers[day] {
-      if other.held == at_home[day - start] and other.expected == held[day] {
-        days_covered.increment(other.officer)
+      if other.held == at_home[day - start] and other.expected == held[visitor][day] {
+        days_covered.get_or_insert(other.officer, []).push(day)
       }
     }
   }
 
-  days_covered.any((_, count) => 2 * count > days_away)
+  days_covered.any((other, days) => {
+    2 * days.size > days_away.size and days_away.all(day => {
+      days.has(day) or not shifts.has(held[visitor][day]) or not shifts.has(held[other][day])
+    })
+  })
 }
 
 // Returns the spells with the visit's days spent at home, and equal neighbors joined.

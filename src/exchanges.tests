@@ -61,9 +61,10 @@ test "a day's leave doesn't stop the rest of an exchange from being swaps" {
   expect rows[0].spells.size > 1 or rows[0].swaps.size == 7
 }
 
-test "a week on another line stays a spell if nobody covers it" {
+test "a week on another line stays a spell if nobody covers all of it" {
   var given = team(line("AABBCCDDDD", 4), 100, 7)
-  given.rows[0] = row_of(line("AABBCCDDDD", 0))
+  covered_to = each(100, 106)
+  given.rows[0][covered_to..].copy_from(row_of(line("AABBCCDDDD", 0))[covered_to..])
   expect packed_rows(given)[1].spells
     == [on_rotation(0, 100, 0, 4), on_rotation(100, 107, 0, 0), on_rotation(107, days, 0, 4)]
 }
