@@ -8,10 +8,13 @@
 - **What is a change of rotation compared with?** With the same row staying on its earlier rotation,
   and listing the days that differ as its own exceptions. The file's rotations and field widths are
   taken as given, and pairing comes afterward.
+- **Should half of an exchange of lines be a spell?** The spec wants swapped shifts paired, but also
+  a small file. Where only one officer's spell would pay, pairing wins, and may cost a few bytes.
 
 ## Rules that must always hold
 1. Every person's code on every day is restored exactly.
 2. A swap is recorded only when two people really hold each other's expected shifts on that day.
+   Nobody is in two swaps on one day.
 3. A row changes rotation only where doing so saves bits over listing exceptions.
 4. A damaged file is refused. It never unpacks to a wrong roster, and never crashes the command.
 5. An output file is saved whole or not at all, and never over the command's own input.
@@ -28,7 +31,7 @@
   only covers part of it, if leave takes half of its days, or if another of the row's changes would
   stop paying without it.
 - Any two officers who hold each other's expected shifts count as a swap, even by coincidence. If
-  several could be partners, near rows are paired first. Nobody is in two swaps on one day.
+  several could be partners, near rows are paired first.
 - A run covers all the consecutive days that have its code. Leave that's broken by rest days is
   several runs.
 - A rotation is only found if some officer follows it at least twice round. Rotations are numbered

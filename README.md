@@ -54,19 +54,48 @@ These are invented rosters, on four cores. `xz -9` takes the first to 1.39 MB.
 | 35,000 officers, 20 years | 524 MB | 11.8 MB | 33 s | 2.8 GB |
 
 ## What's proved, checked and tested
-**Checked on every `pack`.** Before a file is saved, it's read back and audited (src/audit.stet). It
-has to restore every code exactly, every swap has to be real, and every change of rotation has to
-save bits. It's proved that `pack` only saves a file that passed. That the audit always passes, and
-that it's right, is only tested.
+The claims are written in terms of src/meaning.stet, which says what a plan means for each day, and
+src/rules.stet, which states the rules. A *plan* is a roster as spells, swaps and exceptions. The
+proofs take the libraries' claims as given, and assume that memory and time don't run out.
 
-**Proved for every input:**
-- Given what the officers held and were expected to hold, a swap is only recorded between two who
-  hold each other's expected shifts, where those differ.
-- A row's exceptions never give a day the wrong code, and cover every day that wasn't as expected.
-- No bytes can crash the reading of a packed file, short of running out of memory. Rebuilding the
-  roster from what was read is only tested.
+**Proved of the plan that the packer makes,** whatever rotations the search finds:
+- Its spells, swaps and exceptions together give every officer's code on every day, and restoring
+  a plan gives just what it says.
+- A swap is only recorded between two officers who hold each other's expected shifts, where those
+  differ. Nobody is in two swaps on one day.
+- No swap is missed: of any two officers who could be paired on a day, at least one is in a swap.
+- A row's spells cover each day once. Its swaps and exceptions are in order, and its exceptions
+  never overlap, as the file's writer needs.
 
-**Only tested:** reading and writing CSV; that the real rotations are found and no swap is missed;
-that no division of a row is cheaper, against a search of them all; that the prices are the file's
-real sizes; that damage is refused, which rests on a CRC-32; that an output is saved whole or not at
-all, and never over the input; and the account.
+These proofs stop at the plan. They don't cover writing it as bits, or say that `pack` finishes.
+
+**Checked on every `pack`.** Before a file is saved, it's read back and audited (src/audit.stet). If
+it fails, `pack` panics and saves nothing. It's proved that no other packed file is saved, and that
+the audit passes a file exactly when:
+- it unpacks to the roster that was read, with every code and label,
+- every swap in it is real, and nobody is in two on one day, and
+- every change of rotation saves bits over staying and listing exceptions.
+
+So the trip through the file's bits, and the rule that a change saves bits, hold because they're
+checked. That the audit never fails is only tested. The audit works out a saving without the
+packer's prices or its exception lister. Both its count and the lister's are proved to match the
+prices in src/rules.stet. That those are the sizes of real files is only tested.
+
+**Proved of reading a packed file:**
+- No file can crash `unpack` or `explain`, with or without `--officer`, even one that's forged with
+  a right checksum. A small file can still stand for a roster that doesn't fit in memory, and a
+  forged one can be slow to explain.
+- A file is only accepted if its checksum is right, and all that's in it is in order and in range.
+  It isn't audited, since the roster isn't there to compare it with. So a forged file may unpack.
+
+**Proved of saving:** files are only written by the library's two calls that save a file whole, and
+only after the output's name has gone to the code that compares it with the input.
+
+**Only tested:**
+- Reading and writing CSV. The audit starts from the roster as it was read.
+- That the real rotations are found, and that dynamic programming finds the cheapest division of a
+  row, against a search of them all.
+- That a change saves its bits twice over, and that an exchange of lines is swaps or a spell each.
+- That damage changes the checksum, a CRC-32.
+- That an output is whole or untouched after a crash, and that one which is the input is refused.
+- What the account says.
