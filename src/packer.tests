@@ -98,3 +98,9 @@ test "with exchanges of lines as well, each change saves its bits twice over" (s
     }
   }
 }
+
+test "a day's leave doesn't become the rotation of someone who always has one code" {
+  found = unpacked(pack(roster_of(["D".repeat(100) + "F" + "D".repeat(264)])))
+  expect found.rotations == cycles_of(["D"])
+  expect found.rows[0].exceptions == [plan.Exception { start: 100, end: 101, code: 5 }]
+}
