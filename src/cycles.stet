@@ -86,15 +86,16 @@ fn Turns.of(held: [Code]) -> Turns {
 }
 
 // Returns the likely lengths of a cycle in these days, shortest first. Every multiple of the true
-// length matches about as well as it does, so they're the best shift and its good divisors.
+// length matches about as well as it does, so they're the best shift and its good divisors. A
+// cycle of one day has no turns to match, so that length is always tried.
 fn Turns.likely_lengths(self, start: Size, end: Size, max_length: Int) -> List<Size> {
   days = end - start
   longest = max(min(max_length, days / 2), 1)
   counts = count_matches(@ahead[start..end], @behind[start..end], longest)
   scores = List.filled_by(longest, i => F64(counts[i]) / F64(max(days - i - 1, 1)))
   best = 1 + (scores.find_max_by(score => score) else panic("a shift of 1 is always tried"))
-  var lengths = List<Size>()
-  for length in 1..=best {
+  var lengths: List<Size> = [1]
+  for length in 2..=best {
     if 3.0 * scores[length - 1] >= 2.0 * scores[best - 1] and best % length == 0 {
       lengths.push(length)
     }

@@ -65,3 +65,8 @@ test "no cycle is longer than was asked for, and a short row has one too" {
   expect find(row_of("B"), 371, widths) == [Stretch { start: 0, end: 1, cycle: [1], offset: 0 }]
   expect find([], 371, widths) == []
 }
+
+test "one code on every day is a cycle, even if its odd days seem to repeat" {
+  held = row_of(("A".repeat(39) + "F").repeat(2) + "A".repeat(20))
+  expect find(held, 371, widths) == [Stretch { start: 0, end: 100, cycle: [0], offset: 0 }]
+}

@@ -67,7 +67,7 @@ pub fn revote(held: [List<Code>], rows: [Row], rotations: [Cycle]) -> List<Cycle
       :rotation(track) = spell.source else continue
       days = held[officer][spell.start..spell.end]
       first = spell.start + track.offset
-      cast_working_days(days, first, rotations[track.rotation].size, edit ballots[track.rotation])
+      cast_working_days(days, first, rotations[track.rotation], edit ballots[track.rotation])
     }
   }
 
@@ -79,12 +79,13 @@ pub fn revote(held: [List<Code>], rows: [Row], rotations: [Cycle]) -> List<Cycle
   winners.keys().map(cycle => cycle)
 }
 
-// A streak that outlasts the cycle, such as the years before someone joined, says nothing about it.
-fn cast_working_days(days: [Code], first: Size, length: Size, edit ballot: Ballot) {
+// A streak that outlasts the cycle, such as the years before someone joined, says nothing about it,
+// unless its code is all that the cycle has.
+fn cast_working_days(days: [Code], first: Size, cycle: Cycle, edit ballot: Ballot) {
   var cast_from: Size = 0, day: Size = 0
   while day < days.size {
     end = exceptions.streak_end(days, day)
-    if end - day > length {
+    if end - day > cycle.size and cycle.any(code => code != days[day]) {
       ballot.cast(first + cast_from, days[cast_from..day])
       cast_from = end
     }
