@@ -1,6 +1,6 @@
 import random
 import ./cycles
-import ./helpers { FewCodes, cycles_of, labels_for, on_rotation, roster_of }
+import ./helpers { FewCodes, cycles_of, labels_for, on_rotation, roster_of, row_of }
 import ./invent
 import ./savings
 
@@ -133,4 +133,12 @@ test "a steady team is stored on its rotation, with just its odd days as excepti
     expect row.spells.size == 1 and row.listed.is_empty()
     expect row.exceptions.size == given.rows[officer].count(code => code == 5)
   }
+}
+
+test "an officer who has an odd day in every week is still on their rotation" {
+  var given = roster_of(["AAAAADD".repeat(260), "AABBCCDDDD".repeat(182)]), rng = random.new(1)
+  for week in 0..260 { given.rows[0][7 * week + rng.below(7)] = 5 }
+  found = unpacked(pack(given))
+  expect found.rows[0].spells == [on_rotation(0, 1820, 0, 0)]
+  expect found.rotations[0] == row_of("AAAAADD")
 }
