@@ -105,11 +105,11 @@ test "a day's leave doesn't become the rotation of someone who always has one co
   expect found.rows[0].exceptions == [plan.Exception { start: 100, end: 101, code: 5 }]
 }
 
-// Three officers who keep to `cycle` for two years. Each has an odd day now and then, which comes
+// Three officers who keep to `cycle` for eight years. Each has an odd day now and then, which comes
 // from `least_gap` to `most_gap` days after the last.
 fn steady_team(cycle: Cycle, least_gap: Size, most_gap: Size, edit rng: random.Rng) -> Roster {
   rows = List.filled_by(3, _ => {
-    var row = List.filled(730, u32(0)), day = rng.below(least_gap)
+    var row = List.filled(2922, u32(0)), day = rng.below(least_gap)
     plan.repeat(cycle, rng.below(cycle.size), edit row)
     while day < row.size {
       row[day] = 5
@@ -119,14 +119,15 @@ fn steady_team(cycle: Cycle, least_gap: Size, most_gap: Size, edit rng: random.R
     row
   })
 
-  Roster { labels: labels_for(3, 730), rows }
+  Roster { labels: labels_for(3, 2922), rows }
 }
 
 test "a steady team is stored on its rotation, with just its odd days as exceptions" (seed: Int) {
   var rng = random.new(seed)
   cycle: Cycle = List.filled_by(1 << rng.below(6), _ => u32(rng.below(4)))
     + List.filled_by(rng.below(4), _ => u32(rng.below(4)))
-  given = steady_team(cycle, 20, 60, edit rng)
+  (least_gap, most_gap) = each((20, 60), (4, 12))
+  given = steady_team(cycle, least_gap, most_gap, edit rng)
   found = unpacked(pack(given))
   expect found.rotations == [cycles.standard_form(cycle).0]
   for officer, row in found.rows {
