@@ -1,7 +1,9 @@
 // The rotations that are known so far, with an index to find those that a row may be following.
 //
 // A force with many personal rotations has thousands of tracks, which is too many to try on every
-// day of every row. So a row is only tried on the tracks that it follows exactly for a fortnight.
+// day of every row. So a row is only tried on the tracks that it follows exactly for a fortnight,
+// either as it is or with its odd days outvoted.
+import ./cycles { Stretch }
 import ./plan { Cycle, Track }
 import ./roster { Code }
 
@@ -46,9 +48,21 @@ fn hash(codes: [Code]) -> u64 {
 }
 
 // Returns the tracks that are worth trying on these days, in the order of their rotations.
-pub fn Library.shortlist(self, held: [Code]) -> List<Track> {
+// `stretches` has the cycles that the days voted for.
+pub fn Library.shortlist(self, held: [Code], stretches: [Stretch] = []) -> List<Track> {
   if @tracks.size * held.size <= few_enough_to_try { return @tracks }
-  var found = Set<Track>(), day: Size = 0
+  var found = Set<Track>(), voted = copy held
+  for Stretch { start, end, cycle, offset } in stretches {
+    plan.repeat(cycle, offset, edit voted[start..end])
+  }
+
+  @add_matches(held, edit found)
+  @add_matches(voted, edit found)
+  found.keys().sorted_by(track => (track.rotation, track.offset))
+}
+
+fn Library.add_matches(self, held: [Code], edit found: Set<Track>) {
+  var day: Size = 0
   while day + fortnight <= held.size {
     if @longest_match(held, day) is some((track, end)) {
       found.add(track)
@@ -57,8 +71,6 @@ pub fn Library.shortlist(self, held: [Code]) -> List<Track> {
       day += 1
     }
   }
-
-  found.keys().sorted_by(track => (track.rotation, track.offset))
 }
 
 // Returns the track that's followed for longest from `start`, and the day on which that stops, if

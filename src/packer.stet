@@ -3,6 +3,7 @@ part proofs/packer
 
 import parallel
 import ./audit
+import ./cycles { Stretch }
 import ./exceptions
 import ./exchanges
 import ./library { Library }
@@ -54,8 +55,9 @@ fn analyze(given: Roster, max_cycle: Int) -> Contents {
   claim is_faithful(given, result.plan)
 
   typical = Widths { block: 5, code: prices.code_width(given.labels.codes.size), source: 7 }
-  proposed = rotations.discover(given.rows, max_cycle, typical)
-  draft = divide_rows(given.rows, proposed, typical)
+  stretches = parallel.map(given.rows, row => cycles.find(row, max_cycle, typical))
+  proposed = rotations.discover(given.rows, stretches, typical)
+  draft = divide_rows(given.rows, stretches, proposed, typical)
 
   voted = rotations.revote(given.rows, draft, proposed.rotations)
   events = count_events(given.rows, draft, proposed.rotations, typical)
@@ -65,20 +67,26 @@ fn analyze(given: Roster, max_cycle: Int) -> Contents {
     source: prices.source_width(voted),
   }
 
-  var rows = divide_rows(given.rows, Library.of(voted), widths)
+  var rows = divide_rows(given.rows, stretches, Library.of(voted), widths)
   exchanges.rejoin(given.rows, voted, given.labels.days.size, widths, edit rows)
   followed = rotations.keep_followed(edit rows, voted)
   add_departures(given, followed, widths, edit rows)
   Contents { plan: Plan { labels: given.labels, rotations: followed, rows }, widths }
 }
 
-fn divide_rows(held: [List<Code>], known: Library, widths: Widths) -> List<Row> {
+fn divide_rows(
+  held: [List<Code>],
+  stretches: [List<Stretch>],
+  known: Library,
+  widths: Widths,
+) -> List<Row> {
   claim result.size == held.size
     and every officer, row in result { row.is_divided(held[officer].size) }
 
-  parallel.map(held, codes => {
-    division = spells.divide(codes, known.rotations, known.shortlist(codes), widths)
-    Row.of_spells(division.spells, codes)
+  parallel.filled_by(held.size, officer => {
+    codes = held[officer]
+    tracks = known.shortlist(codes, stretches[officer])
+    Row.of_spells(spells.divide(codes, known.rotations, tracks, widths).spells, codes)
   })
 }
 

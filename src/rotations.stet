@@ -1,5 +1,4 @@
 // Settles on the rotations that the whole roster shares.
-import parallel
 import ./cycles { Ballot, Stretch }
 import ./exceptions
 import ./library { Library }
@@ -15,10 +14,10 @@ type Proposal { cycle: Cycle, supporters: List<Supporter> }
 
 // Takes the cycles that the rows propose, best supported first, and keeps each one that saves more
 // bits than it takes to store. That leaves out a cycle that's only a kept one with a bad vote.
-pub fn discover(held: [List<Code>], max_length: Int, widths: Widths) -> Library {
+pub fn discover(held: [List<Code>], stretches: [List<Stretch>], widths: Widths) -> Library {
   var kept = Library.of([])
   var on_trial = List<Cycle>()  // the kept cycles, and then the one that's proposed
-  for proposal in gather(parallel.map(held, row => cycles.find(row, max_length, widths))) {
+  for proposal in gather(stretches) {
     on_trial.push(proposal.cycle)
     var owed = widths.cycle_bits(proposal.cycle)
     for Supporter { officer, start, end, offset } in proposal.supporters {
@@ -47,7 +46,8 @@ fn gather(stretches_by_officer: [List<Stretch>]) -> List<Proposal> {
 
 // Returns the bits that these days save if they may follow the proposed cycle too.
 fn saving(days: [Code], kept: Library, on_trial: [Cycle], offset: Size, widths: Widths) -> Int {
-  var tracks = kept.shortlist(days)
+  proposed = Stretch { start: 0, end: days.size, cycle: on_trial[kept.rotations.size], offset }
+  var tracks = kept.shortlist(days, [proposed])
   without = spells.divide(days, on_trial, tracks, widths)
   tracks.push(Track { rotation: kept.rotations.size, offset })
   saved = without.cost - spells.divide(days, on_trial, tracks, widths).cost

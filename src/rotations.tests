@@ -2,6 +2,10 @@ import ./helpers { cycles_of, on_rotation, row_of }
 
 const widths = Widths { block: 5, code: 3, source: 6 }
 
+fn discovered(held: [List<Code>]) -> List<Cycle> {
+  discover(held, held.map(row => cycles.find(row, 371, widths)), widths).rotations
+}
+
 test "the best supported cycle comes first, and a near miss of it isn't kept" {
   held = [
     row_of("AAAAADD".repeat(20)),
@@ -10,13 +14,13 @@ test "the best supported cycle comes first, and a near miss of it isn't kept" {
     row_of("AABBCCDDDF".repeat(2)),
   ]
 
-  expect discover(held, 371, widths).rotations == cycles_of(["AABBCCDDDD", "AAAAADD"])
+  expect discovered(held) == cycles_of(["AABBCCDDDD", "AAAAADD"])
 }
 
 test "a few officers who share two odd days don't get a rotation of their own" {
   held =
     List.filled(30, row_of("AABBCCDDDD".repeat(4))) + List.filled(3, row_of("AABBCCDDDE".repeat(2)))
-  expect discover(held, 371, widths).rotations == cycles_of(["AABBCCDDDD"])
+  expect discovered(held) == cycles_of(["AABBCCDDDD"])
 }
 
 test "a revote mends a cycle, and ignores the years before someone joined" {
