@@ -143,3 +143,11 @@ test "an officer who has an odd day in every week is still on their rotation" {
   expect found.rows[0].spells == [on_rotation(0, 1820, 0, 0)]
   expect found.rotations[0] == row_of("AAAAADD")
 }
+
+test "a rotation of long streaks isn't taken for one code with runs" {
+  (length, rounds) = each((28, 10), (90, 40))
+  days = ("A".repeat(length) + "D".repeat(length)).repeat(rounds + 1)
+  given =
+    roster_of(List.filled_by(10, officer => copy days[officer..officer + 2 * length * rounds]))
+  expect unpacked(pack(given)).rotations == [row_of(days[..2 * length])]
+}
