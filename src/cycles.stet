@@ -86,16 +86,15 @@ fn Turns.of(held: [Code]) -> Turns {
 }
 
 // Returns the likely lengths of a cycle in these days, shortest first. Every multiple of the true
-// length matches about as well as it does, so they're the best shift and its good divisors. A
-// cycle of one day has no turns to match, so that length is always tried.
+// length matches about as well as it does, so they're the best shift and its good divisors.
 fn Turns.likely_lengths(self, start: Size, end: Size, max_length: Int) -> List<Size> {
   days = end - start
   longest = max(min(max_length, days / 2), 1)
   counts = count_matches(@ahead[start..end], @behind[start..end], longest)
   scores = List.filled_by(longest, i => F64(counts[i]) / F64(max(days - i - 1, 1)))
   best = 1 + (scores.find_max_by(score => score) else panic("a shift of 1 is always tried"))
-  var lengths: List<Size> = [1]
-  for length in 2..=best {
+  var lengths = List<Size>()
+  for length in 1..=best {
     if 3.0 * scores[length - 1] >= 2.0 * scores[best - 1] and best % length == 0 {
       lengths.push(length)
     }
@@ -174,16 +173,33 @@ fn Search.best_fit(self, start: Size, end: Size) -> Fit {
   var best: Fit? = none, expected = List.filled(days.size, u32(0))
   for length in @turns.likely_lengths(start, end, @max_length) {
     if best is some(known) and known.bits(@widths) <= length * @widths.code { break }
-    var ballot = Ballot.new(copy days[..length])
-    ballot.cast(0, days)
-    cycle = ballot.winner()
-    plan.repeat(cycle, 0, edit expected)
-    fit = Fit { cycle, exception_bits: count_departures(days, expected) * @widths.single_bits() }
+    fit = @vote(days, length, edit expected)
     if best is some(known) and known.bits(@widths) <= fit.bits(@widths) { continue }
     best = fit
   }
 
-  best else panic("there's always a likely length")
+  // One code on every day has no turns to match, so a few odd days can pass for a long cycle.
+  found = best else panic("there's always a likely length")
+  if not is_nearly_one_code(found.cycle) { return found }
+  steady = @vote(days, 1, edit expected)
+  if steady.bits(@widths) < found.bits(@widths) { steady } else { found }
+}
+
+// `expected` is room for a code for each day.
+fn Search.vote(self, days: [Code], length: Size, edit expected: [Code]) -> Fit {
+  var ballot = Ballot.new(copy days[..length])
+  ballot.cast(0, days)
+  cycle = ballot.winner()
+  plan.repeat(cycle, 0, edit expected)
+  Fit { cycle, exception_bits: count_departures(days, expected) * @widths.single_bits() }
+}
+
+// Whether more than nine days in ten have the same code.
+fn is_nearly_one_code(cycle: Cycle) -> Bool {
+  var ballot = Ballot.new([cycle[0]])
+  ballot.cast(0, cycle)
+  commonest = ballot.winner()[0]
+  10 * cycle.count(code => code == commonest) > 9 * cycle.size
 }
 
 // Counts the days that weren't expected, apart from those that carry on the day before's run.
