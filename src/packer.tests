@@ -2,6 +2,7 @@ import random
 import ./cycles
 import ./helpers { FewCodes, cycles_of, labels_for, on_rotation, roster_of, row_of }
 import ./invent
+import ./plan { Spell }
 import ./savings
 
 fn unpacked(file: [u8]) -> Plan { packed.decode(file).plan }
@@ -150,4 +151,51 @@ test "a rotation of long streaks isn't taken for one code with runs" {
   given =
     roster_of(List.filled_by(10, officer => copy days[officer..officer + 2 * length * rounds]))
   expect unpacked(pack(given)).rotations == [row_of(days[..2 * length])]
+}
+
+// The bits that a rotation saves, less those of its cycle. Without it, each of its spells stays on
+// the source before, or is listed if it starts the row.
+fn net_saving(given: Roster, contents: Contents, rotation: Size) -> Int {
+  Contents { plan: found, widths } = contents
+  var saved = -widths.cycle_bits(found.rotations[rotation])
+  for officer, row in found.rows {
+    var stayed = List<Spell>()
+    for spell in row.spells {
+      is_on_it = spell.source is :rotation(track) and track.rotation == rotation
+      if edit stayed.last() is some(last) and (is_on_it or last.source == spell.source) {
+        last.end = spell.end
+      } else {
+        stayed.push(if is_on_it { Spell { ..spell, source: :listed } } else { spell })
+      }
+    }
+
+    held = given.rows[officer]
+    saved += bits_with(stayed, held, contents) - bits_with(row.spells, held, contents)
+  }
+
+  saved
+}
+
+fn bits_with(spells: [Spell], held: [Code], contents: Contents) -> Int {
+  var row = Row.of_spells(spells, held)
+  row.exceptions = exceptions.list(held, row.expected(contents.plan.rotations), contents.widths)
+  contents.widths.row_bits(row)
+}
+
+fn check_rotations_pay(given: Roster) {
+  contents = packed.decode(pack(given))
+  for rotation in 0..contents.plan.rotations.size {
+    expect net_saving(given, contents, rotation) > 0
+  }
+}
+
+test "a row doesn't change to a rotation of its own that takes more bits than it saves" {
+  check_rotations_pay(roster_of([
+    "AAABBBAAAACBBBBAAABBBDDCCCCCBBBAAAAABBEEBBCCCCBBFFFFFFFFFFCF"
+      + "FFFFFFAFAAABBCEBBCCCCBBBBAAABFFFFFFFFFAAAAABBBABABAAAAABBBAA",
+    "ABBBDDCDCCCBBBAAAAABBEEBBCCCCBBBBAAABBBDDCCCCCBBBAAAAABBFFFF"
+      + "FFFFFEBDEEEBBBDDCCCCCBABBBBCCFFEEBBCCCCBBBBAAABBFFFFFFFFFFBA",
+    "ABBBDBAAABBBAAAAABBBAAAAABBBAAAAABBBAAAAABBBAAAAABBBAAAAABBB"
+      + "AAAAABBBAAAAABBBAAAAABBBAAAAABBBAAAAABBBAAAAABBBAAAAABBBAAAA",
+  ]))
 }
