@@ -199,3 +199,37 @@ test "a row doesn't change to a rotation of its own that takes more bits than it
       + "AAAAABBBAAAAABBBAAAAABBBAAAAABBBAAAAABBBAAAAABBBAAAAABBBAAAA",
   ]))
 }
+
+// Officers who move between rotations of several weeks, with so much leave that their votes are
+// often wrong.
+fn unsettled(edit rng: random.Rng) -> Roster {
+  days = 240
+  shared: List<Cycle> = List.filled_by(20, _ => {
+    streaks = List.filled_by(rng.between(2, 12), _ => u32(rng.below(5)))
+    streaks.flat_map(code => List.filled(3, code))
+  })
+
+  rows = List.filled_by(10, _ => {
+    var row = List.filled(days, u32(0))
+    for start in [0, rng.below(days), rng.below(days)] {
+      cycle = shared[rng.below(shared.size)]
+      plan.repeat(cycle, rng.below(cycle.size), edit row[start..])
+    }
+
+    for _ in 0..20 {
+      start = rng.below(days)
+      row[start..min(start + rng.between(3, 14), days)].fill(5)
+    }
+
+    for _ in 0..12 { row[rng.below(days)] = u32(rng.below(5)) }
+    row
+  })
+
+  Roster { labels: labels_for(rows.size, days), rows }
+}
+
+test "every rotation in a file saves more bits than it takes" (seed: Int) {
+  var rng = random.new(seed)
+  check_rotations_pay(unsettled(edit rng))
+  check_rotations_pay(restless(edit rng))
+}
