@@ -46,8 +46,8 @@ spec fn is_faithful(given: Roster, stored: Plan) -> Bool {
     and plan.swaps_are_apart(stored.rows)
 }
 
-// The rows are divided twice. The first draft, at typical prices, shows who should vote on each
-// rotation and how wide the file's fields should be. The second is at the file's real prices.
+// The rows are divided at least twice. The first draft, at typical prices, shows who should vote on
+// each rotation and how wide the file's fields should be. The second is at the file's real prices.
 fn analyze(given: Roster, max_cycle: Int) -> Contents {
   proved require given.is_rectangular()
 
@@ -67,11 +67,18 @@ fn analyze(given: Roster, max_cycle: Int) -> Contents {
     source: prices.source_width(voted),
   }
 
-  var rows = divide_rows(given.rows, stretches, Library.of(voted), widths)
-  exchanges.rejoin(given.rows, voted, given.labels.days.size, widths, edit rows)
-  followed = rotations.keep_followed(edit rows, voted)
-  add_departures(given, followed, widths, edit rows)
-  Contents { plan: Plan { labels: given.labels, rotations: followed, rows }, widths }
+  // A cycle that paid when it was proposed may not in the end, and then the rows do without it.
+  var allowed = voted
+  loop {
+    var rows = divide_rows(given.rows, stretches, Library.of(allowed), widths)
+    exchanges.rejoin(given.rows, allowed, given.labels.days.size, widths, edit rows)
+    followed = rotations.keep_followed(edit rows, allowed)
+    allowed = rotations.paying(given.rows, rows, followed, widths)
+    if allowed.size == followed.size {
+      add_departures(given, followed, widths, edit rows)
+      return Contents { plan: Plan { labels: given.labels, rotations: followed, rows }, widths }
+    }
+  }
 }
 
 fn divide_rows(

@@ -1,8 +1,9 @@
 // Settles on the rotations that the whole roster shares.
+import parallel
 import ./cycles { Ballot, Stretch }
 import ./exceptions
 import ./library { Library }
-import ./plan { Cycle, Row, Track }
+import ./plan { Cycle, Row, Source, Spell, Track }
 import ./prices { Widths }
 import ./roster { Code }
 import ./spells
@@ -131,4 +132,62 @@ pub fn keep_followed(edit rows: [Row], rotations: [Cycle]) -> List<Cycle> {
   }
 
   order.map(rotation => rotations[rotation])
+}
+
+// Returns the rotations that save these rows more bits than they take to store.
+pub fn paying(held: [List<Code>], rows: [Row], rotations: [Cycle], widths: Widths) -> List<Cycle> {
+  savings_by_officer = parallel.filled_by(rows.size, officer => {
+    savings_by_rotation(held[officer], rows[officer].spells, rotations, widths)
+  })
+
+  var saved = List.filled(rotations.size, 0), kept = List<Cycle>()
+  for savings in savings_by_officer {
+    for rotation, bits in savings { saved[rotation] += bits }
+  }
+
+  for rotation, cycle in rotations {
+    if saved[rotation] > widths.cycle_bits(cycle) { kept.push(cycle) }
+  }
+
+  kept
+}
+
+// Returns the bits that a row saves by each rotation that it follows, over never moving to it.
+fn savings_by_rotation(
+  held: [Code],
+  row: [Spell],
+  rotations: [Cycle],
+  widths: Widths,
+) -> Map<Size, Int> {
+  bits = row_bits(held, row, rotations, widths)
+  var saved = Map<Size, Int>()
+  for spell in row {
+    if spell.source is :rotation(Track { rotation, .. }) and not saved.has(rotation) {
+      saved[rotation] = row_bits(held, avoiding(rotation, row), rotations, widths) - bits
+    }
+  }
+
+  saved
+}
+
+// Each spell on the rotation stays on the source before it, or is listed if there's none.
+fn avoiding(rotation: Size, row: [Spell]) -> List<Spell> {
+  var joined = List<Spell>(), source = Source.listed
+  for spell in row {
+    is_avoided = spell.source is :rotation(track) and track.rotation == rotation
+    if not is_avoided { source = spell.source }
+    if edit joined.last() is some(last) and last.source == source {
+      last.end = spell.end
+    } else {
+      joined.push(Spell { ..spell, source })
+    }
+  }
+
+  joined
+}
+
+fn row_bits(held: [Code], division: [Spell], rotations: [Cycle], widths: Widths) -> Int {
+  var row = Row.of_spells(division, held)
+  row.exceptions = exceptions.list(held, row.expected(rotations), widths)
+  widths.row_bits(row)
 }
