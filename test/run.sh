@@ -42,3 +42,7 @@ done
 refused unpack - -o roster.rota < roster.rota
 cmp roster.csv before.csv
 cmp roster.rota before.rota
+
+# Standard input is still the roster's file if it's open for writing too.
+refused pack - roster.csv <> roster.csv
+cmp roster.csv before.csv
