@@ -43,6 +43,25 @@ refused unpack - -o roster.rota < roster.rota
 cmp roster.csv before.csv
 cmp roster.rota before.rota
 
-# Standard input is still the roster's file if it's open for writing too.
-refused pack - roster.csv <> roster.csv
-cmp roster.csv before.csv
+# However the shell hands over the input, and wherever the output goes, the input is left as it was.
+for input in 'own' '- < own' '- <> own' '/dev/stdin < own' '- <&3'; do
+  for command in 'pack INPUT own' 'pack INPUT /dev/stdout >> own' 'unpack INPUT -o own' \
+    'unpack INPUT >> own' 'unpack INPUT 1<> own' 'explain INPUT >> own'; do
+    case $command in pack*) before=before.csv ;; *) before=before.rota ;; esac
+    cp "$before" own
+    line="${command%INPUT*}$input${command#*INPUT}"
+    echo "trying $line"
+
+    # Some of descriptor 3 has been read already.
+    exec 3< own
+    dd bs=1 count=1 <&3 > /dev/null 2>&1
+    eval "refused $line"
+    cmp own "$before"
+  done
+done
+
+# Other files on those streams are fine, and so is a device that's on both.
+"$PROGRAM" pack - other.rota <> roster.csv 2> summary
+"$PROGRAM" unpack - <> other.rota > other.csv
+cmp other.csv before.csv
+"$PROGRAM" unpack - <> /dev/null >&0 2> message || grep -q "isn't a packed roster" message
