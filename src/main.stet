@@ -111,23 +111,22 @@ fn explain(input: cli.FileOrDash, options: Explain) {
   io.with_stdout(add => add(text))
 }
 
-// Reads all of the input, unless it's the file that `output` would replace.
+// Reads all of the input, unless it's the file that the output goes to, which is standard output if
+// there's no path.
 fn read(input: cli.FileOrDash, output: Path? = none) -> List<u8> {
-  if input.path() is some(path) {
-    refuse_to_replace(io.stat(path), output)
-    return io.reader(path).read_all()
+  source = if input.path() is some(path) { io.stat(path) } else { redirected_file("/dev/stdin") }
+  target = if output is some(path) { io.stat(path) } else { redirected_file("/dev/stdout") }
+  if source is some(from) and target is some(to) and to.is_same_file(from) {
+    fail Refusal.output_is_input
   }
 
-  // Standard input is a file too, after `< roster.csv`.
-  file = io.open_stdin() else return io.read_stdin()
-  refuse_to_replace(file.stat(), output)
-  file.read_all()
+  io.reader_or_stdin(input.path()).read_all()
 }
 
-fn refuse_to_replace(input: io.Stat?, output: Path?) {
-  source = input else return
-  path = output else return
-  if io.stat(path) is some(target) and target.is_same_file(source) { fail Refusal.output_is_input }
+// A terminal or a socket can be both streams without harm, so only a plain file counts.
+fn redirected_file(stream: Path) -> io.Stat? {
+  found = try io.stat(stream)
+  if found.kind is :file { found } else { none }
 }
 
 fn read_roster(input: cli.FileOrDash, output: Path) -> roster.Roster {
