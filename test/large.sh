@@ -35,3 +35,9 @@ test "$(wc -c < noise.rota)" -lt 54000
 # There are more different codes here than 16 bits can number.
 random_roster 1000000 > codes.csv
 round_trip codes
+
+# A roster may have its names blanked out. This takes about a second, if the time is linear.
+awk 'BEGIN { print "name,day"; for (row = 0; row < 400000; row++) print ",E" }' > nameless.csv
+round_trip nameless
+timeout 30 "$PROGRAM" explain nameless.rota --officer '' > diaries
+test "$(grep -c rotation diaries)" = 400000
