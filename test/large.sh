@@ -1,5 +1,5 @@
 #!/bin/sh
-# Packs ten years of a large force with the built program, $PROGRAM, and then two awkward rosters.
+# Packs ten years of a large force with the built program, $PROGRAM, and then some awkward rosters.
 set -eu
 
 round_trip() {
@@ -36,8 +36,26 @@ test "$(wc -c < noise.rota)" -lt 54000
 random_roster 1000000 > codes.csv
 round_trip codes
 
-# A roster may have its names blanked out. This takes about a second, if the time is linear.
-awk 'BEGIN { print "name,day"; for (row = 0; row < 400000; row++) print ",E" }' > nameless.csv
-round_trip nameless
-timeout 30 "$PROGRAM" explain nameless.rota --officer '' > diaries
-test "$(grep -c rotation diaries)" = 400000
+# No command's time grows with the square of the officers or of the days, even if the names are
+# blanked out. Each takes a second or two. Officers come in pairs, who swap on one day in twenty.
+nameless_roster() {
+  awk -v officers="$1" -v days="$2" 'BEGIN {
+    for (row = -1; row < officers; row++) {
+      for (day = 0; day < days; day++) {
+        if (row % 2 == 0) is_swapped[day] = rand() < 0.05
+        printf ",%d", (row + 2 + day + is_swapped[day]) % 2
+      }
+
+      printf "\n"
+    }
+  }'
+}
+
+for shape in '400000 1' '2 400000'; do
+  nameless_roster $shape > nameless.csv
+  timeout 30 "$PROGRAM" pack nameless.csv nameless.rota 2> summary
+  timeout 30 "$PROGRAM" unpack nameless.rota | cmp - nameless.csv
+  timeout 30 "$PROGRAM" explain nameless.rota > account
+  timeout 30 "$PROGRAM" explain nameless.rota --officer '' > diaries
+  test "$(grep -c rotation diaries)" -ge "${shape% *}"
+done
