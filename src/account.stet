@@ -4,7 +4,7 @@ import unicode
 import ./exceptions
 import ./packed { Contents }
 import ./plan { Cycle, Plan, Row, Source, Swap }
-import ./roster { Code, Labels }
+import ./roster { Code, Labels, Roster }
 import ./savings
 
 // Describes the whole roster, and its first `max_rotations` rotations.
@@ -179,10 +179,11 @@ pub fn diary(contents: Contents, name: Str) -> Text? {
 
   stored = contents.plan
   held = stored.restore().rows
+  swaps = swap_entries(stored, name, held)
   var sections = List<Text>()
   for officer, row in stored.rows {
     if stored.labels.officers[officer] != name { continue }
-    var entries = spell_entries(contents, row, held[officer]) + swap_entries(stored, officer, held)
+    var entries = spell_entries(contents, row, held[officer]) + swaps[officer]
     for exception in row.exceptions {
       invariant every entry in entries { entry.start < entry.end <= stored.labels.days.size }
 
@@ -221,24 +222,30 @@ fn spell_entries(contents: Contents, row: Row, held: [Code]) -> List<Entry> {
   })
 }
 
-// A swap is stored only in the earlier of its two rows.
-fn swap_entries(stored: Plan, officer: Size, held: [List<Code>]) -> List<Entry> {
-  proved require stored.is_whole()
+// Returns each row's swaps, for the officers who have this name. A swap is stored only in the
+// earlier of its two rows.
+fn swap_entries(stored: Plan, name: Str, held: [List<Code>]) -> List<List<Entry>> {
+  proved require stored.is_whole() and Roster { labels: stored.labels, rows: copy held }.is_whole()
 
-  claim every entry in result { entry.start < entry.end <= stored.labels.days.size }
+  claim never panics
+  claim result.size == stored.rows.size and every entries in result {
+    every entry in entries { entry.start < entry.end <= stored.labels.days.size }
+  }
 
-  var entries = List<Entry>()
+  var by_officer = List.filled(stored.rows.size, List<Entry>())
   for first, row in stored.rows {
     for Swap { day, partner } in row.swaps {
-      other = if first == officer { partner } else if partner == officer { first } else { continue }
-      taken = code_text(stored.labels, held[officer][day])
-      given = code_text(stored.labels, held[other][day])
-      what = "{taken} instead of {given}, swapped with {stored.labels.officers[other]}"
-      entries.push(Entry { start: day, end: day + 1, what })
+      for (officer, other) in [(first, partner), (partner, first)] {
+        if stored.labels.officers[officer] != name { continue }
+        taken = code_text(stored.labels, held[officer][day])
+        given = code_text(stored.labels, held[other][day])
+        what = "{taken} instead of {given}, swapped with {stored.labels.officers[other]}"
+        by_officer[officer].push(Entry { start: day, end: day + 1, what })
+      }
     }
   }
 
-  entries
+  by_officer
 }
 
 fn section(labels: Labels, officer: Size, entries: [Entry]) -> Text {
@@ -278,6 +285,10 @@ fn code_text(labels: Labels, code: Code) -> Text {
 }
 
 fn span(labels: Labels, start: Size, end: Size) -> Text {
+  proved require start < end <= labels.days.size
+
+  claim never panics
+
   first = labels.days[start]
   printf.replace_control_chars(
     if end - start == 1 { first } else { "{first} to {labels.days[end - 1]}" }
