@@ -26,6 +26,10 @@ test "a roster is written as it was read" {
   expect to_csv(from_csv(text)) == text
 }
 
+test "a blank line above the heading doesn't set the line ending" {
+  expect to_csv(from_csv("\nname,1\r\nAnn,E\r\n")) == "name,1\r\nAnn,E\r\n"
+}
+
 test "any text survives in any cell" (title: Text, day: Text, officer: Text, code: Text) {
   labels = Labels { title, days: [day], officers: [officer], codes: [code] }
   given = Roster { labels, rows: [[0]] }
