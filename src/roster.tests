@@ -30,6 +30,17 @@ test "a blank line above the heading doesn't set the line ending" {
   expect to_csv(from_csv("\nname,1\r\nAnn,E\r\n")) == "name,1\r\nAnn,E\r\n"
 }
 
+test "the line ending is the heading row's, whatever is around it" (
+  title: Text,
+  blanks: List<Bool>,
+) {
+  (mark, ending) = (each("", "\u{feff}"), each("\n", "\r\n"))
+  gap = blanks.map(is_crlf => if is_crlf { "\r\n" } else { "\n" }).join("")
+  heading = "\"{title.replace("\"", "\"\"")}\",1"
+  found = from_csv("{mark}{gap}{heading}{ending}{gap}Ann,E{each("\n", "\r\n", "")}")
+  expect found.labels.has_crlf == (ending == "\r\n")
+}
+
 test "any text survives in any cell" (title: Text, day: Text, officer: Text, code: Text) {
   labels = Labels { title, days: [day], officers: [officer], codes: [code] }
   given = Roster { labels, rows: [[0]] }
