@@ -55,6 +55,7 @@ Invalid is Shown {
 }
 
 const byte_order_mark = "\u{feff}"
+const line_breaks = ascii_set("\r\n")
 
 // Codes are numbered in the order in which they first appear.
 pub fn from_csv(input: [u8]) -> Roster fails Invalid {
@@ -87,8 +88,10 @@ pub fn from_csv(input: [u8]) -> Roster fails Invalid {
   Roster { labels, rows }
 }
 
-// A line break inside quotes is part of a cell.
-fn first_row_ends_in_crlf(text: [u8]) -> Bool {
+// Blank lines aren't rows, and a line break inside quotes is part of a cell.
+fn first_row_ends_in_crlf(whole: Str) -> Bool {
+  unmarked = whole.trim_prefix(byte_order_mark).bytes
+  text = unmarked[unmarked.skip(0, line_breaks)..]
   var is_quoted = false
   for at, byte in text {
     if byte == '"' { is_quoted = not is_quoted }
