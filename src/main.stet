@@ -21,6 +21,11 @@ claim before io.save(_, bytes, _) {
   }
 }
 
+// That roster is read from all of the input.
+claim before roster.from_csv(text) {
+  any read(_, _) returned bytes { bytes == text }
+}
+
 // A file is only written by a call that saves it whole, and only after `read` has been shown its
 // path, which refuses the input's own file.
 claim never uses files except [files.read, io.save, io.save_or_print]
@@ -81,6 +86,10 @@ fn run(command: Command) {
 }
 
 fn pack(input: cli.FileOrDash, output: Path, options: Pack) {
+  // It succeeds only by saving its output, and only by the call that the claims above cover.
+  claim if succeeds { io.save(output, _, _) returned _ }
+  claim io.save_or_print never called
+
   file = packer.pack(read_roster(input, output), options.max_cycle)
   contents = packed.decode(file) catch _ { panic("the audit has read this file") }
   io.save(output, file)
@@ -91,6 +100,11 @@ fn pack(input: cli.FileOrDash, output: Path, options: Pack) {
 
 fn unpack(input: cli.FileOrDash, output: Path?) {
   claim never panics
+
+  // The only roster that's written out is the one that the input's plan restores.
+  claim before roster.Roster.write_csv(written, _) {
+    any read(_, _) returned file { packed.decode(file).plan.restore() == written }
+  }
 
   restored = decode(input, read(input, output)).plan.restore()
   io.save_or_print(output, add => restored.write_csv(add))
