@@ -39,7 +39,7 @@ line or a file that can't be read or written.
    vote on the cycle's contents (src/cycles.stet). Cycles of up to 53 weeks are looked for, or as
    many days as `--max-cycle` says.
 2. A cycle is kept if it saves more bits than it takes, and then everyone who follows it votes on it
-   again (src/rotations.stet).
+   again (src/rotations.stet). One that no longer pays once the rows are divided is given up.
 3. Dynamic programming divides each row into spells, at the file's exact prices (src/spells.stet).
    Someone who follows no rotation has their days listed. A short spell that's only one half of an
    exchange of lines is taken back, so that its days can be paired (src/exchanges.stet).
@@ -50,8 +50,8 @@ These are invented rosters, on four cores. `xz -9` takes the first to 1.39 MB.
 
 | Roster | CSV | Packed | Time to pack | Memory |
 |-|-:|-:|-:|-:|
-| 5,000 officers, 10 years | 37.5 MB | 0.85 MB | 1.5 s | 0.2 GB |
-| 35,000 officers, 20 years | 524 MB | 11.8 MB | 33 s | 2.8 GB |
+| 5,000 officers, 10 years | 37.5 MB | 0.85 MB | 2 s | 0.2 GB |
+| 35,000 officers, 20 years | 524 MB | 11.7 MB | 50 s | 3 GB |
 
 ## What's proved, checked and tested
 The claims are written in terms of src/meaning.stet, which says what a plan means for each day, and
@@ -74,7 +74,8 @@ it fails, `pack` panics and saves nothing. It's proved that no other packed file
 the audit passes a file exactly when:
 - it unpacks to the roster that was read, with every code and label,
 - every swap in it is real, and nobody is in two on one day, and
-- every change of rotation saves bits over staying and listing exceptions.
+- every change of rotation saves bits over staying and listing exceptions. That counts the row's
+  own bits, and not those of the cycle that it changes to.
 
 So the trip through the file's bits, and the rule that a change saves bits, hold because they're
 checked. That the audit never fails is only tested. The audit works out a saving without the
@@ -89,13 +90,16 @@ prices in src/rules.stet. That those are the sizes of real files is only tested.
   It isn't audited, since the roster isn't there to compare it with. So a forged file may unpack.
 
 **Proved of saving:** files are only written by the library's two calls that save a file whole, and
-only after the output's name has gone to the code that compares it with the input.
+only after the output's name has gone to the code that compares it with the input. `pack` parses all
+that it read, and only succeeds if it saved the audited file as its output. The only roster that
+`unpack` hands to the CSV writer is the one that its input restores.
 
 **Only tested:**
 - Reading and writing CSV. The audit starts from the roster as it was read.
 - That the real rotations are found, and that dynamic programming finds the cheapest division of a
-  row, against a search of them all.
+  row over the tracks that it's given, against a search of them all.
+- That every rotation in a file saves more bits than its cycle takes.
 - That a change saves its bits twice over, and that an exchange of lines is swaps or a spell each.
 - That damage changes the checksum, a CRC-32.
 - That an output is whole or untouched after a crash, and that one which is the input is refused.
-- What the account says.
+- What the account says, and that very tall and very wide rosters are quick.
