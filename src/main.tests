@@ -1,4 +1,5 @@
 // These tests run the real main on a simulated machine.
+import time
 import server/scenarios { CommandResult, check_all_or_nothing, read_file, run_command, write_file }
 import ./helpers { sample_plan, with_checksum }
 import ./prices { Widths }
@@ -78,6 +79,56 @@ test "pack and explain give an account of the patterns" with scenarios {
     expect run_command("explain a.rota --officer Ann") == CommandResult { stdout: spells }
     expect run_command("explain a.rota --officer Bo") == refused(1, "no officer is named \"Bo\"")
     expect not run_command("pack weekly.csv a.rota --max-cycle 6").stderr.contains("D×5 R×2")
+  })
+}
+
+// A roster from 2021-01-01, for Ann, Bob and perhaps Cal. Each row has a letter for each day.
+fn dated_csv(rows: [Text]) -> Text {
+  first = time.Date { year: 2021, month: 1, day: 1 }
+  dates = List.filled_by(rows[0].size, day => ",{first.plus_days(day) else panic("it's in range")}")
+  var text = "officer{dates.join("")}\n"
+  for officer, row in rows {
+    text.add(
+      ["Ann", "Bob", "Cal"][officer] + row.bytes.map(code => ",{Char(code)}").join("") + "\n"
+    )
+  }
+
+  text
+}
+
+// Streaks of these lengths, which take turns between two letters.
+fn streaks(letters: Str, lengths: [Size]) -> Text {
+  List.filled_by(lengths.size, at => "{Char(letters[at % 2])}".repeat(lengths[at])).join("")
+}
+
+// Both are posted in February. Only Ann is in April, when Bob has her usual code for a day.
+test "no day of a posting is a swap, even if the other officer isn't on one" with scenarios {
+  ann = streaks("AB", [31, 15, 44, 30, 31, 1, 48])
+  given = dated_csv([ann, streaks("BA", [31, 15, 53, 1, 51, 1, 48]), "A".repeat(200)])
+  with_tool(() => {
+    summary = run_command("pack - r.rota", input: given).stderr
+    expect summary.contains("\n0 changes of rotation, and 1 swap\n")
+    expect run_command("explain r.rota --officer Ann").stdout == """
+      Ann
+        2021-01-01 to 2021-07-19  rotation 1, offset 0
+        2021-02-01 to 2021-02-15  B for 15 days
+        2021-04-01 to 2021-04-30  B for 30 days
+        2021-06-01                B instead of A, swapped with Bob
+
+      """
+    expect run_command("unpack r.rota") == CommandResult { stdout: given }
+  })
+}
+
+test "a streak with up to 14 differing days is paired, however long it is" with scenarios {
+  fortnight = [streaks("AB", [31, 14, 155]), streaks("BA", [31, 14, 155]), "A".repeat(200)]
+  lengths: List<Size> = [28, 28, 28, 28, 29, 27, 28, 28, 28, 28, 28, 28, 28, 28]
+  with_tool(() => {
+    expect run_command("pack - r.rota", input: dated_csv(fortnight)).stderr
+      .contains("\n0 changes of rotation, and 14 swaps\n")
+    a_day_more = dated_csv([streaks("DR", lengths), streaks("RD", lengths)])
+    expect run_command("pack - r.rota", input: a_day_more).stderr
+      .contains("\n0 changes of rotation, and 1 swap\n")
   })
 }
 

@@ -233,3 +233,16 @@ test "every rotation in a file saves more bits than it takes" (seed: Int) {
   check_rotations_pay(unsettled(edit rng))
   check_rotations_pay(restless(edit rng))
 }
+
+test "five years of long postings make a small file" {
+  var rng = random.new(1)
+  rows = List.filled_by(200, _ => {
+    var row = List<Code>()
+    while row.size < 1826 { row.grow_by(rng.between(60, 400), u32(rng.below(4))) }
+    copy row[..1826]
+  })
+
+  days = invent.force(0, 1826, 1).labels.days
+  labels = roster.Labels { ..labels_for(200, 0), days, codes: ["A", "B", "C", "D"] }
+  expect pack(Roster { labels, rows }).size < 6000
+}
