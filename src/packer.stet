@@ -42,6 +42,7 @@ spec fn is_faithful(given: Roster, stored: Plan) -> Bool {
   stored.is_in_order()
     and stored.describes(given)
     and rules.has_only_real_swaps(given.rows, stored)
+    and rules.has_no_swap_in_a_posting(given.rows, stored)
     and rules.has_every_swap(given.rows, stored)
     and plan.swaps_are_apart(stored.rows)
 }

@@ -246,3 +246,67 @@ test "five years of long postings make a small file" {
   labels = roster.Labels { ..labels_for(200, 0), days, codes: ["A", "B", "C", "D"] }
   expect pack(Roster { labels, rows }).size < 6000
 }
+
+// Officers on a few short cycles, who hold one code or each other's lines for up to six weeks. So
+// many streaks have close to 14 differing days, with expected ones among them.
+fn seconded(edit rng: random.Rng) -> Roster {
+  (officers, days) = (6, 200)
+  shared: List<Cycle> =
+    List.filled_by(3, _ => List.filled_by(rng.between(1, 4), _ => u32(rng.below(3))))
+  var rows = List.filled(officers, List.filled(days, u32(0)))
+  for edit row in rows { plan.repeat(shared[rng.below(3)], rng.below(4), edit row) }
+  for _ in 0..rng.below(20) {
+    (first, second) = (rng.below(officers), rng.below(officers))
+    start = max(rng.between(-20, days - 1), 0)
+    end = min(start + rng.between(1, 42), days)
+    if rng.chance(0.5) {
+      rows[first][start..end].fill(u32(rng.below(3)))
+    } else {
+      for day in start..end {
+        (rows[first][day], rows[second][day]) = (rows[second][day], rows[first][day])
+      }
+    }
+  }
+
+  Roster { labels: labels_for(officers, days), rows }
+}
+
+// Whether each day is in a posting.
+fn posted_days(held: [Code], expected: [Code]) -> List<Bool> {
+  var posted = List<Bool>()
+  for streak in held.chunks_by(code => code) {
+    differing = expected[posted.size..][..streak.size].count(code => code != streak[0])
+    posted.grow_by(streak.size, differing > 14)
+  }
+
+  posted
+}
+
+test "a file has no swap in a posting, and misses none outside them" (seed: Int) {
+  var rng = random.new(seed)
+  given = seconded(edit rng)
+  (held, found) = (given.rows, unpacked(pack(given)))
+  expected = found.rows.map(row => row.expected(found.rotations))
+  posted = List.filled_by(held.size, officer => posted_days(held[officer], expected[officer]))
+  var swapped = Set<(Int, Int)>()
+  for officer, row in found.rows {
+    for plan.Swap { day, partner } in row.swaps {
+      expect not posted[officer][day] and not posted[partner][day]
+      swapped.extend([(officer, day), (partner, day)])
+    }
+  }
+
+  for day in 0..given.labels.days.size {
+    left = List.filled_by(held.size, officer => officer).filter(officer => {
+      held[officer][day] != expected[officer][day]
+        and not posted[officer][day]
+        and not swapped.has((officer, day))
+    })
+
+    for a in left {
+      expect not left.any(
+        b => held[a][day] == expected[b][day] and held[b][day] == expected[a][day]
+      )
+    }
+  }
+}

@@ -33,13 +33,35 @@ pub spec fn is_real_swap(
     and held[first][day] != held[second][day]
 }
 
-// Of any two officers who could be paired on a day, at least one is in a swap. The audit doesn't
-// ask for this, since a file with a swap missed would still keep the rules.
+// A posting is a streak with more than 14 days that differ from what the spells expect.
+pub spec fn is_in_posting(held: [Code], expected: [Code], day: Int) -> Bool {
+  misses(held, expected, start_of_streak(held, day), end_of_streak(held, day)) > 14
+}
+
+pub spec fn is_posted(officer: Int, day: Int, held: [List<Code>], stored: Plan) -> Bool {
+  if not 0 <= officer < min(held.size, stored.rows.size) { return false }
+  expected = expected_codes(stored.rows[officer], stored.rotations, held[officer].size)
+  is_in_posting(held[officer], expected, day)
+}
+
+pub spec fn has_no_swap_in_a_posting(held: [List<Code>], stored: Plan) -> Bool {
+  every officer, row in stored.rows {
+    every swap in row.swaps {
+      not is_posted(officer, swap.day, held, stored)
+        and not is_posted(swap.partner, swap.day, held, stored)
+    }
+  }
+}
+
+// Of any two officers who could be paired on a day, with neither on a posting, at least one is in a
+// swap. The audit doesn't ask for this, since a file with a swap missed would still keep the rules.
 pub spec fn has_every_swap(held: [List<Code>], stored: Plan) -> Bool {
   every day in 0..stored.labels.days.size {
     every first in 0..held.size {
       every second in 0..held.size {
-        if is_real_swap(first, second, day, held, stored) {
+        if is_real_swap(first, second, day, held, stored)
+            and not is_posted(first, day, held, stored)
+            and not is_posted(second, day, held, stored) {
           plan.is_in_a_swap(stored.rows, first, day) or plan.is_in_a_swap(stored.rows, second, day)
         }
       }
@@ -100,6 +122,13 @@ pub spec fn bits_from(start: Int, held: [Code], expected: [Code], widths: Widths
   end = end_of_streak(held, start)
   streak_bits(end - start, misses(held, expected, start, end), widths)
     + bits_from(end, held, expected, widths)
+}
+
+pub spec fn start_of_streak(held: [Code], day: Int) -> Int {
+  decreases day
+  claim result <= day and if day >= 0 { result >= 0 }
+
+  if is_between_streaks(held, day) { day } else { start_of_streak(held, day - 1) }
 }
 
 pub spec fn end_of_streak(held: [Code], day: Int) -> Int {
