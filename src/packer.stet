@@ -118,6 +118,10 @@ fn add_departures(given: Roster, cycles: [Cycle], widths: Widths, edit rows: [Ro
   spec stored = Plan { labels: given.labels, rotations: copy cycles, rows: copy rows }
   prove is_laid_over(given, stored, swapped, by_spells)
   prove rules.has_only_real_swaps(given.rows, stored)
+  prove rules.has_no_swap_in_a_posting(given.rows, stored) by {
+    has_the_same_postings(given, stored, swapped, by_spells)
+  }
+
   proof misses_no_swap(given, stored, swapped, by_spells)
   proof gives_every_code(given, stored, swapped, by_spells, expected)
 }

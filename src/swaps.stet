@@ -1,7 +1,9 @@
-// Pairs up officers who hold each other's expected shifts.
+// Pairs up officers who hold each other's expected shifts, unless either is on a posting.
 import parallel
 import ./plan { Row, Swap }
+import ./postings
 import ./roster { Code }
+import ./rules { is_in_posting }
 
 // Two officers' rows, the earlier one first.
 data Pair { first: Size, second: Size }
@@ -21,6 +23,7 @@ spec fn are_apart(pairs: [Pair]) -> Bool {
 }
 
 // The two officers hold each other's expected shifts on this day, and those aren't the same shift.
+// Neither is on a posting.
 pub spec fn is_real(
   first: Int,
   second: Int,
@@ -34,6 +37,8 @@ pub spec fn is_real(
     and held[first][day] == expected[second][day]
     and held[second][day] == expected[first][day]
     and held[first][day] != held[second][day]
+    and not is_in_posting(held[first], expected[first], day)
+    and not is_in_posting(held[second], expected[second], day)
 }
 
 spec fn has_day(officer: Int, day: Int, held: [List<Code>], expected: [List<Code>]) -> Bool {
@@ -109,6 +114,10 @@ spec fn Misfit.is_true(self, day: Int, held: [List<Code>], expected: [List<Code>
     and @held != @expected
 }
 
+spec fn Misfit.is_candidate(self, day: Int, held: [List<Code>], expected: [List<Code>]) -> Bool {
+  @is_true(day, held, expected) and not is_in_posting(held[@officer], expected[@officer], day)
+}
+
 fn Misfit.mirrors(self, other: Misfit) -> Bool {
   @held == other.expected and @expected == other.held
 }
@@ -151,7 +160,7 @@ fn pairs_on(day: Size, held: [List<Code>], expected: [List<Code>]) -> List<Pair>
   var unpaired = misfits_on(day, held, expected), pairs = List<Pair>(), reach = 1
   spec all = unpaired
   while reach < 2 * held.size {
-    invariant every misfit in unpaired { misfit.is_true(day, held, expected) }
+    invariant every misfit in unpaired { misfit.is_candidate(day, held, expected) }
     invariant every pair in pairs { is_real(pair.first, pair.second, day, held, expected) }
     invariant are_sorted(unpaired) and are_apart(pairs)
     invariant every misfit in unpaired { not is_paired(pairs, misfit.officer) }
@@ -164,7 +173,7 @@ fn pairs_on(day: Size, held: [List<Code>], expected: [List<Code>]) -> List<Pair>
 
     var waiting = List<Misfit>()
     for done, misfit in unpaired {
-      invariant every other in waiting { other.is_true(day, held, expected) }
+      invariant every other in waiting { other.is_candidate(day, held, expected) }
       invariant are_sorted(waiting) and are_apart(pairs)
       invariant every other in waiting {
         every next in done..unpaired.size { other.precedes(unpaired[next]) }
@@ -197,7 +206,7 @@ fn pairs_on(day: Size, held: [List<Code>], expected: [List<Code>]) -> List<Pair>
 // Returns the misfits who might be paired. Those between the same two codes are next to each other,
 // in the order of their rows.
 fn misfits_on(day: Size, held: [List<Code>], expected: [List<Code>]) -> List<Misfit> {
-  claim every misfit in result { misfit.is_true(day, held, expected) }
+  claim every misfit in result { misfit.is_candidate(day, held, expected) }
   claim are_sorted(result)
   claim every first in 0..held.size {
     every second in 0..held.size {
@@ -209,7 +218,10 @@ fn misfits_on(day: Size, held: [List<Code>], expected: [List<Code>]) -> List<Mis
 
   var misfits = List<Misfit>(), vacated = Set<Code>()
   for officer, row in held {
-    invariant every misfit in misfits { misfit.officer < officer }
+    invariant every misfit in misfits {
+      misfit.officer < officer and misfit.is_true(day, held, expected)
+    }
+
     invariant every earlier in 0..officer {
       if held[earlier][day] != expected[earlier][day] {
         is_among(misfits, earlier) and vacated.has(expected[earlier][day])
@@ -228,7 +240,11 @@ fn misfits_on(day: Size, held: [List<Code>], expected: [List<Code>]) -> List<Mis
   }
 
   // Most misfits are on leave, which nobody was expected to be.
-  misfits.retain(misfit => vacated.has(misfit.held))
+  misfits.retain(misfit => {
+    vacated.has(misfit.held)
+      and not postings.include(held[misfit.officer], expected[misfit.officer], day)
+  })
+
   misfits.sort_by(misfit => (min(misfit.held, misfit.expected), max(misfit.held, misfit.expected)))
   misfits
 }

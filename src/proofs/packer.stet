@@ -15,6 +15,27 @@ spec fn is_laid_over(given: Roster, stored: Plan, swapped: [Row], by_spells: [Li
     }
 }
 
+// Pairing saw the same postings that the rules find in the plan.
+proof fn has_the_same_postings(
+  given: Roster,
+  stored: Plan,
+  swapped: [Row],
+  by_spells: [List<Code>],
+) {
+  require is_laid_over(given, stored, swapped, by_spells)
+
+  claim every officer, held in given.rows {
+    every day in 0..held.size {
+      rules.is_posted(officer, day, given.rows, stored)
+        == rules.is_in_posting(held, by_spells[officer], day)
+    }
+  }
+
+  prove every officer, row in stored.rows {
+    by_spells[officer] == rules.expected_codes(row, stored.rotations, given.rows[officer].size)
+  }
+}
+
 proof fn misses_no_swap(given: Roster, stored: Plan, swapped: [Row], by_spells: [List<Code>]) {
   require is_laid_over(given, stored, swapped, by_spells)
   require every day in 0..given.labels.days.size {
@@ -22,6 +43,8 @@ proof fn misses_no_swap(given: Roster, stored: Plan, swapped: [Row], by_spells: 
   }
 
   claim rules.has_every_swap(given.rows, stored)
+
+  has_the_same_postings(given, stored, swapped, by_spells)
 }
 
 // `after_swaps` has the codes that the exceptions were listed against.
