@@ -1,7 +1,8 @@
-// Checks a packed file against the roster's three rules, using nothing that the search worked out.
+// Checks a packed file against the roster's rules, using nothing that the search worked out.
 import parallel
 import ./packed
 import ./plan { Plan, Row, Swap }
+import ./postings
 import ./roster { Code, Roster }
 import ./rules
 import ./savings
@@ -27,18 +28,26 @@ pub fn find_breach(given: Roster, file: [u8]) -> Breach? {
   if are_worthwhile.has(false) { :wasteful_change } else { none }
 }
 
+// Whether every swap is real, and outside both officers' postings.
 fn has_only_real_swaps(held: [List<Code>], stored: Plan) -> Bool {
   proved require stored.is_whole() and held.size == stored.rows.size
   proved require every row in held { row.size == stored.labels.days.size }
 
-  claim result == rules.has_only_real_swaps(held, stored)
+  claim result
+    == (rules.has_only_real_swaps(held, stored) and rules.has_no_swap_in_a_posting(held, stored))
 
   expected = parallel.map(stored.rows, row => row.expected(stored.rotations))
+  prove every officer, row in stored.rows {
+    expected[officer] == rules.expected_codes(row, stored.rotations, held[officer].size)
+  }
+
   for officer, row in stored.rows {
     for Swap { day, partner } in row.swaps {
       is_real = held[officer][day] == expected[partner][day]
         and held[partner][day] == expected[officer][day]
         and held[officer][day] != held[partner][day]
+        and not postings.include(held[officer], expected[officer], day)
+        and not postings.include(held[partner], expected[partner], day)
       if not is_real { return false }
     }
   }

@@ -30,6 +30,27 @@ test "a swap that restores the roster, but didn't happen, is caught" {
     == :false_swap
 }
 
+// One officer holds B throughout, where A is expected on every other day. The other takes their
+// first A.
+test "a swap in either officer's posting is caught" {
+  (differing, is_first) = (each(14, 15), each(true, false))
+  days = 2 * differing
+  posted = Row {
+    spells: [on_rotation(0, days, 0, 0)],
+    exceptions: [Exception { start: 0, end: days, code: 1 }],
+  }
+
+  var rows = [posted, Row { spells: [on_rotation(0, days, 0, 1)] }]
+  var held = ["B".repeat(days), "AA" + "BA".repeat(differing - 1)]
+  if not is_first {
+    rows.reverse()
+    held.reverse()
+  }
+
+  rows[0].swaps.push(Swap { day: 0, partner: 1 })
+  expect breach_in(rows, held) == if differing == 15 { :false_swap } else { none }
+}
+
 // Each swap is real by itself, and an exception mends the day that the two leave wrong.
 test "an officer who is in two swaps on one day is caught" {
   with_second = Row { ..steady(0), swaps: [Swap { day: 0, partner: 1 }] }

@@ -25,7 +25,7 @@ pub fn pack(given: Roster, max_cycle: Int = default_max_cycle) -> List<u8> {
   // No file leaves here without passing the audit.
   claim audit.find_breach(given, result) is none
 
-  // So it reads back as a plan that keeps all three rules, and unpacks to the same roster.
+  // So it reads back as a plan that keeps all the rules, and unpacks to the same roster.
   claim packed.decode(result) returns read and rules.are_kept(given, read.plan, read.widths)
   claim packed.decode(result).plan.restore() == given
 

@@ -1,4 +1,4 @@
-// The specification's three rules, as claims state them. None of this is built, and it shares no
+// The rules of a packed roster, as claims state them. None of this is built, and it shares no
 // code with the packer or the audit.
 import ./plan { Cycle, Exception, Plan, Row, Source }
 import ./prices { Widths }
@@ -8,6 +8,7 @@ pub spec fn are_kept(given: Roster, stored: Plan, widths: Widths) -> Bool {
   stored.is_whole()
     and stored.describes(given)
     and has_only_real_swaps(given.rows, stored)
+    and has_no_swap_in_a_posting(given.rows, stored)
     and plan.swaps_are_apart(stored.rows)
     and has_only_worthwhile_changes(given.rows, stored, widths)
 }
