@@ -81,3 +81,13 @@ test "a visit is kept if an earlier change would stop paying without it" {
   rejoin(held, cycles_of(["AB", "CD"]), end, Widths { block: 5, code: 3, source: 3 }, edit rows)
   expect rows[0].spells.size == if end == 34 { 2 } else { 3 }
 }
+
+// The second officer has E on all but a few days, so the first one's half is a single streak.
+test "a spell isn't taken back for an officer who is on a posting" {
+  (second, end) = (line("E".repeat(69) + "F", 0), 100 + each(15, 28))
+  expect packed_rows(team(second, 100, 14))[0].swaps.size == 14
+  rows = packed_rows(team(second, 100, end - 100))
+  expect rows[0].exceptions == [plan.Exception { start: 100, end, code: 4 }]
+  expect rows[1].spells.map(spell => spell.end) == [100, end, days]
+  expect rows[0].swaps.is_empty()
+}
