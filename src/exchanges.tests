@@ -1,8 +1,10 @@
+import random
 import ./helpers { cycles_of, on_rotation, roster_of, row_of }
 import ./packed
 import ./packer
 import ./plan { Swap }
 import ./roster { Roster }
+import ./swaps
 
 const days = 365
 
@@ -90,4 +92,29 @@ test "a spell isn't taken back for an officer who is on a posting" {
   expect rows[0].exceptions == [plan.Exception { start: 100, end, code: 4 }]
   expect rows[1].spells.map(spell => spell.end) == [100, end, days]
   expect rows[0].swaps.is_empty()
+}
+
+// Streaks are up to 30 days long, so either officer may be on a posting for some or all of it.
+test "half of an exchange is taken back just when that leaves a swap" (seed: Int) {
+  var rng = random.new(seed)
+  rotations: List<Cycle> = List.filled_by(2, _ => {
+    List.filled(rng.between(1, 30), u32(rng.below(4)))
+      + List.filled(rng.between(1, 30), u32(rng.below(4)))
+  })
+
+  (start, end) = (40, 40 + rng.between(10, longest_visit))
+  at_home = [0, 1].map(rotation => Row { spells: [on_rotation(0, 100, rotation, 0)] })
+  expected = at_home.map(row => row.expected(rotations))
+  var held = copy expected, paired = copy at_home
+  for day in start..end { (held[0][day], held[1][day]) = (held[1][day], held[0][day]) }
+  swaps.record(held, expected, 100, edit paired)
+
+  visit: List<Spell> = [
+    on_rotation(0, start, 0, 0),
+    on_rotation(start, end, 1, 0),
+    on_rotation(end, 100, 0, 0),
+  ]
+  var rows = [Row { spells: visit }, at_home[1]]
+  rejoin(held, rotations, 100, Widths { block: 5, code: 2, source: 7 }, edit rows)
+  expect rows[0].spells == if paired[0].swaps.is_empty() { visit } else { at_home[0].spells }
 }
