@@ -2,9 +2,11 @@
 //
 // Rows are divided one at a time, and the two officers' exceptions needn't cost the same. So for a
 // week or so, one may be given a spell and not the other, and then their days can't be paired. Such
-// a spell is taken back here, which leaves those days to be swaps.
+// a spell is taken back here, which leaves those days to be swaps. It stays if they'd all be in a
+// posting, since then none of them would be paired.
 import parallel
 import ./plan { Cycle, Row, Spell, Track }
+import ./postings
 import ./prices { Widths }
 import ./roster { Code }
 import ./savings
@@ -18,7 +20,7 @@ const longest_visit = 28
 type Visit { spell: Spell, home: Track }
 
 // An officer who holds a shift that wasn't expected of them on some day, and so may be covering it.
-type Cover { officer: Size, held: Code, expected: Code }
+type Cover { officer: Size, held: Code, expected: Code, is_posted: Bool }
 
 pub fn rejoin(
   held: [List<Code>],
@@ -43,8 +45,11 @@ pub fn rejoin(
   covers = find_covers(held, rows, rotations, shifts, is_visited)
   rows.parallel_each((officer, edit row) => {
     for visit in visits[officer] {
-      if not is_covered(visit, officer, held, rotations, shifts, covers) { continue }
+      offered = days_on_offer(visit, officer, held, rotations, shifts, covers)
+      if offered.is_empty() { continue }
       stayed = Row.of_spells(without(row.spells, visit), held[officer])
+      expected = stayed.expected(rotations)
+      if offered.all(day => postings.include(held[officer], expected, day)) { continue }
       if changes_pay(held[officer], stayed, rotations, widths) { row = stayed }
     }
   })
@@ -76,28 +81,33 @@ fn find_covers(
     var covers = List<Cover>()
     if not is_visited[day] { return covers }
     for officer, row in held {
-      cover = Cover { officer, held: row[day], expected: expected[officer][day] }
-      if cover.held != cover.expected and shifts.has(cover.held) { covers.push(cover) }
+      if row[day] == expected[officer][day] or not shifts.has(row[day]) { continue }
+      is_posted = postings.include(row, expected[officer], day)
+      covers.push(Cover { officer, held: row[day], expected: expected[officer][day], is_posted })
     }
 
     covers
   })
 }
 
-// Whether one other officer could be paired with the visitor on each day that they're off their
-// home track. Either may be on leave for some of those, but not for half. Any looser match happens
-// by chance in a large force, and would turn good spells into exceptions.
-fn is_covered(
+// Returns the days on which someone who covers the whole visit could be paired with the visitor,
+// which are those outside their own postings.
+//
+// To cover it, one officer has to mirror the visitor on each day that they're off their home track.
+// Either may be on leave for some of those, but not for half. Any looser match happens by chance in
+// a large force, and would turn good spells into exceptions.
+fn days_on_offer(
   visit: Visit,
   visitor: Size,
   held: [List<Code>],
   rotations: [Cycle],
   shifts: Set<Code>,
   covers: [List<Cover>],
-) -> Bool {
+) -> List<Size> {
   Spell { start, end, .. } = visit.spell
   var at_home = List.filled(end - start, u32(0)), days_away = List<Size>()
   var days_covered = Map<Size, List<Size>>()  // by officer
+  var offers = List<(Size, Size)>()           // an officer and a day
   visit.home.fill(rotations, start, edit at_home)
   for day in start..end {
     if held[visitor][day] == at_home[day - start] { continue }
@@ -105,15 +115,18 @@ fn is_covered(
     for other in covers[day] {
       if other.held == at_home[day - start] and other.expected == held[visitor][day] {
         days_covered.get_or_insert(other.officer, []).push(day)
+        if not other.is_posted { offers.push((other.officer, day)) }
       }
     }
   }
 
-  days_covered.any((other, days) => {
+  days_covered.retain((other, days) => {
     2 * days.size > days_away.size and days_away.all(day => {
       days.has(day) or not shifts.has(held[visitor][day]) or not shifts.has(held[other][day])
     })
   })
+
+  offers.filter(((other, _)) => days_covered.has(other)).map(((_, day)) => day)
 }
 
 // Returns the spells with the visit's days spent at home, and equal neighbors joined.
