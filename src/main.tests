@@ -43,6 +43,21 @@ test "bad input is refused, and the output is left alone" with scenarios {
   })
 }
 
+test "a roster with semicolons or tabs in place of commas is refused" with scenarios {
+  with_tool(() => {
+    write_file("r.csv", "officer;2021-01-01;2021-01-02\nSmith, J;E;L\nPC 2;N;R\n")
+    tabs = "officer\t2021-01-01\t2021-01-02\nPC 1\tE\tL\nPC 2\tN\tR\n"
+    message = "cells must be separated by commas, not semicolons or tabs"
+    expect run_command("pack - r.rota", input: tabs) == refused(1, "-: {message}")
+    expect run_command("pack r.csv r.rota") == refused(1, "r.csv: {message}")
+    expect read_file("r.rota") is none
+
+    write_file("r.csv", "name; rank,2021-01-01\nSmith; PC,E;OT\nJones; PS,N\n")
+    outcome = run_command("pack r.csv r.rota")
+    expect outcome.exit_code == 0 and outcome.stderr.starts_with("2 officers over 1 day")
+  })
+}
+
 test "no command writes over its input" with scenarios {
   with_tool(() => {
     expect run_command("pack in.csv a.rota").exit_code == 0
