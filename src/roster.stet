@@ -37,6 +37,7 @@ pub spec fn Roster.is_whole(self) -> Bool {
 pub type Invalid =
   | not_utf8
   | empty
+  | no_commas
   | not_csv(csv.ParseError)
   | wrong_length(line: Int, codes: Int, days: Int)
 
@@ -45,6 +46,7 @@ Invalid is Shown {
     match self {
       :not_utf8 => "the roster isn't UTF-8 text"
       :empty => "the roster has no heading row"
+      :no_commas => "cells must be separated by commas, not semicolons or tabs"
       :not_csv(problem) => "{problem}"
       :wrong_length(line, codes, days) => {
         found = codes.with_noun("code", "codes")

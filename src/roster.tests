@@ -78,3 +78,31 @@ test "what isn't a roster is refused" {
   expect from_csv("name,1,2\nAnn,E,E\nBo,E\n") fails :wrong_length(3, 1, 2)
   expect from_csv("name,1\nAnn,E,E\n") fails :wrong_length(2, 2, 1)
 }
+
+fn in_quotes(cell: Str) -> Text { "\"{cell.replace("\"", "\"\"")}\"" }
+
+// The later rows may be anything, even broken CSV or another encoding.
+test "a heading with another separator is refused for that, whatever follows" (
+  words: List<u16>,
+  later: List<u8>,
+) {
+  (start, ending) = (each("", "\u{feff}", "\r\n"), each("\n", "\r\n"))
+  separator = each(";", "\t")
+  heading = "name{separator}" + words.map(word => "{word}").join(separator)
+  expect from_csv(start + heading) fails :no_commas
+  expect from_csv(concat([start, heading, ending, later])) fails :no_commas
+  expect from_csv(concat([start, in_quotes(heading + ",\n"), ending, later])) fails :no_commas
+}
+
+test "semicolons and tabs are ordinary text everywhere else" (text: Text) {
+  odd = text + each(";", "\t")
+  labels = Labels { title: odd, days: [odd], officers: [odd], codes: [odd] }
+  given = Roster { labels, rows: [[0]] }
+  expect from_csv(to_csv(given)) == given
+  expect from_csv("name\n{in_quotes(odd)}\n").labels.officers == [odd]
+}
+
+test "a file whose heading isn't text is refused for that" {
+  expect from_csv(concat(["name;", [0xfc], each("", "\n", ",1\n")])) fails :not_utf8
+  expect from_csv(concat(["name,1\nAnn;", [0xfc], ",E\n"])) fails :not_utf8
+}
