@@ -63,6 +63,7 @@ const line_breaks = ascii_set("\r\n")
 pub fn from_csv(input: [u8]) -> Roster fails Invalid {
   claim if succeeds { result.is_rectangular() }
 
+  if heading_lacks_commas(input) { fail :no_commas }
   text = input.utf8() else fail :not_utf8
   var reader = csv.reader(text, ',')
   if not next_row(edit reader) { fail :empty }
@@ -88,6 +89,20 @@ pub fn from_csv(input: [u8]) -> Roster fails Invalid {
 
   labels.codes = book.by_text.keys()
   Roster { labels, rows }
+}
+
+// Whether the heading row is read as a single cell that has a semicolon or a tab. Such an export is
+// often in another encoding too, so only the lines before any that isn't UTF-8 are looked at.
+fn heading_lacks_commas(input: [u8]) -> Bool {
+  end = if input.find_invalid_utf8() is some(invalid) {
+    (input[..invalid].find_last('\n') else return false) + 1
+  } else {
+    input.size
+  }
+
+  var reader = csv.reader(input[..end].utf8() else panic("these lines are UTF-8"), ',')
+  has_row = reader.next() catch _ { false }  // from_csv says what's wrong with it.
+  has_row and reader.row is [cell] and (cell.has(';') or cell.has('\t'))
 }
 
 // Blank lines aren't rows, and a line break inside quotes is part of a cell.
