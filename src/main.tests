@@ -1,4 +1,5 @@
 // These tests run the real main on a simulated machine.
+import codec
 import time
 import server/scenarios { CommandResult, check_all_or_nothing, read_file, run_command, write_file }
 import ./helpers { sample_plan, with_checksum }
@@ -116,10 +117,14 @@ fn streaks(letters: Str, lengths: [Size]) -> Text {
   List.filled_by(lengths.size, at => "{Char(letters[at % 2])}".repeat(lengths[at])).join("")
 }
 
-// Both are posted in February. Only Ann is in April, when Bob has her usual code for a day.
-test "no day of a posting is a swap, even if the other officer isn't on one" with scenarios {
+// Ann and Bob are both posted in February. Only Ann is in April, when Bob has her code for a day.
+fn with_postings() -> Text {
   ann = streaks("AB", [31, 15, 44, 30, 31, 1, 48])
-  given = dated_csv([ann, streaks("BA", [31, 15, 53, 1, 51, 1, 48]), "A".repeat(200)])
+  dated_csv([ann, streaks("BA", [31, 15, 53, 1, 51, 1, 48]), "A".repeat(200)])
+}
+
+test "no day of a posting is a swap, even if the other officer isn't on one" with scenarios {
+  given = with_postings()
   with_tool(() => {
     summary = run_command("pack - r.rota", input: given).stderr
     expect summary.contains("\n0 changes of rotation, and 1 swap\n")
@@ -132,6 +137,24 @@ test "no day of a posting is a swap, even if the other officer isn't on one" wit
 
       """
     expect run_command("unpack r.rota") == CommandResult { stdout: given }
+  })
+}
+
+test "a blank streak can be a posting too" with scenarios {
+  with_tool(() => {
+    summary = run_command("pack - r.rota", input: with_postings().replace(",B", ",")).stderr
+    expect summary.contains("\n0 changes of rotation, and 1 swap\n")
+  })
+}
+
+test "a file that was packed with swaps in postings is still read as it was" with scenarios {
+  hex = "524f54410128096f666669636572e05416e6e02a137b10150d85b303410685001688d9c8181080d08b7de0"
+    + "785e278de4795e679de87a5ea7adec7b5b1bb5c40aec8100ed444e21"
+  with_tool(() => {
+    write_file("r.rota", codec.from_hex(hex) else panic("it's hex"))
+    expect run_command("unpack r.rota") == CommandResult { stdout: with_postings() }
+    expect run_command("explain r.rota").stdout.contains("and 17 swaps\n")
+    expect run_command("explain r.rota --officer Ann").stdout.count("swapped with Bob") == 17
   })
 }
 

@@ -59,3 +59,19 @@ for shape in '400000 1' '2 400000'; do
   timeout 30 "$PROGRAM" explain nameless.rota --officer '' > diaries
   test "$(grep -c rotation diaries)" -ge "${shape% *}"
 done
+
+# Nor does it grow with the square of a posting's length. Two officers on opposite days of one
+# rotation are posted opposite ways for half of the roster.
+awk 'BEGIN {
+  for (row = -1; row < 2; row++) {
+    for (day = 0; day < 1000000; day++) {
+      is_posted = 250000 <= day && day < 750000
+      printf ",%d", (row + 2 + (is_posted ? 0 : day)) % 2
+    }
+
+    printf "\n"
+  }
+}' > posted.csv
+timeout 30 "$PROGRAM" pack posted.csv posted.rota 2> summary
+timeout 30 "$PROGRAM" unpack posted.rota | cmp - posted.csv
+grep -q '^0 changes of rotation, and 0 swaps$' summary
