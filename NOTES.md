@@ -1,26 +1,9 @@
 # Notes
 
 ## Open questions
-- **What does a roster look like?** The spec doesn't say. It's taken to be a UTF-8 CSV file with a
-  row for each officer and a column for each day, as a spreadsheet exports it. One with
-  semicolons or tabs is read as a column of names, and packs as "over 0 days". Should it be refused?
-- **Which codes mean leave?** The spec names none, so none is special. Any code that's held for days
-  on end against the rotation is stored as a run, whether it's leave, sickness or a course.
-- **What is a change of rotation compared with?** With the same row staying on its earlier rotation,
-  and listing the days that differ as its own exceptions. The file's field widths are taken as
-  given, and pairing comes afterward. A rotation's cycle is paid for by all its followers together.
-- **Should half of an exchange of lines be a spell?** The spec wants swapped shifts paired, but also
-  a small file. Where only one officer's spell would pay, pairing wins, and may cost a few bytes.
-- **Should a swap be recorded where it costs more than a run?** Every possible swap is. In a roster
-  of postings that each hold one code for months, chance swaps made the rows nine times as large.
-  The alternative is to pair only where it saves bits, and give up "no swap is missed".
-- **Should a long cycle be found if it only pays when it's shared?** Each row proposes what's
-  cheapest for it alone. So five years of term-time working are Monday to Friday with runs of rest,
-  and six rounds of 28 days on and 28 off are one code with runs. Those teams' rows took two and
-  four times the bits. The alternative is for rows to vote together, which is a slower search.
-- **Should there be a limit on what a packed file stands for?** There's none below 2^48 codes, so
-  that any file that was packed can be read. A forged file of 44 KB takes 1.7 GB to explain, and one
-  of 14 KB takes 10 s. That matters only if files come from strangers.
+- **Should a semicolon or tab export with quoted cells be told about commas too?** A heading such as
+  `"officer";"Mon"` can't be read as cells at all. It's refused with exit code 1, but the message is
+  about its quotes.
 
 ## Rules that must always hold
 1. Every person's code on every day is restored exactly.
@@ -29,20 +12,34 @@
 3. A row changes rotation only where doing so saves bits over listing exceptions.
 4. A damaged file is refused. It never unpacks to a wrong roster, and never crashes the command.
 5. An output file is saved whole or not at all, and never over the command's own input.
+6. `pack` never records a swap on a day of either officer's posting. README.md defines a posting.
+7. Of any two officers who hold each other's different expected shifts on a day, with neither on a
+   posting, at least one is in a swap that day.
 
 ## Other rules
+- A roster is a UTF-8 CSV file. If its heading row is read as a single cell that has a semicolon or
+  a tab, it's refused for lacking commas, whatever is wrong with its other rows. Semicolons and tabs
+  are ordinary text everywhere else.
+- No code means leave unless the planner says so. Any code that's held for days on end against the
+  rotation is stored as a run, whether it's leave, sickness or a course.
 - Every cell's text comes back, with the first row's line ending and any byte-order mark. Needless
   quotes and blank lines don't, and the last line always gets an ending.
 - A row with more or fewer codes than the heading has days is refused, and its line is named.
 - Officers may share a name. `explain --officer` then shows each of them.
+- A change of rotation is compared with the same row staying on its earlier rotation, and listing
+  the days that differ as unpaired exceptions. The file's field widths are taken as given. A
+  rotation's cycle is paid for by all its followers together.
 - A change of rotation has to save its own bits twice over, since exceptions can be paired at about
   half the price. So a few swapped days are swaps, but a long exchange of lines is a spell each.
-- If an exchange of lines is only worth a spell to one of the two, it's stored as swaps, even where
-  that takes a little more room. The spell stays if it's over four weeks long, if the other officer
-  only covers part of it, if leave takes half of its days, or if another of the row's changes would
-  stop paying without it.
-- Any two officers who hold each other's expected shifts count as a swap, even by coincidence. If
-  several could be partners, near rows are paired first.
+- If an exchange of lines is only worth a spell to one of the two, it's stored as swaps outside
+  postings, even where that takes a little more room. The spell stays if it's over four weeks long,
+  if the other officer only covers part of it, if leave takes half of its days, if postings would
+  leave no day to pair, or if another of the row's changes would stop paying without it.
+- Outside postings, any two officers who hold each other's expected shifts count as a swap, even by
+  coincidence. If several could be partners, near rows are paired first.
+- Only a streak's days inside the roster count toward a posting. So one that the roster's first or
+  last day cuts to 14 differing days or fewer can be paired.
+- A packed file is unpacked and explained as it's stored, even an older one with swaps in postings.
 - A run covers all the consecutive days that have its code. Leave that's broken by rest days is
   several runs.
 - A rotation is only found if some officer follows it at least twice round. Rotations are numbered
@@ -53,5 +50,5 @@
 - `pack` and `unpack -o` replace an existing output file. `pack` can write to /dev/stdout, but not
   to a named pipe.
 - A command is refused if its standard output has been redirected to its input's file.
-- The whole roster is held in memory. A packed file can stand for one that's thousands of times its
-  size.
+- The whole roster is held in memory. There's no limit on what a packed file stands for, which can
+  be thousands of times its size, since planners pack their own files.

@@ -12,7 +12,8 @@ officer as a rotation, an offset and exceptions. It also gives a readable accoun
     out/rota unpack roster.rota -o restored.csv
 
 A roster is a CSV file with a heading for each day and a row for each officer. Headings, names and
-codes can be any text, and a blank is a code too. An input of `-` is standard input.
+codes can be any text, and a blank is a code too. Cells must be separated by commas, and not by
+semicolons or tabs. An input of `-` is standard input.
 
     officer,2018-01-01,2018-01-02,2018-01-03
     PC 1001,E,E,L
@@ -31,20 +32,28 @@ The account begins like this:
 
 An officer's *offset* is how many days into the cycle they'd be on the roster's first day.
 
+A *streak* is all the consecutive days on which an officer holds one code. If more than 14 of its
+days differ from what the officer's spells expect, it's a *posting*. No day of a posting is in a
+swap, even if the other officer isn't on one. Each officer's differing days are then their own
+exceptions.
+
 The exit code is 1 for a bad roster, a damaged file or an unknown officer, and 2 for a wrong command
 line or a file that can't be read or written.
 
 ## How it works
 1. Each row is compared with shifted copies of itself to find likely cycle lengths, and its days
    vote on the cycle's contents (src/cycles.stet). Cycles of up to 53 weeks are looked for, or as
-   many days as `--max-cycle` says.
+   many days as `--max-cycle` says. Rows don't vote together at this stage, so a long cycle that
+   only pays when it's shared can be missed, such as term-time working. Those rows are still
+   restored exactly, but take more room.
 2. A cycle is kept if it saves more bits than it takes, and then everyone who follows it votes on it
    again (src/rotations.stet). One that no longer pays once the rows are divided is given up.
 3. Dynamic programming divides each row into spells, at the file's exact prices (src/spells.stet).
    Someone who follows no rotation has their days listed. A short spell that's only one half of an
    exchange of lines is taken back, so that its days can be paired (src/exchanges.stet).
-4. Swapped shifts are paired (src/swaps.stet), and what's left becomes runs and single days
-   (src/exceptions.stet). The file's format is described at the top of src/packed.stet.
+4. Swapped shifts are paired (src/swaps.stet), except in postings (src/postings.stet). What's left
+   becomes runs and single days (src/exceptions.stet). The file's format is described at the top of
+   src/packed.stet.
 
 These are invented rosters, on four cores. `xz -9` takes the first to 1.39 MB.
 
@@ -63,7 +72,9 @@ proofs take the libraries' claims as given, and assume that memory and time don'
   a plan gives just what it says.
 - A swap is only recorded between two officers who hold each other's expected shifts, where those
   differ. Nobody is in two swaps on one day.
-- No swap is missed: of any two officers who could be paired on a day, at least one is in a swap.
+- No swap is on a day of either officer's posting.
+- No other swap is missed: of any two officers who hold each other's different expected shifts on a
+  day, with neither on a posting, at least one is in a swap that day.
 - A row's spells cover each day once. Its swaps and exceptions are in order, and its exceptions
   never overlap, as the file's writer needs.
 
@@ -73,7 +84,7 @@ These proofs stop at the plan. They don't cover writing it as bits, or say that 
 it fails, `pack` panics and saves nothing. It's proved that no other packed file is saved, and that
 the audit passes a file exactly when:
 - it unpacks to the roster that was read, with every code and label,
-- every swap in it is real, and nobody is in two on one day, and
+- every swap in it is real and outside both officers' postings, nobody is in two on one day, and
 - every change of rotation saves bits over staying and listing exceptions. That counts the row's
   own bits, and not those of the cycle that it changes to.
 
@@ -95,11 +106,14 @@ that it read, and only succeeds if it saved the audited file as its output. The 
 `unpack` hands to the CSV writer is the one that its input restores.
 
 **Only tested:**
-- Reading and writing CSV. The audit starts from the roster as it was read.
+- Reading and writing CSV, and refusing semicolons or tabs for commas. The audit starts from the
+  roster as it was read.
 - That the real rotations are found, and that dynamic programming finds the cheapest division of a
   row over the tracks that it's given, against a search of them all.
 - That every rotation in a file saves more bits than its cycle takes.
-- That a change saves its bits twice over, and that an exchange of lines is swaps or a spell each.
+- That a change saves its bits twice over, that an exchange of lines is swaps or a spell each
+  outside postings, and that a spell isn't taken back where postings leave nothing to pair.
+- That a roster of long postings makes a small file, and that older files are still read.
 - That damage changes the checksum, a CRC-32.
 - That an output is whole or untouched after a crash, and that one which is the input is refused.
 - What the account says, and that very tall and very wide rosters are quick.
