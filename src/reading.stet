@@ -151,6 +151,8 @@ fn RowReader.row(edit self, officer: Size) -> Row {
     if spell.source is :listed {
       for day in spell.start..spell.end {
         invariant row.listed.size == plan.listed_days(row.spells[..done]) + day - spell.start
+
+        // Each code is checked as it's read.
         invariant row.has_codes_below(@codes)
 
         row.listed.push(@code())

@@ -83,6 +83,7 @@ pub fn record(held: [List<Code>], expected: [List<Code>], days: Size, edit rows:
       plan.swaps_are_in_order(row.swaps, officer, rows.size, day)
     }
 
+    // Nobody is in two swaps on any day so far.
     invariant plan.swaps_are_apart(rows)
 
     for done, Pair { first, second } in pairs {
@@ -180,6 +181,8 @@ fn pairs_on(day: Size, held: [List<Code>], expected: [List<Code>]) -> List<Pair>
       }
 
       invariant every next in done..unpaired.size { not is_paired(pairs, unpaired[next].officer) }
+
+      // Each misfit is paired, waiting, or still to come in this pass.
       invariant every other in all {
         is_paired(pairs, other.officer) or waiting.has(other) or unpaired[done..].has(other)
       }
