@@ -1,27 +1,30 @@
 # Notes
 
 ## Open questions
-- **Should a semicolon or tab export with quoted cells be told about commas too?** A heading such as
-  `"officer";"Mon"` can't be read as cells at all. It's refused with exit code 1, but the message is
-  about its quotes.
+None.
 
 ## Rules that must always hold
-1. Every person's code on every day is restored exactly.
+1. Every person's code on every day is restored exactly, whichever codes are named.
 2. A swap is recorded only when two people really hold each other's expected shifts on that day.
    Nobody is in two swaps on one day.
-3. A row changes rotation only where doing so saves bits over listing exceptions.
+3. A row changes rotation only where doing so saves bits over listing exceptions, with absences
+   priced as they're stored.
 4. A damaged file is refused. It never unpacks to a wrong roster, and never crashes the command.
 5. An output file is saved whole or not at all, and never over the command's own input.
 6. `pack` never records a swap on a day of either officer's posting. README.md defines a posting.
 7. Of any two officers who hold each other's different expected shifts on a day, with neither on a
    posting, at least one is in a swap that day.
+8. No rotation contains an absence code, and no swap gives or takes one.
+9. Every day that holds an absence code, for the officers and period asked for, is counted in exactly
+   one reported absence. So each total of days equals the roster's own count.
 
 ## Other rules
 - A roster is a UTF-8 CSV file. If its heading row is read as a single cell that has a semicolon or
   a tab, it's refused for lacking commas, whatever is wrong with its other rows. Semicolons and tabs
-  are ordinary text everywhere else.
-- No code means leave unless the planner says so. Any code that's held for days on end against the
-  rotation is stored as a run, whether it's leave, sickness or a course.
+  are ordinary text everywhere else. An export with quoted cells, such as `"officer";"Mon"`, is
+  refused with a message about its quotes.
+- No code means leave unless the planner names it with `--absence`. Any code that's held for days on
+  end against the rotation is stored as a run, whether it's leave, sickness or a course.
 - Every cell's text comes back, with the first row's line ending and any byte-order mark. Needless
   quotes and blank lines don't, and the last line always gets an ending.
 - A row with more or fewer codes than the heading has days is refused, and its line is named.
@@ -41,7 +44,12 @@
   last day cuts to 14 differing days or fewer can be paired.
 - A packed file is unpacked and explained as it's stored, even an older one with swaps in postings.
 - A run covers all the consecutive days that have its code. Leave that's broken by rest days is
-  several runs.
+  several runs, unless its code and theirs are named.
+- An absence is stored once, with an exception wherever it departs from the rest days that are
+  expected after swaps. If its separate runs take no more room than that, it's stored as those. It's
+  shown and reported as one absence either way.
+- The summary has a line for each absence code, in the order named, even one that the roster lacks.
+- A file that's packed with `--absence` is version 2, which an older rota refuses.
 - A rotation is only found if some officer follows it at least twice round. Rotations are numbered
   from the most followed.
 - In all but a small roster, a move of under a fortnight is usually stored as exceptions or swaps.
