@@ -1,5 +1,6 @@
 // Checks a packed file against the roster's rules, using nothing that the search worked out.
 import parallel
+import ./naming { Named }
 import ./packed
 import ./plan { Plan, Row, Swap }
 import ./postings
@@ -9,15 +10,17 @@ import ./savings
 
 pub type Breach = unreadable | not_restored | false_swap | double_swap | wasteful_change
 
-pub fn find_breach(given: Roster, file: [u8]) -> Breach? {
-  // A file passes if it can be read and keeps every rule, and not otherwise.
+pub fn find_breach(given: Roster, file: [u8], named: Named = Named {}) -> Breach? {
+  // A file passes if it can be read, has the named codes and keeps every rule, and not otherwise.
   claim (result is none)
-    == (packed.decode(file) returns read and rules.are_kept(given, read.plan, read.widths))
+    == (packed.decode(file) returns read
+      and read.plan.named == named
+      and rules.are_kept(given, read.plan, read.widths))
   claim if result is none { packed.decode(file).plan.restore() == given }
 
   contents = packed.decode(file) catch _ { return :unreadable }
   stored = contents.plan
-  if stored.restore() != given { return :not_restored }
+  if stored.restore() != given or stored.named != named { return :not_restored }
   if not has_only_real_swaps(given.rows, stored) { return :false_swap }
   if has_double_swap(stored.rows) { return :double_swap }
   are_worthwhile = parallel.filled_by(stored.rows.size, officer => {

@@ -1,4 +1,4 @@
-import ./helpers { cycles_of, on_rotation, roster_of }
+import ./helpers { cycles_of, named_as, on_rotation, roster_of }
 import ./plan { Exception, Row }
 import ./prices { Widths }
 
@@ -16,6 +16,12 @@ test "a file that restores another roster is caught" {
   expect breach_in([steady(0)], ["ABAB"]) is none
   expect breach_in([steady(0)], ["ABAA"]) == :not_restored
   expect find_breach(roster_of(["ABAB"]), "ROTA") == :unreadable
+}
+
+test "a file that forgets the named codes is caught" {
+  given = roster_of(["ABAB"])
+  stored = Plan { labels: given.labels, rotations: cycles_of(["AB"]), rows: [steady(0)] }
+  expect find_breach(given, packed.encode(stored, widths), named_as("F", "B")) == :not_restored
 }
 
 test "a swap that restores the roster, but didn't happen, is caught" {

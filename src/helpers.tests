@@ -1,6 +1,7 @@
 // Ways to write small rosters in tests.
 import crc
 import random
+import ./naming { Named }
 import ./plan { Cycle, Exception, Plan, Row, Source, Spell, Swap, Track }
 import ./prices { Widths }
 import ./roster { Code, Labels, Roster }
@@ -28,6 +29,13 @@ pub fn labels_for(officers: Size, days: Size) -> Labels {
     codes: ["A", "B", "C", "D", "E", "F"],
   }
 }
+
+// Names some of the codes A to F, by their letters.
+pub fn named_as(absence: Str, rest: Str) -> Named {
+  Named.of(texts_of(absence), texts_of(rest), labels_for(0, 0).codes)
+}
+
+fn texts_of(letters: Str) -> List<Text> { letters.bytes.map(letter => "{Char(letter)}") }
 
 pub fn on_rotation(start: Size, end: Size, rotation: Size, offset: Size) -> Spell {
   Spell { start, end, source: :rotation(Track { rotation, offset }) }
@@ -89,7 +97,8 @@ pub fn any_plan(edit rng: random.Rng) -> Plan {
     row
   })
 
-  Plan { labels: labels_for(officers, days), rotations, rows }
+  named = [named_as("", ""), named_as("FZ", ""), named_as("FE", "DC")][rng.below(3)]
+  Plan { labels: labels_for(officers, days), rotations, rows, named }
 }
 
 fn any_codes(edit rng: random.Rng, count: Size) -> List<Code> {

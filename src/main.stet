@@ -4,6 +4,7 @@ import io
 import system
 import ./account
 import ./invent
+import ./naming { Named }
 import ./packed
 import ./packer
 import ./roster
@@ -11,7 +12,7 @@ import ./rules
 
 // The only packed file that's saved is one that the packer returned, and so has passed the audit.
 claim before io.save(_, bytes, _) {
-  any packer.pack(_, _) returned file { file == bytes }
+  any packer.pack(_, _, _) returned file { file == bytes }
 }
 
 // And it keeps the rules for the roster that was read.
@@ -45,7 +46,11 @@ type CycleLength = Int where it >= 1
 
 data Pack {
   max_cycle: CycleLength = packer.default_max_cycle,  // the longest rotation to look for, in days
+  absence: List<Text>,  // a code for leave or sickness, as often as wanted
+  rest: List<Text>,  // a code for rest days, which an absence may span
 }
+  where rest.is_empty() or not absence.is_empty(), "--rest needs --absence",
+    not rest.any(code => absence.has(code)), "a code can't be both --absence and --rest"
 
 data Explain {
   officer: Text?,  // list just this officer's spells, swaps and exceptions
@@ -62,7 +67,11 @@ data Invent {
 }
 
 Options is cli.Cli { command as "COMMAND" }
-Pack is cli.Cli { max_cycle as "--max-cycle DAYS" }
+
+Pack is cli.Cli {
+  max_cycle as "--max-cycle DAYS", absence as "--absence CODE", rest as "--rest CODE"
+}
+
 Explain is cli.Cli { officer as "--officer NAME" }
 Unpack is cli.Cli { out as "-o --out" }
 Invent is cli.Cli
@@ -90,7 +99,15 @@ fn pack(input: cli.FileOrDash, output: Path, options: Pack) {
   claim if succeeds { io.save(output, _, _) returned _ }
   claim io.save_or_print never called
 
-  file = packer.pack(read_roster(input, output), options.max_cycle)
+  given = read_roster(input, output)
+  named = Named.of(options.absence, options.rest, given.labels.codes)
+  for code in named.absence + named.rest {
+    if not given.labels.codes.has(code) {
+      io.print_error("rota: warning: the roster has no code \"{code}\"")
+    }
+  }
+
+  file = packer.pack(given, options.max_cycle, named)
   contents = packed.decode(file) catch _ { panic("the audit has read this file") }
   io.save(output, file)
 

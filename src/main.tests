@@ -1,7 +1,9 @@
 // These tests run the real main on a simulated machine.
 import codec
 import time
-import server/scenarios { CommandResult, check_all_or_nothing, read_file, run_command, write_file }
+import server/scenarios {
+  CommandResult, check_all_or_nothing, read_file, read_file_bytes, run_command, write_file,
+}
 import ./helpers { sample_plan, with_checksum }
 import ./prices { Widths }
 
@@ -193,5 +195,32 @@ test "a forged file with a right checksum is refused by every command, or by non
     }
 
     expect 20 < accepted < 108
+  })
+}
+
+test "a packed file remembers the named codes, and a missing one gets a warning" with scenarios {
+  with_tool(() => {
+    outcome = run_command(
+      "pack in.csv a.rota --absence al --absence '' --rest R --absence al --rest 'X,Y' --rest R"
+    )
+    expect outcome.exit_code == 0
+    expect outcome.stderr.starts_with("""
+      rota: warning: the roster has no code "al"
+      rota: warning: the roster has no code "X,Y"
+      2 officers
+      """)
+    named = packed.decode(read_file_bytes("a.rota") else panic("it was saved")).plan.named
+    expect named.absence == ["al", ""] and named.rest == ["R", "X,Y"]
+    expect run_command("unpack a.rota") == CommandResult { stdout: sample }
+  })
+}
+
+test "a code can't be named both ways, and rest codes need an absence code" with scenarios {
+  with_tool(() => {
+    both = run_command("pack in.csv a.rota --absence AL --absence R --rest R")
+    expect both.exit_code == 2 and both.stderr.contains("can't be both --absence and --rest")
+    alone = run_command("pack in.csv a.rota --rest R")
+    expect alone.exit_code == 2 and alone.stderr.contains("--rest needs --absence")
+    expect read_file("a.rota") is none
   })
 }

@@ -1,9 +1,10 @@
 // The packed file. fields.stet defines number(k) and texts.
 //
-//   5 bytes    "ROTA" and the version, 1
+//   5 bytes    "ROTA" and the version, which is 2 if any codes are named, or else 1
 //   labels     a bit each for a byte-order mark and CR LF, then texts for the title, the officers
 //              and the codes. Then 1, number(8) for the first date and number(8) for the count, if
 //              the days are consecutive dates, or else 0 and their texts
+//   named      in version 2, texts for the absence codes and for the rest codes
 //   widths     6 bits each for block, code, source and partner
 //   rotations  number(2) of them. Each has number(3) for its length less 1, and its codes
 //   rows       one for each officer, unless there are no days
@@ -24,12 +25,14 @@ part writing, reading
 import crc
 import time
 import ./fields { Malformed }
+import ./naming { Named }
 import ./plan { Cycle, Exception, Plan, Row, Source, Spell, Swap, Track }
 import ./prices { BlockWidth, CodeWidth, Width, Widths, kind_width, run_low_bits, shortest_run }
 import ./roster { Code, Labels, max_duties }
 
 const magic = "ROTA"
-const version = 1
+const plain_version = 1
+const named_version = 2
 const header_size = 5
 const checksum_size = 4
 const width_width = 6

@@ -69,7 +69,7 @@ test "a file with any bit flipped, any end lost or a byte added is refused" {
 
   expect decode(file + [0]) fails :damaged
   expect decode("officer,2024-01-01\n") fails :not_packed
-  expect decode(concat(["ROTA", [2], file[5..]])) fails :other_version
+  expect decode(concat(["ROTA", [3], file[5..]])) fails :other_version
 }
 
 // Does all that unpack and explain do with a file.

@@ -7,6 +7,7 @@ import ./cycles { Stretch }
 import ./exceptions
 import ./exchanges
 import ./library { Library }
+import ./naming { Named }
 import ./packed { Contents }
 import ./plan { Cycle, Plan, Row }
 import ./prices { Widths }
@@ -19,19 +20,24 @@ import ./swaps
 // 53 weeks, so that a yearly pattern is found.
 pub const default_max_cycle = 371
 
-pub fn pack(given: Roster, max_cycle: Int = default_max_cycle) -> List<u8> {
+pub fn pack(
+  given: Roster,
+  max_cycle: Int = default_max_cycle,
+  named: Named = Named {},
+) -> List<u8> {
   proved require given.is_rectangular()
 
   // No file leaves here without passing the audit.
-  claim audit.find_breach(given, result) is none
+  claim audit.find_breach(given, result, named) is none
 
   // So it reads back as a plan that keeps all the rules, and unpacks to the same roster.
   claim packed.decode(result) returns read and rules.are_kept(given, read.plan, read.widths)
   claim packed.decode(result).plan.restore() == given
+  claim packed.decode(result).plan.named == named
 
-  contents = analyze(given, max_cycle)
+  contents = analyze(given, max_cycle, named)
   file = packed.encode(contents.plan, contents.widths)
-  if audit.find_breach(given, file) is some(breach) {
+  if audit.find_breach(given, file, named) is some(breach) {
     panic("the packed file failed its audit: {breach}")
   }
 
@@ -49,7 +55,7 @@ spec fn is_faithful(given: Roster, stored: Plan) -> Bool {
 
 // The rows are divided at least twice. The first draft, at typical prices, shows who should vote on
 // each rotation and how wide the file's fields should be. The second is at the file's real prices.
-fn analyze(given: Roster, max_cycle: Int) -> Contents {
+fn analyze(given: Roster, max_cycle: Int, named: Named) -> Contents {
   proved require given.is_rectangular()
 
   // Whatever the search finds, its spells, swaps and exceptions together give back every code.
@@ -77,7 +83,8 @@ fn analyze(given: Roster, max_cycle: Int) -> Contents {
     allowed = rotations.paying(given.rows, rows, followed, widths)
     if allowed.size == followed.size {
       add_departures(given, followed, widths, edit rows)
-      return Contents { plan: Plan { labels: given.labels, rotations: followed, rows }, widths }
+      stored = Plan { labels: given.labels, rotations: followed, rows, named }
+      return Contents { plan: stored, widths }
     }
   }
 }

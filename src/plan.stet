@@ -1,6 +1,7 @@
 // A roster as it's stored: rotations that officers follow, and the days on which they don't.
 part meaning
 
+import ./naming { Named }
 import ./roster { Code, Labels, Roster }
 
 // The codes of a rotation, from its first day to its last.
@@ -29,7 +30,7 @@ pub data Row {
   exceptions: List<Exception> = [],
 }
 
-pub data Plan { labels: Labels, rotations: List<Cycle>, rows: List<Row> }
+pub data Plan { labels: Labels, rotations: List<Cycle>, rows: List<Row>, named: Named = Named {} }
 
 // Fills `out` by going round the cycle, from its position `first`.
 pub fn repeat(cycle: Cycle, first: Size, edit out: [Code]) {

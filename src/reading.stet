@@ -14,17 +14,19 @@ pub fn decode(file: [u8]) -> Contents fails Unreadable {
 
   if not file.starts_with(magic) { fail :not_packed }
   if file.size < header_size + checksum_size { fail :damaged }
-  if file[header_size - 1] != version { fail :other_version }
+  version = file[header_size - 1]
+  if version != plain_version and version != named_version { fail :other_version }
   end = file.size - checksum_size
   if file.le32(end) != crc.crc32(0, file[..end]) { fail :damaged }
-  read_contents(file[header_size..end]) catch Malformed(_) { fail :damaged }
+  read_contents(file[header_size..end], version) catch Malformed(_) { fail :damaged }
 }
 
-fn read_contents(body: [u8]) -> Contents {
+fn read_contents(body: [u8], version: u8) -> Contents {
   claim if succeeds { result.plan.is_whole() and result.plan.labels.is_countable() }
 
   var input = fields.Reader.new(body)
   labels = read_labels(edit input)
+  named = if version == named_version { read_named(edit input, labels) } else { Named {} }
   widths = Widths {
     block: BlockWidth.of(input.fixed(width_width)) else fail Malformed {},
     code: CodeWidth.of(input.fixed(width_width)) else fail Malformed {},
@@ -55,7 +57,7 @@ fn read_contents(body: [u8]) -> Contents {
   }
 
   reader.input.finish()
-  Contents { plan: Plan { labels, rotations, rows }, widths }
+  Contents { plan: Plan { labels, rotations, rows, named }, widths }
 }
 
 fn read_labels(edit input: fields.Reader) -> Labels {
@@ -73,6 +75,12 @@ fn read_labels(edit input: fields.Reader) -> Labels {
 
   if i128(officers.size) * days.size > max_duties { fail Malformed {} }
   Labels { title, days, officers, codes, has_byte_order_mark, has_crlf }
+}
+
+fn read_named(edit input: fields.Reader, labels: Labels) -> Named {
+  absence = input.texts()
+  if absence.is_empty() { fail Malformed {} }
+  Named.of(absence, input.texts(), labels.codes)
 }
 
 type RowReader {

@@ -3,8 +3,14 @@ part of packed
 pub fn encode(plan: Plan, widths: Widths) -> List<u8> {
   proved require plan.is_in_order()
 
+  version: u8 = if plan.named.is_empty() { plain_version } else { named_version }
   var out = fields.Writer.append_to(concat([magic, [version]]))
   write_labels(plan.labels, edit out)
+  if version == named_version {
+    out.texts(plan.named.absence)
+    out.texts(plan.named.rest)
+  }
+
   partner_width = cheapest_partner_width(plan.rows)
   for width in [Int(widths.block), widths.code, widths.source, partner_width] {
     out.fixed(width, width_width)
