@@ -7,6 +7,7 @@ import ./invent
 import ./naming { Named }
 import ./packed
 import ./packer
+import ./report
 import ./roster
 import ./rules
 
@@ -40,6 +41,7 @@ type Command =
   | pack(roster: cli.FileOrDash, packed: cli.File, Pack)  // pack a CSV roster, and sum it up
   | unpack(packed: cli.FileOrDash, Unpack)  // restore the CSV roster
   | explain(packed: cli.FileOrDash, Explain)  // list every rotation, and who follows it when
+  | absences(packed: cli.FileOrDash)  // report leave and sickness as CSV
   | invent(Invent)  // print a made-up roster to try
 
 type CycleLength = Int where it >= 1
@@ -87,6 +89,7 @@ fn run(command: Command) {
     :pack(input, output, options) => pack(input, output.path(), options)
     :unpack(input, options) => unpack(input, options.out?.path())
     :explain(input, options) => explain(input, options)
+    :absences(input) => report_absences(input)
     :invent(options) => {
       made = invent.force(options.officers, options.days, options.seed)
       io.with_stdout(add => made.write_csv(add))
@@ -140,6 +143,18 @@ fn explain(input: cli.FileOrDash, options: Explain) {
   }
 
   io.with_stdout(add => add(text))
+}
+
+fn report_absences(input: cli.FileOrDash) {
+  claim never panics
+
+  stored = decode(input, read(input)).plan
+  if stored.named.is_empty() {
+    fail Refusal.bad_input("{input.text()}: it was packed without --absence")
+  }
+
+  restored = stored.restore()
+  io.with_stdout(add => report.write(restored, stored.named, add))
 }
 
 // Reads all of the input, unless it's the file that the output goes to, which is standard output if

@@ -100,9 +100,9 @@ test "pack and explain give an account of the patterns" with scenarios {
   })
 }
 
-// A roster from 2021-01-01, for Ann, Bob and perhaps Cal. Each row has a letter for each day.
-fn dated_csv(rows: [Text]) -> Text {
-  first = time.Date { year: 2021, month: 1, day: 1 }
+// A roster from January 2021, for Ann, Bob and perhaps Cal. Each row has a letter for each day.
+fn dated_csv(rows: [Text], first_day: Int = 1) -> Text {
+  first = time.Date.of(2021, 1, first_day) else panic("it's in January")
   dates = List.filled_by(rows[0].size, day => ",{first.plus_days(day) else panic("it's in range")}")
   var text = "officer{dates.join("")}\n"
   for officer, row in rows {
@@ -222,5 +222,66 @@ test "a code can't be named both ways, and rest codes need an absence code" with
     alone = run_command("pack in.csv a.rota --rest R")
     expect alone.exit_code == 2 and alone.stderr.contains("--rest needs --absence")
     expect read_file("a.rota") is none
+  })
+}
+
+// Half a year of three officers who work Monday to Friday. A is AL, S is SK and C is CT.
+fn with_absences() -> Text {
+  (week, sick) = ("DDDDDRR", "SSSSSRR")
+  ann = "{week}DDDAARRAAAAARRAADDDRR{week}DDCDDRR{week.repeat(2)}{sick.repeat(8)}"
+    + "{week}DDDDARRSDDDDRR{week.repeat(3)}AAAAAAAAAADDRR{week.repeat(2)}"
+  smith = "{week.repeat(4)}{sick.repeat(8)}DDDDARRADADDRR"
+    + "{week.repeat(3)}{sick.repeat(6)}{week.repeat(3)}"
+  dated_csv([ann, smith, week.repeat(26)], first_day: 4)
+    .replace(",A", ",AL")
+    .replace(",S", ",SK")
+    .replace(",C", ",CT")
+    .replace("Bob", "\"Smith, J\"")
+    .replace("Cal", "Cy")
+}
+
+const pack_absences = "pack - r.rota --absence SK --absence AL --rest R"
+
+test "the report has a line for each absence" with scenarios {
+  with_tool(() => {
+    expect run_command(pack_absences, input: with_absences()).exit_code == 0
+    expect run_command("unpack r.rota") == CommandResult { stdout: with_absences() }
+    lines = """
+      officer,code,first,last,days,rest days
+      Ann,AL,2021-01-14,2021-01-26,9,4
+      Ann,SK,2021-03-01,2021-04-23,40,14
+      Ann,AL,2021-05-07,2021-05-07,1,0
+      Ann,SK,2021-05-10,2021-05-10,1,0
+      Ann,AL,2021-06-07,2021-06-16,10,0
+      "Smith, J",SK,2021-02-01,2021-03-26,40,14
+      "Smith, J",AL,2021-04-02,2021-04-05,2,2
+      "Smith, J",AL,2021-04-07,2021-04-07,1,0
+      "Smith, J",SK,2021-05-03,2021-06-11,30,10
+
+      """
+    expect run_command("absences r.rota") == CommandResult { stdout: lines }
+    file = read_file_bytes("r.rota") else panic("it was saved")
+    expect run_command("absences -", input: file) == CommandResult { stdout: lines }
+    expect run_command("absences -", input: file[..file.size - 1])
+      == refused(1, "-: it's damaged or incomplete")
+  })
+}
+
+test "the report has plain line feeds and no byte-order mark, whatever the roster had"
+    with scenarios {
+  with_tool(() => {
+    given = "\u{feff}name,\"Mon, 1\",Tue\r\n\"A \"\"B\"\"\",,R\r\n"
+    expect run_command("pack - r.rota --absence ''", input: given).exit_code == 0
+    expect run_command("absences r.rota").stdout
+      == "officer,code,first,last,days,rest days\n\"A \"\"B\"\"\",,\"Mon, 1\",\"Mon, 1\",1,0\n"
+  })
+}
+
+test "a file that was packed without --absence has no report" with scenarios {
+  with_tool(() => {
+    expect run_command("pack - plain.rota", input: with_absences()).stderr
+      .starts_with("3 officers over 182 days")
+    expect run_command("absences plain.rota")
+      == refused(1, "plain.rota: it was packed without --absence")
   })
 }

@@ -1,5 +1,6 @@
 // The rules of a packed roster, as claims state them. None of this is built, and it shares no
 // code with the packer or the audit.
+import ./naming { Named }
 import ./plan { Cycle, Exception, Plan, Row, Source }
 import ./prices { Widths }
 import ./roster { Code, Roster }
@@ -66,6 +67,23 @@ pub spec fn has_every_swap(held: [List<Code>], stored: Plan) -> Bool {
           plan.is_in_a_swap(stored.rows, first, day) or plan.is_in_a_swap(stored.rows, second, day)
         }
       }
+    }
+  }
+}
+
+// The days begin and end with the same absence code, and hold only that code and rest codes.
+pub spec fn is_absent(start: Int, end: Int, held: [Code], named: Named) -> Bool {
+  0 <= start < end <= held.size
+    and named.is_absence(held[start])
+    and held[end - 1] == held[start]
+    and every day in start..end { held[day] == held[start] or named.is_rest(held[day]) }
+}
+
+// An absence is such a stretch that can't be made longer.
+pub spec fn is_absence(start: Int, end: Int, held: [Code], named: Named) -> Bool {
+  is_absent(start, end, held, named) and every from in 0..start + 1 {
+    every to in end..held.size + 1 {
+      if is_absent(from, to, held, named) { from == start and to == end }
     }
   }
 }

@@ -46,7 +46,7 @@ cmp roster.rota before.rota
 # However the shell hands over the input, and wherever the output goes, the input is left as it was.
 for input in 'own' '- < own' '- <> own' '/dev/stdin < own' '- <&3'; do
   for command in 'pack INPUT own' 'pack INPUT /dev/stdout >> own' 'unpack INPUT -o own' \
-    'unpack INPUT >> own' 'unpack INPUT 1<> own' 'explain INPUT >> own'; do
+    'unpack INPUT >> own' 'unpack INPUT 1<> own' 'explain INPUT >> own' 'absences INPUT >> own'; do
     case $command in pack*) before=before.csv ;; *) before=before.rota ;; esac
     cp "$before" own
     line="${command%INPUT*}$input${command#*INPUT}"
