@@ -61,3 +61,26 @@ fn starting_on(start: Size, held: [Code], named: Named) -> Absence {
 
   Absence { start, end, code, days }
 }
+
+pub data Total { absences: Size, days: Size }
+
+// Adds up the absences of each of these codes.
+pub fn totals(held: [Code], named: Named, codes: [Code]) -> List<Total> {
+  claim never panics
+  claim result.size == codes.size
+
+  // Each total of days is the roster's own count, and there's an absence just if there's a day.
+  claim every index, code in codes {
+    if named.is_absence(code) { result[index].days == held.count(other => other == code) }
+  }
+
+  claim every total in result {
+    total.absences <= total.days <= held.size and (total.absences == 0) == (total.days == 0)
+  }
+
+  found = find(held, named)
+  codes.map(code => Total {
+    absences: found.count(absence => absence.code == code),
+    days: found.sum(absence => if absence.code == code { absence.days } else { 0 }),
+  })
+}

@@ -41,7 +41,7 @@ type Command =
   | pack(roster: cli.FileOrDash, packed: cli.File, Pack)  // pack a CSV roster, and sum it up
   | unpack(packed: cli.FileOrDash, Unpack)  // restore the CSV roster
   | explain(packed: cli.FileOrDash, Explain)  // list every rotation, and who follows it when
-  | absences(packed: cli.FileOrDash)  // report leave and sickness as CSV
+  | absences(packed: cli.FileOrDash, Absences)  // report leave and sickness as CSV
   | invent(Invent)  // print a made-up roster to try
 
 type CycleLength = Int where it >= 1
@@ -56,6 +56,13 @@ data Pack {
 
 data Explain {
   officer: Text?,  // list just this officer's spells, swaps and exceptions
+}
+
+data Absences {
+  totals: Bool,    // add up each officer's absences and days for each code
+  officer: Text?,  // keep just the officers of this name
+  from: Text?,     // the heading of the period's first day
+  to: Text?,       // the heading of its last day
 }
 
 data Unpack {
@@ -75,6 +82,11 @@ Pack is cli.Cli {
 }
 
 Explain is cli.Cli { officer as "--officer NAME" }
+
+Absences is cli.Cli {
+  officer as "--officer NAME", from as "--from DAY", to as "--to DAY"
+}
+
 Unpack is cli.Cli { out as "-o --out" }
 Invent is cli.Cli
 
@@ -89,7 +101,7 @@ fn run(command: Command) {
     :pack(input, output, options) => pack(input, output.path(), options)
     :unpack(input, options) => unpack(input, options.out?.path())
     :explain(input, options) => explain(input, options)
-    :absences(input) => report_absences(input)
+    :absences(input, options) => report_absences(input, options)
     :invent(options) => {
       made = invent.force(options.officers, options.days, options.seed)
       io.with_stdout(add => made.write_csv(add))
@@ -145,7 +157,7 @@ fn explain(input: cli.FileOrDash, options: Explain) {
   io.with_stdout(add => add(text))
 }
 
-fn report_absences(input: cli.FileOrDash) {
+fn report_absences(input: cli.FileOrDash, options: Absences) {
   claim never panics
 
   stored = decode(input, read(input)).plan
@@ -153,8 +165,18 @@ fn report_absences(input: cli.FileOrDash) {
     fail Refusal.bad_input("{input.text()}: it was packed without --absence")
   }
 
+  scope = report.Scope.of(stored.labels, options.officer, options.from, options.to) catch e {
+    fail Refusal.bad_input("{e}")
+  }
+
   restored = stored.restore()
-  io.with_stdout(add => report.write(restored, stored.named, add))
+  io.with_stdout(add => {
+    if options.totals {
+      report.write_totals(restored, stored.named, scope, add)
+    } else {
+      report.write_absences(restored, stored.named, scope, add)
+    }
+  })
 }
 
 // Reads all of the input, unless it's the file that the output goes to, which is standard output if

@@ -285,3 +285,42 @@ test "a file that was packed without --absence has no report" with scenarios {
       == refused(1, "plain.rota: it was packed without --absence")
   })
 }
+
+test "the report can be totals, and for one officer or a period" with scenarios {
+  with_tool(() => {
+    expect run_command(pack_absences, input: with_absences()).exit_code == 0
+    expect run_command("absences r.rota --totals --from 2021-04-01").stdout == """
+      officer,code,absences,days
+      Ann,SK,2,18
+      Ann,AL,2,11
+      "Smith, J",SK,1,30
+      "Smith, J",AL,2,3
+
+      """
+    period = "--from 2021-03-20 --to 2021-04-04"
+    expect run_command("absences r.rota --officer 'Smith, J' {period}").stdout == """
+      officer,code,first,last,days,rest days
+      "Smith, J",SK,2021-03-22,2021-03-26,5,0
+      "Smith, J",AL,2021-04-02,2021-04-02,1,0
+
+      """
+    expect run_command("absences r.rota --officer Cy --totals")
+      == CommandResult { stdout: "officer,code,absences,days\n" }
+  })
+}
+
+test "the report refuses an unknown officer or a bad period" with scenarios {
+  with_tool(() => {
+    given = "name,Mon,Tue,Wed,Mon\nAnn,AL,AL,D,D\n"
+    expect run_command("pack - r.rota --absence AL", input: given).exit_code == 0
+    for (options, message) in [
+      ("--officer Bo", "no officer is named \"Bo\""),
+      ("--to Thursday", "no day has the heading \"Thursday\""),
+      ("--from name", "no day has the heading \"name\""),
+      ("--from Mon --totals", "more than one day has the heading \"Mon\""),
+      ("--from Wed --to Tue", "--from is after --to"),
+    ] {
+      expect run_command("absences r.rota {options}") == refused(1, message)
+    }
+  })
+}

@@ -15,6 +15,8 @@ pub data Labels {
   has_crlf: Bool = false,
 }
 
+pub fn Labels.code_for(self, text: Text) -> Code? { u32.of(try @codes.find(text)) }
+
 // No list has this many items, so no larger roster was ever read or packed.
 pub const max_duties = 1 << 48
 
