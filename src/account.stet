@@ -1,6 +1,7 @@
 // A readable account of the patterns in a packed file.
 import printf
 import unicode
+import ./absences { Absence }
 import ./exceptions
 import ./packed { Contents }
 import ./plan { Cycle, Plan, Row, Source, Swap }
@@ -18,7 +19,7 @@ pub fn summary(stored: Plan, file_size: Size, max_rotations: Size) -> Text {
   if not labels.days.is_empty() { text.add(", {span(labels, 0, labels.days.size)}") }
   text.add("\nPacked into {counted(file_size, "byte")}")
   duties = labels.officers.size * labels.days.size
-  if duties == 0 { return text + "\n" }
+  if duties == 0 { return text + "\n" + absence_table(stored) }
 
   bits_each = F64(8 * file_size) / F64(duties)
   text.add(", or {bits_each.to_fixed(2)} bits for each officer's day\n")
@@ -28,7 +29,11 @@ pub fn summary(stored: Plan, file_size: Size, max_rotations: Size) -> Text {
   changes = stored.rows.sum(row => row.spells.size - 1)
   swaps = stored.rows.sum(row => row.swaps.size)
   text.add("{counted(changes, "change")} of rotation, and {counted(swaps, "swap")}\n")
-  text + "\n" + rotation_table(stored, duties, max_rotations) + exception_table(stored)
+  text
+    + "\n"
+    + rotation_table(stored, duties, max_rotations)
+    + absence_table(stored)
+    + exception_table(stored)
 }
 
 // A row has no more spells or swaps than it has days.
@@ -109,6 +114,31 @@ fn rotation_table(stored: Plan, duties: Int, max_rotations: Size) -> Text {
   unicode.format_table(lines, [:right, :right, :right, :right])
 }
 
+fn absence_table(stored: Plan) -> Text {
+  proved require stored.is_whole() and stored.labels.is_countable()
+
+  claim never panics
+
+  if stored.named.is_empty() { return "" }
+  codes = stored.named.absence.filter_map(text => stored.labels.code_for(text))
+  by_officer = stored.restore().rows.map(held => absences.totals(held, stored.named, codes))
+  var lines: List<List<Text>> = [["absence", "officers", "absences", "days"]]
+  for text in stored.named.absence {
+    var officers = 0, count = 0, days = 0
+    if codes.find_where(code => stored.labels.codes[code] == text) is some(index) {
+      for totals in by_officer {
+        officers += Int(totals[index].absences > 0)
+        count += totals[index].absences
+        days += totals[index].days
+      }
+    }
+
+    lines.push([shown_code(text)] + [officers, count, days].map(total => total.with_commas()))
+  }
+
+  "\n" + unicode.format_table(lines, [:right, :right, :right, :right])
+}
+
 type Tally { runs: Int = 0, days_in_runs: Int = 0, singles: Int = 0 }
 
 spec fn Tally.is_within(self, duties: Int) -> Bool {
@@ -133,6 +163,7 @@ fn exception_table(stored: Plan) -> Text {
           and tally.is_within(officer * days_each + (row.exceptions[..done].last()?.end else 0))
       }
 
+      if stored.named.is_absence(exception.code) { continue }
       edit tally = tallies.get_or_insert(exception.code, Tally {})
       days = exception.end - exception.start
       if days == 1 {
@@ -172,6 +203,7 @@ pub fn officers(contents: Contents) -> Text {
 }
 
 // Lists all that's stored for each officer with this name, or returns none if there isn't one.
+// An absence is one line however it's stored, in place of the exceptions inside it.
 pub fn diary(contents: Contents, name: Str) -> Text? {
   proved require contents.plan.is_whole()
 
@@ -184,9 +216,19 @@ pub fn diary(contents: Contents, name: Str) -> Text? {
   for officer, row in stored.rows {
     if stored.labels.officers[officer] != name { continue }
     var entries = spell_entries(contents, row, held[officer]) + swaps[officer]
+    var is_absent = List.filled(stored.labels.days.size, false)
+    for absence in absences.find(held[officer], stored.named) {
+      invariant every entry in entries { entry.start < entry.end <= stored.labels.days.size }
+
+      is_absent[absence.start..absence.end].fill(true)
+      what = absence_text(stored.labels, absence)
+      entries.push(Entry { start: absence.start, end: absence.end, what })
+    }
+
     for exception in row.exceptions {
       invariant every entry in entries { entry.start < entry.end <= stored.labels.days.size }
 
+      if is_absent[exception.start] { continue }
       days = counted(exception.end - exception.start, "day")
       what = "{code_text(stored.labels, exception.code)} for {days}"
       entries.push(Entry { start: exception.start, end: exception.end, what })
@@ -266,6 +308,12 @@ fn source_text(source: Source) -> Text {
   }
 }
 
+fn absence_text(labels: Labels, absence: Absence) -> Text {
+  text = "{code_text(labels, absence.code)} for {counted(absence.days, "day")}"
+  rest_days = absence.rest_days()
+  if rest_days == 0 { text } else { "{text}, with {counted(rest_days, "rest day")}" }
+}
+
 // Such as "E×2 L N×3".
 fn cycle_text(labels: Labels, cycle: Cycle) -> Text {
   var streaks = List<Text>(), start: Size = 0
@@ -279,8 +327,9 @@ fn cycle_text(labels: Labels, cycle: Cycle) -> Text {
   streaks.join(" ")
 }
 
-fn code_text(labels: Labels, code: Code) -> Text {
-  text = labels.codes[code]
+fn code_text(labels: Labels, code: Code) -> Text { shown_code(labels.codes[code]) }
+
+fn shown_code(text: Text) -> Text {
   if text.is_empty() { "(blank)" } else if text.has(' ') { "\"{text}\"" } else { text }
 }
 

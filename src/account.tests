@@ -1,4 +1,6 @@
-import ./helpers { labels_for, sample_plan }
+import ./helpers { labels_for, named_as, on_rotation, row_of, sample_plan }
+import ./naming
+import ./plan { Exception, Spell }
 import ./prices { Widths }
 
 fn sample() -> Contents {
@@ -58,12 +60,77 @@ test "a diary shows a swap from either side" {
   expect diary(sample(), "PC 3") is none
 }
 
+// PC 1 holds A F D F D F F B A B, and takes the D of day 5 by a swap. PC 2 holds B A B A A A E D E
+// B.
+fn with_absences() -> Contents {
+  first = Row {
+    spells: [on_rotation(0, 3, 0, 0), on_rotation(3, 10, 0, 0)],
+    swaps: [Swap { day: 4, partner: 1 }],
+    exceptions: [(1, 2, 5), (2, 3, 3), (3, 4, 5), (5, 7, 5)].map(((start, end, code)) => Exception {
+      start,
+      end,
+      code: u32(code),
+    }),
+  }
+
+  second = Row {
+    spells: [
+      on_rotation(0, 4, 0, 1),
+      on_rotation(4, 5, 1, 0),
+      Spell { start: 5, end: 10, source: :listed },
+    ],
+    listed: row_of("AEDEB"),
+  }
+
+  rotations: List<Cycle> = [row_of("AB"), row_of("D")]
+  stored = Plan {
+    labels: labels_for(2, 10),
+    rotations,
+    rows: [first, second],
+    named: named_as("FZE", "D"),
+  }
+
+  Contents { ..sample(), plan: stored }
+}
+
+test "the summary has a line for each absence code, and none for it among the exceptions" {
+  expect summary(with_absences().plan, 77, 2).ends_with("""
+    listed day by day
+
+    absence  officers  absences  days
+          F         1         1     4
+          Z         0         0     0
+          E         1         1     2
+
+    exception  runs  days in runs  single days
+            D     0             0            1
+
+    """)
+}
+
+test "a diary has one line for an absence, and only spells and swaps inside it" {
+  lines = (diary(with_absences(), "PC 1") else "").lines().map(line => copy line.cut('(').0.trim())
+  expect lines == [
+    "PC 1",
+    "day 1 to day 3   rotation 1, offset 0",
+    "day 2 to day 7   F for 4 days, with 2 rest days",
+    "day 4 to day 10  rotation 1, offset 0",
+    "day 5            D instead of A, swapped with PC 2",
+  ]
+
+  expect (diary(with_absences(), "PC 2") else "").ends_with(
+    "\n  day 7 to day 9   E for 2 days, with 1 rest day\n"
+  )
+}
+
 test "a roster's text can't send escapes to the terminal" {
   var hostile = sample()
   edit labels = hostile.plan.labels
   for edit text in labels.officers { text = "\u{1b}[2J" }
   for edit text in labels.days { text = "\u{1b}[2J" }
   for edit text in labels.codes { text = "\u{1b}[2J" }
+  hostile.plan.named =
+    each(naming.Named {}, naming.Named { ..named_as("F", ""), absence: ["\u{1b}[2J"] })
   shown = summary(hostile.plan, 77, 2) + officers(hostile) + (diary(hostile, "\u{1b}[2J") else "")
   expect shown.contains("swapped") and not shown.has('\u{1b}')
 }
