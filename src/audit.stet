@@ -8,7 +8,13 @@ import ./roster { Code, Roster }
 import ./rules
 import ./savings
 
-pub type Breach = unreadable | not_restored | false_swap | double_swap | wasteful_change
+pub type Breach =
+  | unreadable
+  | not_restored
+  | false_swap
+  | double_swap
+  | wasteful_change
+  | absence_as_shift
 
 pub fn find_breach(given: Roster, file: [u8], named: Named = Named {}) -> Breach? {
   // A file passes if it can be read, has the named codes and keeps every rule, and not otherwise.
@@ -23,6 +29,7 @@ pub fn find_breach(given: Roster, file: [u8], named: Named = Named {}) -> Breach
   if stored.restore() != given or stored.named != named { return :not_restored }
   if not has_only_real_swaps(given.rows, stored) { return :false_swap }
   if has_double_swap(stored.rows) { return :double_swap }
+  if has_absence_as_shift(given.rows, stored) { return :absence_as_shift }
   are_worthwhile = parallel.filled_by(stored.rows.size, officer => {
     savings.of_changes(given.rows[officer], stored.rows[officer], stored.rotations, contents.widths)
       .all(saving => saving > 0)
@@ -56,6 +63,25 @@ fn has_only_real_swaps(held: [List<Code>], stored: Plan) -> Bool {
   }
 
   true
+}
+
+// Whether a rotation contains an absence code, or a swap gives or takes one.
+fn has_absence_as_shift(held: [List<Code>], stored: Plan) -> Bool {
+  proved require stored.is_whole() and held.size == stored.rows.size
+  proved require every row in held { row.size == stored.labels.days.size }
+
+  claim result
+    == not (rules.has_no_absence_in_a_rotation(stored)
+      and rules.has_no_absence_in_a_swap(held, stored))
+
+  is_absence = stored.labels.codes.map(text => stored.named.absence.has(text))
+  for officer, row in stored.rows {
+    for Swap { day, partner } in row.swaps {
+      if is_absence[held[officer][day]] or is_absence[held[partner][day]] { return true }
+    }
+  }
+
+  stored.rotations.any(cycle => cycle.any(code => is_absence[code]))
 }
 
 fn has_double_swap(rows: [Row]) -> Bool {

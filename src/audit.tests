@@ -1,5 +1,5 @@
-import ./helpers { cycles_of, named_as, on_rotation, roster_of }
-import ./plan { Exception, Row }
+import ./helpers { cycles_of, named_as, on_rotation, roster_of, row_of }
+import ./plan { Exception, Row, Spell }
 import ./prices { Widths }
 
 const widths = Widths { block: 5, code: 3, source: 3 }
@@ -22,6 +22,22 @@ test "a file that forgets the named codes is caught" {
   given = roster_of(["ABAB"])
   stored = Plan { labels: given.labels, rotations: cycles_of(["AB"]), rows: [steady(0)] }
   expect find_breach(given, packed.encode(stored, widths), named_as("F", "B")) == :not_restored
+}
+
+test "a rotation that contains an absence code is caught" {
+  (given, named) = (roster_of(["ABAB"]), named_as(each("B", "F"), ""))
+  stored = Plan { labels: given.labels, rotations: cycles_of(["AB"]), rows: [steady(0)], named }
+  expect find_breach(given, packed.encode(stored, widths), named)
+    == if named.absence == ["B"] { :absence_as_shift } else { none }
+}
+
+// The second officer's listed F is swapped for the first one's A.
+test "a swap that gives or takes an absence code is caught" {
+  (given, named) = (roster_of(["FBAB", "ABAB"]), named_as("F", ""))
+  listed = Row { spells: [Spell { start: 0, end: 4, source: :listed }], listed: row_of("FBAB") }
+  rows = [Row { ..steady(0), swaps: [Swap { day: 0, partner: 1 }] }, listed]
+  stored = Plan { labels: given.labels, rotations: cycles_of(["AB"]), rows, named }
+  expect find_breach(given, packed.encode(stored, widths), named) == :absence_as_shift
 }
 
 test "a swap that restores the roster, but didn't happen, is caught" {

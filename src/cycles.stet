@@ -3,6 +3,10 @@
 // A stretch of the row is compared with shifted copies of itself, which suggests a cycle's length,
 // and then its days vote on the cycle's contents. People move between rotations, so the same is
 // done for each half of the stretch, and whichever is cheaper to store is kept.
+//
+// A day that holds an absence code hides the shift that was expected, so it doesn't vote.
+import ./exceptions
+import ./naming { Named }
 import ./plan { Cycle }
 import ./prices { Widths }
 import ./roster { Code }
@@ -60,12 +64,44 @@ pub fn standard_form(cycle: Cycle) -> (Cycle, Size) {
 pub data Stretch { start: Size, end: Size, cycle: Cycle, offset: Size }
 
 // Returns stretches in order of day. Days that follow no cycle are left out.
-pub fn find(held: [Code], max_length: Int, widths: Widths) -> List<Stretch> {
+pub fn find(
+  held: [Code],
+  max_length: Int,
+  widths: Widths,
+  named: Named = Named {},
+) -> List<Stretch> {
   var found = List<Stretch>()
   if held.is_empty() { return found }
-  search = Search { held, turns: Turns.of(held), max_length, widths }
+  stand_in = stand_in_for(held, named) else return found
+  search = Search { held, turns: Turns.of(held), max_length, widths, named, stand_in }
   _ = search.cover(0, held.size, edit found)
   found
+}
+
+// Returns the code for a position of a cycle at which the officer is always absent. It's a shift
+// that they work if there is one, and none if the roster has nothing but absence codes.
+fn stand_in_for(held: [Code], named: Named) -> Code? {
+  if named.is_empty() { return held.first() }
+  var ballot = Ballot.new([u32(try (named.roles.find(:work) else named.roles.find(:rest)))])
+  ballot.cast(0, held.filter(code => not named.is_absence(code) and not named.is_rest(code)))
+  ballot.winner()[0]
+}
+
+// Returns the start and the end of each streak of an absence code.
+fn absent_streaks(days: [Code], named: Named) -> List<(Size, Size)> {
+  var streaks = List<(Size, Size)>(), day: Size = 0
+  if named.is_empty() { return streaks }
+  while day < days.size {
+    if named.is_absence(days[day]) {
+      end = exceptions.streak_end(days, day)
+      streaks.push((day, end))
+      day = end
+    } else {
+      day += 1
+    }
+  }
+
+  streaks
 }
 
 // A byte for each day, which stands for its turn from one code to another.
@@ -136,7 +172,14 @@ simd fn count_matches(ahead: [u8], behind: [u8], longest: Size) -> List<Int> {
   counts
 }
 
-type Search { held: [Code], turns: Turns, max_length: Int, widths: Widths }
+type Search {
+  held: [Code],
+  turns: Turns,
+  max_length: Int,
+  widths: Widths,
+  named: read Named,
+  stand_in: Code,
+}
 
 // A cycle, and an estimate of the bits for the days that don't follow it.
 type Fit { cycle: Cycle, exception_bits: Int }
@@ -170,10 +213,11 @@ fn Search.cover(self, start: Size, end: Size, edit found: List<Stretch>) -> Int 
 
 fn Search.best_fit(self, start: Size, end: Size) -> Fit {
   days = @held[start..end]
+  absent = absent_streaks(days, @named)
   var best: Fit? = none, expected = List.filled(days.size, u32(0))
   for length in @turns.likely_lengths(start, end, @max_length) {
     if best is some(known) and known.bits(@widths) <= length * @widths.code { break }
-    fit = @vote(days, length, edit expected)
+    fit = @vote(days, absent, length, edit expected)
     if best is some(known) and known.bits(@widths) <= fit.bits(@widths) { continue }
     best = fit
   }
@@ -181,16 +225,35 @@ fn Search.best_fit(self, start: Size, end: Size) -> Fit {
   // One code on every day has no turns to match, so a few odd days can pass for a long cycle.
   found = best else panic("there's always a likely length")
   if not is_nearly_one_code(found.cycle) { return found }
-  steady = @vote(days, 1, edit expected)
+  steady = @vote(days, absent, 1, edit expected)
   if steady.bits(@widths) < found.bits(@widths) { steady } else { found }
 }
 
 // `expected` is room for a code for each day.
-fn Search.vote(self, days: [Code], length: Size, edit expected: [Code]) -> Fit {
-  var ballot = Ballot.new(copy days[..length])
-  ballot.cast(0, days)
+fn Search.vote(
+  self,
+  days: [Code],
+  absent: [(Size, Size)],
+  length: Size,
+  edit expected: [Code],
+) -> Fit {
+  var ballot = Ballot.new(List.filled(length, @stand_in)), cast_from: Size = 0
+  for (start, end) in absent {
+    ballot.cast(cast_from, days[cast_from..start])
+    cast_from = end
+  }
+
+  ballot.cast(cast_from, days[cast_from..])
   cycle = ballot.winner()
   plan.repeat(cycle, 0, edit expected)
+
+  // An absence that keeps to the cycle's rest days doesn't count against it.
+  for (start, end) in absent {
+    if not expected[start..end].any(code => @named.is_rest(code)) {
+      expected[start..end].fill(days[start])
+    }
+  }
+
   Fit { cycle, exception_bits: count_departures(days, expected) * @widths.single_bits() }
 }
 

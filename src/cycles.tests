@@ -1,5 +1,5 @@
 import random
-import ./helpers { FewCodes, row_of }
+import ./helpers { FewCodes, named_as, row_of }
 
 const widths = Widths { block: 5, code: 3, source: 6 }
 
@@ -69,4 +69,18 @@ test "no cycle is longer than was asked for, and a short row has one too" {
 test "one code on every day is a cycle, even if its odd days seem to repeat" {
   held = row_of(("A".repeat(39) + "F").repeat(2) + "A".repeat(20))
   expect find(held, 371, widths) == [Stretch { start: 0, end: 100, cycle: [0], offset: 0 }]
+}
+
+test "a cycle is found through an absence that takes most of the row" {
+  held = row_of("AABBCCDDDD".repeat(3) + "FFFFFFDDDD".repeat(37))
+  expect find(held, 371, widths, named_as("F", "D"))
+    == [Stretch { start: 0, end: 400, cycle: row_of("AABBCCDDDD"), offset: 0 }]
+}
+
+test "a day that's always an absence gets a shift, if the roster has any" {
+  cycles_in = [("BBBBFDD", "F"), ("FFFFFDD", "F"), ("FFFFFDD", "ABCDEF")].map(((week, absence)) => {
+    find(row_of(week.repeat(20)), 371, widths, named_as(absence, "D")).map(stretch => stretch.cycle)
+  })
+
+  expect cycles_in == [[row_of("BBBBBDD")], [row_of("AAAAADD")], []]
 }

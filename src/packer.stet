@@ -62,11 +62,11 @@ fn analyze(given: Roster, max_cycle: Int, named: Named) -> Contents {
   claim is_faithful(given, result.plan)
 
   typical = Widths { block: 5, code: prices.code_width(given.labels.codes.size), source: 7 }
-  stretches = parallel.map(given.rows, row => cycles.find(row, max_cycle, typical))
+  stretches = parallel.map(given.rows, row => cycles.find(row, max_cycle, typical, named))
   proposed = rotations.discover(given.rows, stretches, typical)
   draft = divide_rows(given.rows, stretches, proposed, typical)
 
-  voted = rotations.revote(given.rows, draft, proposed.rotations)
+  voted = rotations.revote(given.rows, draft, proposed.rotations, named)
   events = count_events(given.rows, draft, proposed.rotations, typical)
   widths = Widths {
     block: prices.block_width(events, draft.size, given.labels.days.size),

@@ -1,7 +1,8 @@
 import random
 import ./cycles
-import ./helpers { FewCodes, cycles_of, labels_for, on_rotation, roster_of, row_of }
+import ./helpers { FewCodes, cycles_of, labels_for, named_as, on_rotation, roster_of, row_of }
 import ./invent
+import ./naming { Role }
 import ./plan { Spell }
 import ./savings
 
@@ -308,5 +309,30 @@ test "a file has no swap in a posting, and misses none outside them" (seed: Int)
         b => held[a][day] == expected[b][day] and held[b][day] == expected[a][day]
       )
     }
+  }
+}
+
+// Names each of the codes A to F as anything, so long as one is an absence.
+fn any_named(edit rng: random.Rng) -> Named {
+  var roles = List.filled_by(6, _ => Role.all[rng.below(3)])
+  roles[rng.below(6)] = :absence
+  letters = [Role.absence, Role.rest].map(role => {
+    List
+      .filled_by(6, code => if roles[code] == role { copy "ABCDEF"[code..code + 1] } else { "" })
+      .join("")
+  })
+
+  named_as(letters[0], letters[1])
+}
+
+test "whichever codes are named, the roster is restored and no rotation has an absence" (
+  seed: Int,
+) {
+  var rng = random.new(seed)
+  for given in [restless(edit rng), seconded(edit rng)] {
+    named = any_named(edit rng)
+    found = unpacked(pack(given, named: named))
+    expect found.restore() == given
+    expect found.rotations.all(cycle => not cycle.any(code => named.is_absence(code)))
   }
 }

@@ -3,6 +3,7 @@ import parallel
 import ./cycles { Ballot, Stretch }
 import ./exceptions
 import ./library { Library }
+import ./naming { Named }
 import ./plan { Cycle, Row, Source, Spell, Track }
 import ./prices { Widths }
 import ./roster { Code }
@@ -61,14 +62,19 @@ fn saving(days: [Code], kept: Library, on_trial: [Cycle], offset: Size, widths: 
 
 // Has everyone who follows a rotation vote on it together, which outvotes the leave that one
 // officer took in the same weeks of each cycle. Rotations that nobody follows are left out.
-pub fn revote(held: [List<Code>], rows: [Row], rotations: [Cycle]) -> List<Cycle> {
+pub fn revote(
+  held: [List<Code>],
+  rows: [Row],
+  rotations: [Cycle],
+  named: Named = Named {},
+) -> List<Cycle> {
   var ballots = rotations.map(cycle => Ballot.new(cycle))
   for officer, row in rows {
     for spell in row.spells {
       :rotation(track) = spell.source else continue
       days = held[officer][spell.start..spell.end]
       first = spell.start + track.offset
-      cast_working_days(days, first, rotations[track.rotation], edit ballots[track.rotation])
+      cast_working_days(days, first, rotations[track.rotation], named, edit ballots[track.rotation])
     }
   }
 
@@ -81,12 +87,13 @@ pub fn revote(held: [List<Code>], rows: [Row], rotations: [Cycle]) -> List<Cycle
 }
 
 // A streak that outlasts the cycle, such as the years before someone joined, says nothing about it,
-// unless its code is all that the cycle has.
-fn cast_working_days(days: [Code], first: Size, cycle: Cycle, edit ballot: Ballot) {
+// unless its code is all that the cycle has. Nor does a streak of an absence code.
+fn cast_working_days(days: [Code], first: Size, cycle: Cycle, named: Named, edit ballot: Ballot) {
   var cast_from: Size = 0, day: Size = 0
   while day < days.size {
     end = exceptions.streak_end(days, day)
-    if end - day > cycle.size and cycle.any(code => code != days[day]) {
+    outlasts = end - day > cycle.size and cycle.any(code => code != days[day])
+    if outlasts or named.is_absence(days[day]) {
       ballot.cast(first + cast_from, days[cast_from..day])
       cast_from = end
     }

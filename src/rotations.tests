@@ -1,4 +1,4 @@
-import ./helpers { cycles_of, on_rotation, row_of }
+import ./helpers { cycles_of, named_as, on_rotation, row_of }
 
 const widths = Widths { block: 5, code: 3, source: 6 }
 
@@ -27,6 +27,12 @@ test "a revote mends a cycle, and ignores the years before someone joined" {
   held = [row_of("F".repeat(40) + "AABCAABC"), row_of("ABCA".repeat(2) + "F".repeat(40))]
   rows = [Row { spells: [on_rotation(0, 48, 1, 0)] }, Row { spells: [on_rotation(0, 48, 1, 1)] }]
   expect revote(held, rows, cycles_of(["DE", "AABF"])) == cycles_of(["AABC"])
+}
+
+test "absences don't vote in a revote" {
+  held = [row_of("AFFD".repeat(9) + "ABFD")]
+  rows = [Row { spells: [on_rotation(0, 40, 0, 0)] }]
+  expect revote(held, rows, cycles_of(["AACD"]), named_as("F", "D")) == cycles_of(["ABCD"])
 }
 
 test "rotations that nobody follows are dropped, and the rest are put in order" {

@@ -12,6 +12,34 @@ pub spec fn are_kept(given: Roster, stored: Plan, widths: Widths) -> Bool {
     and has_no_swap_in_a_posting(given.rows, stored)
     and plan.swaps_are_apart(stored.rows)
     and has_only_worthwhile_changes(given.rows, stored, widths)
+    and has_no_absence_in_a_rotation(stored)
+    and has_no_absence_in_a_swap(given.rows, stored)
+}
+
+// These go by the codes' text, and not by the roles that the packer looks up.
+pub spec fn has_no_absence_in_a_rotation(stored: Plan) -> Bool {
+  every cycle in stored.rotations {
+    every code in cycle { not is_named_absence(code, stored) }
+  }
+}
+
+pub spec fn has_no_absence_in_a_swap(held: [List<Code>], stored: Plan) -> Bool {
+  every officer, row in stored.rows {
+    every swap in row.swaps {
+      not holds_absence_code(officer, swap.day, held, stored)
+        and not holds_absence_code(swap.partner, swap.day, held, stored)
+    }
+  }
+}
+
+pub spec fn holds_absence_code(officer: Int, day: Int, held: [List<Code>], stored: Plan) -> Bool {
+  0 <= officer < held.size
+    and 0 <= day < held[officer].size
+    and is_named_absence(held[officer][day], stored)
+}
+
+pub spec fn is_named_absence(code: Code, stored: Plan) -> Bool {
+  code < stored.labels.codes.size and stored.named.absence.has(stored.labels.codes[code])
 }
 
 // The two officers of each swap hold each other's expected shifts that day, and those differ.
