@@ -58,6 +58,14 @@ pub fn sample_plan() -> Plan {
   Plan { labels: labels_for(2, 10), rotations: cycles_of(["ABC", "DE"]), rows: [first, second] }
 }
 
+// The same with named codes, and an absence for each officer that's stored once.
+pub fn sample_with_absences() -> Plan {
+  var stored = Plan { ..sample_plan(), named: named_as("F", "D") }
+  stored.rows[0].absences = [Exception { start: 0, end: 8, code: 5 }]
+  stored.rows[1].absences = [Exception { start: 0, end: 5, code: 5 }]
+  stored
+}
+
 // Reads a roster whose rows have a letter from A to F for each day.
 pub fn roster_of(rows: [Text]) -> Roster {
   Roster { labels: labels_for(rows.size, rows[0].size), rows: rows.map(row => row_of(row)) }
@@ -69,9 +77,14 @@ pub fn with_checksum(take body: List<u8>) -> List<u8> {
   body
 }
 
-// Widths that fit any plan from `any_plan`.
-pub fn any_widths(edit rng: random.Rng) -> Widths {
-  Widths { block: rng.between(0, 10), code: rng.between(3, 32), source: rng.between(5, 32) }
+// Widths that fit any plan from `any_plan` that has these names.
+pub fn any_widths(edit rng: random.Rng, named: Named = Named {}) -> Widths {
+  Widths {
+    block: rng.between(0, 10),
+    code: rng.between(3, 32),
+    source: rng.between(5, 32),
+    flag: Int(not named.is_empty()),
+  }
 }
 
 // Any plan that the format can hold. Its swaps and changes needn't keep the roster's rules.
@@ -80,12 +93,19 @@ pub fn any_plan(edit rng: random.Rng) -> Plan {
   days = rng.below(if rng.chance(0.5) { 4 } else { 80 })
   rotations: List<Cycle> =
     List.filled_by(rng.below(3), _ => any_codes(edit rng, rng.between(1, 12)))
+  named = [named_as("", ""), named_as("FZ", ""), named_as("FE", "DC")][rng.below(3)]
   rows = List.filled_by(officers, officer => {
     spells = any_spells(edit rng, days, rotations)
     var row = Row.of_spells(spells, any_codes(edit rng, days)), free_from = 0
     for day in 0..days {
       if officer + 1 < officers and rng.chance(0.2) {
         row.swaps.push(Swap { day, partner: rng.between(officer + 1, officers - 1) })
+      }
+
+      is_free = (row.absences.last()?.end else 0) <= day and day + 2 <= days
+      if is_free and not named.is_empty() and rng.chance(0.1) {
+        end = rng.between(day + 2, days)
+        row.absences.push(Exception { start: day, end, code: u32(rng.below(6)) })
       }
 
       if day >= free_from and rng.chance(0.2) {
@@ -97,7 +117,6 @@ pub fn any_plan(edit rng: random.Rng) -> Plan {
     row
   })
 
-  named = [named_as("", ""), named_as("FZ", ""), named_as("FE", "DC")][rng.below(3)]
   Plan { labels: labels_for(officers, days), rotations, rows, named }
 }
 

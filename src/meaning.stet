@@ -14,9 +14,12 @@ pub spec fn spells_cover(spells: [Spell], days: Int) -> Bool {
   spells_are_in_order(spells) and days_in(spells) == days
 }
 
-// The row has spells for all of these days, and no swaps or exceptions yet.
+// The row has spells for all of these days, and nothing else yet.
 pub spec fn Row.is_divided(self, days: Int) -> Bool {
-  spells_cover(@spells, days) and @swaps.is_empty() and @exceptions.is_empty()
+  spells_cover(@spells, days)
+    and @swaps.is_empty()
+    and @absences.is_empty()
+    and @exceptions.is_empty()
 }
 
 pub spec fn listed_days(spells: [Spell]) -> Int {
@@ -82,6 +85,7 @@ pub spec fn Row.code_in_spell(self, index: Int, rotations: [Cycle], day: Int) ->
 pub spec fn Row.is_in_order(self, officer: Int, officers: Int, days: Int) -> Bool {
   spells_cover(@spells, days)
     and swaps_are_in_order(@swaps, officer, officers, days)
+    and exceptions_are_in_order(@absences, days)
     and exceptions_are_in_order(@exceptions, days)
 }
 
@@ -106,6 +110,7 @@ pub spec fn Row.has_its_sources(self, rotations: [Cycle]) -> Bool {
 
 pub spec fn Row.has_codes_below(self, limit: Int) -> Bool {
   (every code in @listed { code < limit })
+    and (every absence in @absences { absence.code < limit })
     and every exception in @exceptions { exception.code < limit }
 }
 
@@ -124,8 +129,26 @@ pub spec fn is_excepted(exceptions: [Exception], day: Int) -> Bool {
   any exception in exceptions { exception.start <= day < exception.end }
 }
 
+// Whether the absences turn the code `under` into `code` on this day. They leave a rest code alone.
+pub spec fn is_laid(
+  absences: [Exception],
+  named: Named,
+  day: Int,
+  under: Code,
+  code: Code,
+) -> Bool {
+  if is_excepted(absences, day) and not named.is_rest(under) {
+    every absence in absences {
+      if absence.start <= day < absence.end { code == absence.code }
+    }
+  } else {
+    code == under
+  }
+}
+
 // Whether the plan says that the officer held this code on this day. That's an exception's code if
-// there is one, or else the expected code of whoever they swapped with, or else their own.
+// there is one. Or else it's what their absences make of the expected code of whoever they swapped
+// with, or else of their own.
 pub spec fn Plan.gives(self, officer: Int, day: Int, code: Code) -> Bool {
   own = @rows.get(officer) else return false
   if is_excepted(own.exceptions, day) {
@@ -135,11 +158,11 @@ pub spec fn Plan.gives(self, officer: Int, day: Int, code: Code) -> Bool {
   } else if is_in_a_swap(@rows, officer, day) {
     every other, row in @rows {
       if have_swapped(@rows, officer, other, day) or have_swapped(@rows, other, officer, day) {
-        code == row.expected_on(@rotations, day)
+        is_laid(own.absences, @named, day, row.expected_on(@rotations, day), code)
       }
     }
   } else {
-    code == own.expected_on(@rotations, day)
+    is_laid(own.absences, @named, day, own.expected_on(@rotations, day), code)
   }
 }
 
@@ -183,8 +206,14 @@ proof fn gives_one_code(stored: Plan, officer: Int, day: Int, code: Code, other:
       every swap in row.swaps {
         if swap.day == day and (first == officer or swap.partner == officer) {
           have_swapped(rows, first, swap.partner, day)
-            and code == rows[if first == officer { swap.partner } else { first }].expected_on(
-              stored.rotations, day,
+            and is_laid(
+              rows[officer].absences,
+              stored.named,
+              day,
+              rows[if first == officer { swap.partner } else { first }].expected_on(
+                stored.rotations, day,
+              ),
+              code,
             )
             and code == other
         }

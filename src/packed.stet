@@ -5,7 +5,7 @@
 //              and the codes. Then 1, number(8) for the first date and number(8) for the count, if
 //              the days are consecutive dates, or else 0 and their texts
 //   named      in version 2, texts for the absence codes and for the rest codes
-//   widths     6 bits each for block, code, source and partner
+//   widths     6 bits each for block, code, source and partner. In version 2, then 1 bit for flag
 //   rotations  number(2) of them. Each has number(3) for its length less 1, and its codes
 //   rows       one for each officer, unless there are no days
 //   4 bytes    after zeros up to a whole byte, the CRC-32 of all that came before, low byte first
@@ -16,10 +16,13 @@
 // Events are grouped in blocks of 2^block days, and a 0 bit ends each block. An event is a 1 bit,
 // its day within the block, 2 bits for its kind, and then:
 //
-//   0 change   the new source
+//   0 change   a flag of 0, and the new source
+//     absence  a flag of 1, and then the same as a run
 //   1 swap     number(partner) for how many rows lie between this one and the partner's
 //   2 single   the code
 //   3 run      the code, and number(2) for the length less 2
+//
+// A flag may have no bits, as in version 1, and then there are no absences.
 part writing, reading
 
 import crc

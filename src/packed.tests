@@ -1,9 +1,13 @@
 import codec
 import random
 import ./account
-import ./helpers { any_plan, any_widths, labels_for, sample_plan, to_csv, with_checksum }
+import ./report
+import ./helpers {
+  any_plan, any_widths, labels_for, sample_plan, sample_with_absences, to_csv, with_checksum,
+}
 
 const widths = Widths { block: 2, code: 3, source: 3 }
+const flagged = Widths { ..widths, flag: 1 }
 
 test "a plan reads back, whatever the size of a block" {
   chosen = Widths { ..widths, block: each(0..=prices.max_block_width) }
@@ -16,6 +20,14 @@ test "a file that version 1 wrote can still be read" {
   file = codec.from_hex(hex) else panic("it's hex")
   expect codec.hex(encode(sample_plan(), widths)) == codec.hex(file)
   expect decode(file).plan == sample_plan()
+}
+
+test "a file that version 2 wrote can still be read" {
+  hex = "524f54410228096f666669636572c06504320311e64a06820d081a18344068a0d18e03b230bc90189332"
+    + "26664cd099a9336266e4ce099c910c4c28346a0d1020c303a8152e2ae1aafd8c2161be41c01020b88b8681"
+  file = codec.from_hex(hex) else panic("it's hex")
+  expect codec.hex(encode(sample_with_absences(), flagged)) == codec.hex(file)
+  expect decode(file) == Contents { plan: sample_with_absences(), widths: flagged }
 }
 
 fn with_days(days: [Str]) -> Plan {
@@ -45,19 +57,23 @@ test "ten years of dates take a few bytes" {
 
 // Eight copies of a row take as many bytes as one copy takes bits.
 test "a row takes exactly the bits that it's priced at" {
-  sample = sample_plan()
+  (sample, chosen) = each((sample_plan(), widths), (sample_with_absences(), flagged))
   row = Row { ..sample.rows[each(0, 1)], swaps: [] }
   bare = Row { spells: [Spell { ..row.spells[0], end: 10 }] }
   sizes = [row, bare].map(each_row => {
     rows = List.filled(8, each_row)
-    encode(Plan { ..sample, labels: labels_for(8, 10), rows }, widths).size
+    encode(Plan { ..sample, labels: labels_for(8, 10), rows }, chosen).size
   })
 
-  expect sizes[0] - sizes[1] == widths.row_bits(row)
+  expect sizes[0] - sizes[1] == chosen.row_bits(row)
+}
+
+fn sample_file() -> List<u8> {
+  each(encode(sample_plan(), widths), encode(sample_with_absences(), flagged))
 }
 
 test "a file with any bit flipped, any end lost or a byte added is refused" {
-  file = encode(sample_plan(), widths)
+  file = sample_file()
   for at in 0..file.size {
     expect decode(file[..at]) fails _
     for bit in 0..8 {
@@ -72,7 +88,7 @@ test "a file with any bit flipped, any end lost or a byte added is refused" {
   expect decode(concat(["ROTA", [3], file[5..]])) fails :other_version
 }
 
-// Does all that unpack and explain do with a file.
+// Does all that unpack, explain and absences do with a file.
 fn check_usable(contents: Contents) {
   restored = contents.plan.restore()
   expect restored.rows.all(row => row.size == restored.labels.days.size)
@@ -80,6 +96,9 @@ fn check_usable(contents: Contents) {
   _ = account.summary(contents.plan, 100, contents.plan.rotations.size)
   _ = account.officers(contents)
   for name in restored.labels.officers { expect account.diary(contents, name) is not none }
+  scope = report.Scope { name: none, start: 0, end: restored.labels.days.size }
+  report.write_absences(restored, contents.plan.named, scope, _ => {})
+  report.write_totals(restored, contents.plan.named, scope, _ => {})
 }
 
 fn check_forgery(take body: List<u8>) {
@@ -89,13 +108,14 @@ fn check_forgery(take body: List<u8>) {
 
 test "any plan reads back, and can be unpacked and explained" (seed: Int) {
   var rng = random.new(seed)
-  given = Contents { plan: any_plan(edit rng), widths: any_widths(edit rng) }
+  drawn = any_plan(edit rng)
+  given = Contents { plan: drawn, widths: any_widths(edit rng, drawn.named) }
   expect decode(encode(given.plan, given.widths)) == given
   check_usable(given)
 }
 
 test "a forged byte is refused, or gives a whole roster" {
-  file = encode(sample_plan(), widths)
+  file = sample_file()
   for at in header_size..file.size - checksum_size {
     for byte in 0..256 {
       var body = copy file[..file.size - checksum_size]
@@ -106,6 +126,6 @@ test "a forged byte is refused, or gives a whole roster" {
 }
 
 test "forged rows are refused, or give a whole roster" (lost: u8, ending: List<u8>) {
-  file = encode(sample_plan(), widths)
+  file = sample_file()
   check_forgery(concat([file[..file.size - checksum_size - Int(lost) % 20], ending]))
 }

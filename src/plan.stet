@@ -27,6 +27,7 @@ pub data Row {
   spells: List<Spell>,
   listed: List<Code> = [],  // the codes of all the listed spells
   swaps: List<Swap> = [],
+  absences: List<Exception> = [],  // those that are stored once, and skip the rest days in them
   exceptions: List<Exception> = [],
 }
 
@@ -169,6 +170,25 @@ pub fn apply_swaps(rows: [Row], edit codes: [List<Code>]) {
   }
 }
 
+pub spec fn are_laid(absences: [Exception], named: Named, before: [Code], after: [Code]) -> Bool {
+  after.size == before.size
+    and every day, code in after { is_laid(absences, named, day, before[day], code) }
+}
+
+// Puts each absence's code on those of its days that don't have a rest code.
+pub fn apply_absences(absences: [Exception], named: Named, edit codes: [Code]) {
+  proved require exceptions_are_in_order(absences, codes.size)
+
+  claim never panics
+  claim are_laid(absences, named, old codes, codes)
+
+  for absence in absences {
+    for day in absence.start..absence.end {
+      if not named.is_rest(codes[day]) { codes[day] = absence.code }
+    }
+  }
+}
+
 spec fn are_applied(exceptions: [Exception], before: [Code], after: [Code]) -> Bool {
   after.size == before.size
     and exceptions_are_in_order(exceptions, after.size)
@@ -187,7 +207,7 @@ pub fn apply_exceptions(exceptions: [Exception], edit codes: [Code]) {
   for exception in exceptions { codes[exception.start..exception.end].fill(exception.code) }
 }
 
-// Spells come first, then swaps, and exceptions have the last word.
+// Spells come first, then swaps, then absences, and exceptions have the last word.
 pub fn Plan.restore(self) -> Roster {
   proved require @is_whole()
 
@@ -200,11 +220,13 @@ pub fn Plan.restore(self) -> Roster {
   prove are_below(codes, @labels.codes.size)
   apply_swaps(@rows, edit codes)
   spec swapped = codes
-  prove are_below(swapped, @labels.codes.size)
+  for officer, row in @rows { apply_absences(row.absences, @named, edit codes[officer]) }
+  spec laid = codes
+  prove are_below(laid, @labels.codes.size)
   for officer, row in @rows {
-    invariant every later in officer..codes.size { codes[later] == swapped[later] }
+    invariant every later in officer..codes.size { codes[later] == laid[later] }
     invariant every done in 0..officer {
-      are_applied(@rows[done].exceptions, swapped[done], codes[done])
+      are_applied(@rows[done].exceptions, laid[done], codes[done])
     }
 
     apply_exceptions(row.exceptions, edit codes[officer])

@@ -1,4 +1,4 @@
-import ./helpers { row_of, sample_plan }
+import ./helpers { row_of, sample_plan, sample_with_absences }
 
 test "spells give the expected codes" {
   sample = sample_plan()
@@ -8,6 +8,10 @@ test "spells give the expected codes" {
 
 test "swaps and exceptions are laid over the spells" {
   expect sample_plan().restore().rows == [row_of("BDAFFADEDE"), row_of("ACEDEDECAB")]
+}
+
+test "an absence skips the rest days that are left by swaps, and gives way to exceptions" {
+  expect sample_with_absences().restore().rows == [row_of("FDFFFFDFDE"), row_of("AFFDFDECAB")]
 }
 
 test "a track counts its position from the roster's first day" (

@@ -12,11 +12,14 @@ pub type Width = Int where 0 <= it <= 32
 // A code takes at least a bit, so that a short file can't describe an endless cycle.
 pub type CodeWidth = Int where 1 <= it <= 32
 
+pub type FlagWidth = Int where 0 <= it <= 1
+
 // The sizes of a file's fields, which its header gives.
 pub data Widths {
   block: BlockWidth,  // a day's place in its block, which has 2^block days
   code: CodeWidth,
-  source: Width,  // a track's number from 1, or 0 for listed days
+  source: Width,        // a track's number from 1, or 0 for listed days
+  flag: FlagWidth = 0,  // tells an absence from a change, in a file that can have both
 }
 
 pub const kind_width = 2
@@ -51,7 +54,7 @@ pub fn Widths.cycle_bits(self, cycle: Cycle) -> Int {
 // Every event has a marker, its day and its kind.
 pub fn Widths.event_bits(self) -> Int { 1 + @block + kind_width }
 
-pub fn Widths.change_bits(self) -> Int { @event_bits() + @source }
+pub fn Widths.change_bits(self) -> Int { @event_bits() + @flag + @source }
 
 pub fn Widths.single_bits(self) -> Int { @event_bits() + @code }
 
@@ -64,6 +67,8 @@ pub fn Widths.run_bits(self, length: Size) -> Int {
   @single_bits() + number_bits(length - shortest_run, run_low_bits)
 }
 
+pub fn Widths.absence_bits(self, length: Size) -> Int { @flag + @run_bits(length) }
+
 pub fn Widths.exception_bits(self, exceptions: [Exception]) -> Int {
   exceptions.sum(exception => {
     length = exception.end - exception.start
@@ -71,10 +76,13 @@ pub fn Widths.exception_bits(self, exceptions: [Exception]) -> Int {
   })
 }
 
-// The bits of a row's changes, listed days and exceptions.
+// The bits of a row's changes, listed days, absences and exceptions.
 pub fn Widths.row_bits(self, row: Row) -> Int {
   changes = max(row.spells.size - 1, 0)
-  changes * @change_bits() + row.listed.size * @code + @exception_bits(row.exceptions)
+  changes * @change_bits()
+    + row.listed.size * @code
+    + row.absences.sum(absence => @absence_bits(absence.end - absence.start))
+    + @exception_bits(row.exceptions)
 }
 
 expect [0, 1, 2, 3, 6, 7].map(number => number_bits(number, 0)) == [1, 3, 3, 5, 5, 7]

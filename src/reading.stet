@@ -27,13 +27,14 @@ fn read_contents(body: [u8], version: u8) -> Contents {
   var input = fields.Reader.new(body)
   labels = read_labels(edit input)
   named = if version == named_version { read_named(edit input, labels) } else { Named {} }
-  widths = Widths {
+  var widths = Widths {
     block: BlockWidth.of(input.fixed(width_width)) else fail Malformed {},
     code: CodeWidth.of(input.fixed(width_width)) else fail Malformed {},
     source: Width.of(input.fixed(width_width)) else fail Malformed {},
   }
 
   partner_width = Width.of(input.fixed(width_width)) else fail Malformed {}
+  if version == named_version { widths.flag = Int(input.flag()) }
   var reader = RowReader {
     input,
     widths,
@@ -144,7 +145,11 @@ fn RowReader.row(edit self, officer: Size) -> Row {
       day = block_start + @input.fixed(@widths.block)
       if day >= @days { fail Malformed {} }
       match Kind.all[@input.fixed(kind_width)] {
-        :change => @change(day, edit row.spells)
+        :change => if @input.fixed(@widths.flag) == 0 {
+          @change(day, edit row.spells)
+        } else {
+          @exception(day, true, edit row.absences)
+        }
         :swap => @swap(officer, day, edit row.swaps)
         :single => @exception(day, false, edit row.exceptions)
         :run => @exception(day, true, edit row.exceptions)

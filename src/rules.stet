@@ -131,7 +131,7 @@ pub spec fn saving(held: [Code], row: Row, index: Int, rotations: [Cycle], width
   spell = row.spells[index]
   earlier = row.spells[index - 1].source
   goes_back = index + 1 < row.spells.size and row.spells[index + 1].source == earlier
-  change_bits = event_bits(widths) + widths.source
+  change_bits = event_bits(widths) + widths.flag + widths.source
   staying = bits_from(0, held, codes_if_stayed(held, row, index, rotations), widths)
     + listed_bits(earlier, spell.end - spell.start, widths)
   moving = bits_from(0, held, expected_codes(row, rotations, held.size), widths)

@@ -68,7 +68,7 @@ fn of_change(
 
   moving = exception_bits(held, codes, from, to, widths)
     + listed_bits(source, end - start, widths)
-    + changes_paid_for(row.spells, index) * (widths.block + 3 + widths.source)
+    + changes_paid_for(row.spells, index) * (widths.block + 3 + widths.flag + widths.source)
   expected = copy codes[start..end]
   match earlier {
     :rotation(track) => track.fill(rotations, start, edit codes[start..end])

@@ -16,6 +16,7 @@ pub fn encode(plan: Plan, widths: Widths) -> List<u8> {
     out.fixed(width, width_width)
   }
 
+  if version == named_version { out.fixed(widths.flag, 1) }
   var first_sources = List<Size>(), next_source = 1
   out.number(plan.rotations.size, 2)
   for cycle in plan.rotations {
@@ -77,11 +78,13 @@ fn RowWriter.row(edit self, officer: Size, row: Row, days: Size) {
   first = row.spells.first() else return
   @source(first.source)
   var changes = row.spells[1..], swaps = row.swaps[..], exceptions = row.exceptions[..]
+  var absences = row.absences[..]
   block_days = 1 << @widths.block
   for block_start in 0..days by block_days {
     block_end = block_start + block_days
     while changes.first() is some(spell) and spell.start < block_end {
       @event(spell.start - block_start, :change)
+      @out.fixed(0, @widths.flag)
       @source(spell.source)
       changes = changes[1..]
     }
@@ -90,6 +93,14 @@ fn RowWriter.row(edit self, officer: Size, row: Row, days: Size) {
       @event(swap.day - block_start, :swap)
       @out.number(swap.partner - officer - 1, @partner_width)
       swaps = swaps[1..]
+    }
+
+    while absences.first() is some(absence) and absence.start < block_end {
+      @event(absence.start - block_start, :change)
+      @out.fixed(1, @widths.flag)
+      @out.fixed(absence.code, @widths.code)
+      @out.number(absence.end - absence.start - shortest_run, run_low_bits)
+      absences = absences[1..]
     }
 
     while exceptions.first() is some(exception) and exception.start < block_end {
