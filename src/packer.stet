@@ -4,7 +4,7 @@ part proofs/packer
 import parallel
 import ./audit
 import ./cycles { Stretch }
-import ./exceptions
+import ./departures
 import ./exchanges
 import ./library { Library }
 import ./naming { Named }
@@ -58,20 +58,27 @@ spec fn is_faithful(given: Roster, stored: Plan) -> Bool {
 fn analyze(given: Roster, max_cycle: Int, named: Named) -> Contents {
   proved require given.is_rectangular()
 
-  // Whatever the search finds, its spells, swaps and exceptions together give back every code.
+  // Whatever the search finds, its spells, swaps, absences and exceptions give back every code.
   claim is_faithful(given, result.plan)
 
-  typical = Widths { block: 5, code: prices.code_width(given.labels.codes.size), source: 7 }
+  typical = Widths {
+    block: 5,
+    code: prices.code_width(given.labels.codes.size),
+    source: 7,
+    flag: Int(named.roles.has(:rest)),
+  }
+
   stretches = parallel.map(given.rows, row => cycles.find(row, max_cycle, typical, named))
   proposed = rotations.discover(given.rows, stretches, typical)
   draft = divide_rows(given.rows, stretches, proposed, typical)
 
   voted = rotations.revote(given.rows, draft, proposed.rotations, named)
-  events = count_events(given.rows, draft, proposed.rotations, typical)
+  events = count_events(given.rows, draft, proposed.rotations, named, typical)
   widths = Widths {
     block: prices.block_width(events, draft.size, given.labels.days.size),
     code: typical.code,
     source: prices.source_width(voted),
+    flag: typical.flag,
   }
 
   // A cycle that paid when it was proposed may not in the end, and then the rows do without it.
@@ -82,7 +89,7 @@ fn analyze(given: Roster, max_cycle: Int, named: Named) -> Contents {
     followed = rotations.keep_followed(edit rows, allowed)
     allowed = rotations.paying(given.rows, rows, followed, widths)
     if allowed.size == followed.size {
-      add_departures(given, followed, widths, edit rows)
+      add_departures(given, followed, named, widths, edit rows)
       stored = Plan { labels: given.labels, rotations: followed, rows, named }
       return Contents { plan: stored, widths }
     }
@@ -106,11 +113,16 @@ fn divide_rows(
 }
 
 // Records the days that the spells don't account for, as swaps where it can.
-fn add_departures(given: Roster, cycles: [Cycle], widths: Widths, edit rows: [Row]) {
+fn add_departures(given: Roster, cycles: [Cycle], named: Named, widths: Widths, edit rows: [Row]) {
   proved require given.is_rectangular() and rows.size == given.rows.size
   proved require every row in rows { row.is_divided(given.labels.days.size) }
 
-  claim is_faithful(given, Plan { labels: given.labels, rotations: copy cycles, rows: copy rows })
+  claim is_faithful(given, Plan {
+    labels: given.labels,
+    rotations: copy cycles,
+    rows: copy rows,
+    named,
+  })
 
   var expected = parallel.map(rows, row => row.expected(cycles))
   spec by_spells = expected
@@ -118,11 +130,11 @@ fn add_departures(given: Roster, cycles: [Cycle], widths: Widths, edit rows: [Ro
   plan.apply_swaps(rows, edit expected)
   spec swapped = rows
   rows.parallel_each((officer, edit row) => {
-    row.exceptions = exceptions.list(given.rows[officer], expected[officer], widths)
+    departures.record(given.rows[officer], expected[officer], named, widths, edit row)
   })
 
   // A rule at a time, which keeps the search short.
-  spec stored = Plan { labels: given.labels, rotations: copy cycles, rows: copy rows }
+  spec stored = Plan { labels: given.labels, rotations: copy cycles, rows: copy rows, named }
   prove is_laid_over(given, stored, swapped, by_spells)
   prove rules.has_only_real_swaps(given.rows, stored)
   prove rules.has_no_swap_in_a_posting(given.rows, stored) by {
@@ -133,10 +145,17 @@ fn add_departures(given: Roster, cycles: [Cycle], widths: Widths, edit rows: [Ro
   proof gives_every_code(given, stored, swapped, by_spells, expected)
 }
 
-fn count_events(held: [List<Code>], rows: [Row], cycles: [Cycle], widths: Widths) -> Int {
+fn count_events(
+  held: [List<Code>],
+  rows: [Row],
+  cycles: [Cycle],
+  named: Named,
+  widths: Widths,
+) -> Int {
   counts = parallel.filled_by(rows.size, officer => {
-    row = rows[officer]
-    max(row.spells.size - 1, 0) + exceptions.list(held[officer], row.expected(cycles), widths).size
+    var row = copy rows[officer]
+    departures.record(held[officer], row.expected(cycles), named, widths, edit row)
+    max(row.spells.size - 1, 0) + row.absences.size + row.exceptions.size
   })
 
   counts.sum()

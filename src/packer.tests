@@ -1,5 +1,6 @@
 import random
 import ./cycles
+import ./exceptions
 import ./helpers { FewCodes, cycles_of, labels_for, named_as, on_rotation, roster_of, row_of }
 import ./invent
 import ./naming { Role }
@@ -335,4 +336,19 @@ test "whichever codes are named, the roster is restored and no rotation has an a
     expect found.restore() == given
     expect found.rotations.all(cycle => not cycle.any(code => named.is_absence(code)))
   }
+}
+
+test "a rest day inside an absence can be swapped, and the absence is still stored once" {
+  days = "AABBCCDDDD".repeat(30)
+  var given = roster_of([copy days[0..280], copy days[4..284], copy days[2..282]])
+  for edit code in given.rows[0][50..76] {
+    if code != 3 { code = 5 }
+  }
+
+  // The first officer gets a rest day from the second, who takes their C.
+  (given.rows[0][64], given.rows[1][64]) = (3, 2)
+  found = unpacked(pack(given, named: named_as("F", "D")))
+  expect found.rows[0].swaps == [plan.Swap { day: 64, partner: 1 }]
+  expect found.rows[0].absences == [plan.Exception { start: 50, end: 76, code: 5 }]
+  expect found.rows.all(row => row.spells.size == 1 and row.exceptions.is_empty())
 }

@@ -1,4 +1,4 @@
-// Why swaps and then exceptions, laid over the spells, make a faithful plan.
+// Why swaps and then absences and exceptions, laid over the spells, make a faithful plan.
 part of packer
 
 // `by_spells` has the codes that the plan's spells give, and `swapped` has the plan's swaps.
@@ -47,7 +47,7 @@ proof fn misses_no_swap(given: Roster, stored: Plan, swapped: [Row], by_spells: 
   has_the_same_postings(given, stored, swapped, by_spells)
 }
 
-// `after_swaps` has the codes that the exceptions were listed against.
+// `after_swaps` has the codes that the absences and exceptions were listed against.
 proof fn gives_every_code(
   given: Roster,
   stored: Plan,
@@ -60,10 +60,7 @@ proof fn gives_every_code(
     every row in after_swaps { row.size == given.labels.days.size }
   require plan.are_swapped(swapped, swapped.size, 0, by_spells, after_swaps)
   require every officer, row in stored.rows {
-    (every exception in row.exceptions { exceptions.is_true_of(exception, given.rows[officer]) })
-      and every day, code in given.rows[officer] {
-        plan.is_excepted(row.exceptions, day) or code == after_swaps[officer][day]
-      }
+    departures.are_settled(given.rows[officer], after_swaps[officer], stored.named, row)
   }
 
   claim stored.describes(given)
