@@ -3,6 +3,7 @@
 // It goes through the days in order. For each source, it keeps the cheapest way to store the days
 // so far that ends on that source. The prices are those of the file, and exceptions are counted as
 // exceptions.stet will list them, so no other division over the same tracks is cheaper.
+import arrays
 import ./plan { Cycle, Source, Spell, Track }
 import ./prices { Widths, shortest_run }
 import ./roster { Code }
@@ -14,16 +15,17 @@ pub data Division { spells: List<Spell>, cost: Int }
 // half the price, so two officers who swap a few days running shouldn't count as having moved.
 pub fn change_cost(widths: Widths) -> Int { 2 * widths.change_bits() }
 
-// The cheapest known way to store the days so far, whose last spell began on `since`.
+// The cheapest known way to store the days so far, whose last spell began after the leader at
+// place `since`.
 type Way { cost: Int = 0, since: Size = 0 }
 
 fn cheaper(preferred: Way, other: Way) -> Way {
   if other.cost < preferred.cost { other } else { preferred }
 }
 
-// The last spell of the cheapest way to store the days before some day. `track` is its place among
+// The last spell of the cheapest way to store the days before `day`. `track` is its place among
 // the tracks that were tried, or none if it's listed.
-type Leader { track: Size?, way: Way }
+type Leader { day: Size, track: Size?, way: Way }
 
 const lanes = 4
 const days_per_mask = 64
@@ -77,42 +79,59 @@ inline fn Group.offer_run(edit self, run_bits: Int) {
   @since = since
 }
 
-pub simd fn divide(held: [Code], rotations: [Cycle], tracks: [Track], widths: Widths) -> Division {
+// Each source's way to store the days so far. `lead` is the place of the cheapest among the
+// leaders.
+type Ways { groups: List<Group>, listed: Way = Way {}, lead: Size = 0 }
+
+pub fn divide(held: [Code], rotations: [Cycle], tracks: [Track], widths: Widths) -> Division {
   claim plan.spells_cover(result.spells, held.size)
 
   misses = find_misses(held, rotations, tracks)
-  var groups = List.filled(tracks.size.ceil_div(lanes), Group {}), listed = Way {}
-  var leader = find_leader(groups, listed, none)
-  var leaders: List<Leader> = [leader]
-  var streak_start = 0
+  var ways = Ways { groups: List.filled(tracks.size.ceil_div(lanes), Group {}) }
+  var leaders: List<Leader> = [find_leader(ways.groups, ways.listed, 0, none)]
+  ways.advance(held, 0, held.size, misses, widths, edit leaders)
+  Division { spells: trace_back(leaders, held.size, tracks), cost: leaders[ways.lead].way.cost }
+}
+
+// Goes through the days from `start` up to `end`, which are whole streaks, and adds their leaders.
+simd fn Ways.advance(
+  edit self,
+  held: [Code],
+  start: Size,
+  end: Size,
+  misses: [[u64; lanes]],
+  widths: Widths,
+  edit leaders: List<Leader>,
+) {
+  var leader = leaders[@lead], streak_start = start
   single_bits = widths.single_bits()
   change = change_cost(widths)
-  for day, code in held {
-    if day % days_per_mask == 0 {
-      for index, edit group in groups {
-        group.misses = misses[day / days_per_mask * groups.size + index]
+  for day in start..end {
+    if day % days_per_mask == 0 or day == start {
+      first = day / days_per_mask * @groups.size
+      for index, edit group in @groups {
+        group.misses = arrays.map(misses[first + index], mask => mask >> (day % days_per_mask))
       }
     }
 
-    changed = Way { cost: leader.way.cost + change, since: day }
-    listed = cheaper(listed, changed)
-    listed.cost += widths.code
-    for edit group in groups { group.step(changed, day == streak_start, single_bits) }
-    if held.get(day + 1) != code {
+    changed = Way { cost: leader.way.cost + change, since: @lead }
+    @listed = cheaper(@listed, changed)
+    @listed.cost += widths.code
+    for edit group in @groups { group.step(changed, day == streak_start, single_bits) }
+    if held.get(day + 1) != held[day] {
       length = day + 1 - streak_start
       if length >= shortest_run {
         run_bits = widths.run_bits(length)
-        for edit group in groups { group.offer_run(run_bits) }
+        for edit group in @groups { group.offer_run(run_bits) }
       }
 
       streak_start = day + 1
     }
 
-    leader = find_leader(groups, listed, leader.track)
+    leader = find_leader(@groups, @listed, day + 1, leader.track)
+    @lead = leaders.size
     leaders.push(leader)
   }
-
-  Division { spells: trace_back(leaders, tracks), cost: leader.way.cost }
 }
 
 // Returns each group's `misses` for the first 64 days, then for the next 64, and so on. The lanes
@@ -145,38 +164,39 @@ simd fn find_misses(held: [Code], rotations: [Cycle], tracks: [Track]) -> List<[
 }
 
 // A tie goes to the track that was leading, or else to the earliest.
-inline fn find_leader(groups: [Group], listed: Way, was_leading: Size?) -> Leader {
+inline fn find_leader(groups: [Group], listed: Way, day: Size, was_leading: Size?) -> Leader {
   var lowest = [Int.max_value(); lanes]
   for group in groups {
     for k in 0..lanes { lowest[k] = min(lowest[k], group.cost[k]) }
   }
 
   cost = min(min(lowest[0], lowest[1]), min(lowest[2], lowest[3]))
-  if listed.cost < cost { return Leader { track: none, way: listed } }
+  if listed.cost < cost { return Leader { day, track: none, way: listed } }
   var track: Size = was_leading else 0
   if groups[track / lanes].cost[track % lanes] != cost {
     track = 0
     while groups[track / lanes].cost[track % lanes] != cost { track += 1 }
   }
 
-  Leader { track, way: Way { cost, since: groups[track / lanes].since[track % lanes] } }
+  Leader { day, track, way: Way { cost, since: groups[track / lanes].since[track % lanes] } }
 }
 
-// A change always leaves the way that was leading on its day.
-fn trace_back(leaders: [Leader], tracks: [Track]) -> List<Spell> {
-  claim if leaders.size > 0 { plan.spells_cover(result, leaders.size - 1) }
+// A change always leaves a way that was leading on its day. The last leader is the whole row's.
+fn trace_back(leaders: [Leader], days: Size, tracks: [Track]) -> List<Spell> {
+  claim plan.spells_cover(result, days)
 
-  var spells = List<Spell>(), end = leaders.size - 1
+  var spells = List<Spell>(), at = leaders.size - 1, end = days
   while end > 0 {
-    invariant end == (spells.last()?.start else leaders.size - 1)
+    invariant end == (spells.last()?.start else days)
     invariant every index, spell in spells {
-      spell.end == if index == 0 { leaders.size - 1 } else { spells[index - 1].start }
+      spell.end == if index == 0 { days } else { spells[index - 1].start }
     }
 
-    Leader { track, way } = leaders[end]
+    Leader { track, way, .. } = leaders[at]
     source: Source = if track is some(index) { :rotation(tracks[index]) } else { :listed }
-    spells.push(Spell { start: way.since, end, source })
-    end = way.since
+    start = leaders[way.since].day
+    spells.push(Spell { start, end, source })
+    (at, end) = (way.since, start)
   }
 
   spells.reverse()
