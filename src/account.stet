@@ -252,7 +252,8 @@ fn spell_entries(contents: Contents, row: Row, held: [Code]) -> List<Entry> {
   claim every entry in result { entry.start < entry.end <= held.size }
 
   proof plan.spells_are_apart(row.spells)
-  saved = savings.of_changes(held, row, contents.plan.rotations, contents.widths)
+  saved =
+    savings.of_changes(held, row, contents.plan.rotations, contents.widths, contents.plan.named)
   List.filled_by(row.spells.size, index => {
     spell = row.spells[index]
     var what = source_text(spell.source)

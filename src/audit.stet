@@ -31,8 +31,13 @@ pub fn find_breach(given: Roster, file: [u8], named: Named = Named {}) -> Breach
   if has_double_swap(stored.rows) { return :double_swap }
   if has_absence_as_shift(given.rows, stored) { return :absence_as_shift }
   are_worthwhile = parallel.filled_by(stored.rows.size, officer => {
-    savings.of_changes(given.rows[officer], stored.rows[officer], stored.rotations, contents.widths)
-      .all(saving => saving > 0)
+    savings.of_changes(
+      given.rows[officer],
+      stored.rows[officer],
+      stored.rotations,
+      contents.widths,
+      stored.named,
+    ).all(saving => saving > 0)
   })
 
   if are_worthwhile.has(false) { :wasteful_change } else { none }

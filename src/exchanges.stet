@@ -5,6 +5,7 @@
 // a spell is taken back here, which leaves those days to be swaps. It stays if they'd all be in a
 // posting, since then none of them would be paired.
 import parallel
+import ./naming { Named }
 import ./plan { Cycle, Row, Spell, Track }
 import ./postings
 import ./prices { Widths }
@@ -28,6 +29,7 @@ pub fn rejoin(
   days: Size,
   widths: Widths,
   edit rows: [Row],
+  named: Named = Named {},
 ) {
   claim every officer, row in rows {
     if (old rows)[officer].is_divided(days) { row.is_divided(days) }
@@ -50,7 +52,7 @@ pub fn rejoin(
       stayed = Row.of_spells(without(row.spells, visit), held[officer])
       expected = stayed.expected(rotations)
       if offered.all(day => postings.include(held[officer], expected, day)) { continue }
-      if changes_pay(held[officer], stayed, rotations, widths) { row = stayed }
+      if changes_pay(held[officer], stayed, rotations, named, widths) { row = stayed }
     }
   })
 }
@@ -152,8 +154,8 @@ fn without(spells: [Spell], visit: Visit) -> List<Spell> {
 }
 
 // The row's other changes still have to save their own bits twice over.
-fn changes_pay(held: [Code], row: Row, rotations: [Cycle], widths: Widths) -> Bool {
-  for before, saving in savings.of_changes(held, row, rotations, widths) {
+fn changes_pay(held: [Code], row: Row, rotations: [Cycle], named: Named, widths: Widths) -> Bool {
+  for before, saving in savings.of_changes(held, row, rotations, widths, named) {
     if saving < savings.changes_paid_for(row.spells, before + 1) * widths.change_bits() {
       return false
     }

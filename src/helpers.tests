@@ -141,3 +141,16 @@ pub fn any_spells(edit rng: random.Rng, days: Size, rotations: [Cycle]) -> List<
 
   spells
 }
+
+// Writes some absences of up to three months over a row. Most skip its rest days, or nearly all.
+pub fn add_absences(edit rng: random.Rng, named: Named, edit held: [Code]) {
+  codes = row_of(named.absence.join(""))
+  for _ in 0..rng.below(8) {
+    (start, code) = (rng.below(held.size), codes[rng.below(codes.size)])
+    end = min(start + rng.between(1, if rng.chance(0.3) { 90 } else { 14 }), held.size)
+    overwriting = [0.0, 0.0, 0.1, 1.0][rng.below(4)]
+    for edit day in held[start..end] {
+      if not named.is_rest(day) or rng.chance(overwriting) { day = code }
+    }
+  }
+}

@@ -324,3 +324,32 @@ test "the report refuses an unknown officer or a bad period" with scenarios {
     }
   })
 }
+
+test "long sickness isn't a change of rotation, and each absence is one line" with scenarios {
+  with_tool(() => {
+    summary = run_command(pack_absences, input: with_absences()).stderr
+    expect summary.contains("\n0 changes of rotation, and 0 swaps\n")
+    expect summary.ends_with("""
+      100.0%  D×5 R×2
+
+      absence  officers  absences  days
+           SK         2         4   111
+           AL         2         5    23
+
+      exception  runs  days in runs  single days
+             CT     0             0            1
+
+      """)
+    expect run_command("explain r.rota --officer Ann").stdout == """
+      Ann
+        2021-01-04 to 2021-07-04  rotation 1, offset 0
+        2021-01-14 to 2021-01-26  AL for 9 days, with 4 rest days
+        2021-02-10                CT for 1 day
+        2021-03-01 to 2021-04-23  SK for 40 days, with 14 rest days
+        2021-05-07                AL for 1 day
+        2021-05-10                SK for 1 day
+        2021-06-07 to 2021-06-16  AL for 10 days
+
+      """
+  })
+}

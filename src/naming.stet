@@ -34,6 +34,13 @@ pub fn Named.is_absence(self, code: Code) -> Bool { @roles.get(code) == :absence
 
 pub fn Named.is_rest(self, code: Code) -> Bool { @roles.get(code) == :rest }
 
+// Leaves only the rest codes, and makes all the others alike.
+pub fn Named.blur_shifts(self, edit codes: [Code]) {
+  for edit code in codes {
+    if not @is_rest(code) { code = Code.max_value() }
+  }
+}
+
 test "codes match exactly, and repeats count once" {
   expect Named.of(["SK", "", "SK", "al"], ["R", "R"], ["AL", "R", "", "R "])
     == Named { absence: ["SK", "", "al"], rest: ["R"], roles: [:work, :rest, :absence, :work] }

@@ -69,8 +69,8 @@ fn analyze(given: Roster, max_cycle: Int, named: Named) -> Contents {
   }
 
   stretches = parallel.map(given.rows, row => cycles.find(row, max_cycle, typical, named))
-  proposed = rotations.discover(given.rows, stretches, typical)
-  draft = divide_rows(given.rows, stretches, proposed, typical)
+  proposed = rotations.discover(given.rows, stretches, typical, named)
+  draft = divide_rows(given.rows, stretches, proposed, named, typical)
 
   voted = rotations.revote(given.rows, draft, proposed.rotations, named)
   events = count_events(given.rows, draft, proposed.rotations, named, typical)
@@ -84,10 +84,10 @@ fn analyze(given: Roster, max_cycle: Int, named: Named) -> Contents {
   // A cycle that paid when it was proposed may not in the end, and then the rows do without it.
   var allowed = voted
   loop {
-    var rows = divide_rows(given.rows, stretches, Library.of(allowed), widths)
-    exchanges.rejoin(given.rows, allowed, given.labels.days.size, widths, edit rows)
+    var rows = divide_rows(given.rows, stretches, Library.of(allowed), named, widths)
+    exchanges.rejoin(given.rows, allowed, given.labels.days.size, widths, edit rows, named)
     followed = rotations.keep_followed(edit rows, allowed)
-    allowed = rotations.paying(given.rows, rows, followed, widths)
+    allowed = rotations.paying(given.rows, rows, followed, named, widths)
     if allowed.size == followed.size {
       add_departures(given, followed, named, widths, edit rows)
       stored = Plan { labels: given.labels, rotations: followed, rows, named }
@@ -100,6 +100,7 @@ fn divide_rows(
   held: [List<Code>],
   stretches: [List<Stretch>],
   known: Library,
+  named: Named,
   widths: Widths,
 ) -> List<Row> {
   claim result.size == held.size
@@ -108,7 +109,7 @@ fn divide_rows(
   parallel.filled_by(held.size, officer => {
     codes = held[officer]
     tracks = known.shortlist(codes, stretches[officer])
-    Row.of_spells(spells.divide(codes, known.rotations, tracks, widths).spells, codes)
+    Row.of_spells(spells.divide(codes, known.rotations, tracks, widths, named).spells, codes)
   })
 }
 

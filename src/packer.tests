@@ -1,7 +1,9 @@
 import random
 import ./cycles
 import ./exceptions
-import ./helpers { FewCodes, cycles_of, labels_for, named_as, on_rotation, roster_of, row_of }
+import ./helpers {
+  FewCodes, add_absences, cycles_of, labels_for, named_as, on_rotation, roster_of, row_of,
+}
 import ./invent
 import ./naming { Role }
 import ./plan { Spell }
@@ -326,13 +328,20 @@ fn any_named(edit rng: random.Rng) -> Named {
   named_as(letters[0], letters[1])
 }
 
-test "whichever codes are named, the roster is restored and no rotation has an absence" (
-  seed: Int,
-) {
+test "whichever codes are named, the rules are kept" (seed: Int) {
   var rng = random.new(seed)
-  for given in [restless(edit rng), seconded(edit rng)] {
+  for drawn in [restless(edit rng), seconded(edit rng)] {
     named = any_named(edit rng)
-    found = unpacked(pack(given, named: named))
+    var given = copy drawn
+    for edit row in given.rows { add_absences(edit rng, named, edit row) }
+    Contents { plan: found, widths } = packed.decode(pack(given, named: named))
+    for officer, row in found.rows {
+      saved = savings.of_changes(given.rows[officer], row, found.rotations, widths, named)
+      for before, saving in saved {
+        expect saving >= savings.changes_paid_for(row.spells, before + 1) * widths.change_bits()
+      }
+    }
+
     expect found.restore() == given
     expect found.rotations.all(cycle => not cycle.any(code => named.is_absence(code)))
   }

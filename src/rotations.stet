@@ -1,6 +1,7 @@
 // Settles on the rotations that the whole roster shares.
 import parallel
 import ./cycles { Ballot, Stretch }
+import ./departures
 import ./exceptions
 import ./library { Library }
 import ./naming { Named }
@@ -16,14 +17,19 @@ type Proposal { cycle: Cycle, supporters: List<Supporter> }
 
 // Takes the cycles that the rows propose, best supported first, and keeps each one that saves more
 // bits than it takes to store. That leaves out a cycle that's only a kept one with a bad vote.
-pub fn discover(held: [List<Code>], stretches: [List<Stretch>], widths: Widths) -> Library {
+pub fn discover(
+  held: [List<Code>],
+  stretches: [List<Stretch>],
+  widths: Widths,
+  named: Named = Named {},
+) -> Library {
   var kept = Library.of([])
   var on_trial = List<Cycle>()  // the kept cycles, and then the one that's proposed
   for proposal in gather(stretches) {
     on_trial.push(proposal.cycle)
     var owed = widths.cycle_bits(proposal.cycle)
     for Supporter { officer, start, end, offset } in proposal.supporters {
-      owed -= saving(held[officer][start..end], kept, on_trial, offset, widths)
+      owed -= saving(held[officer][start..end], kept, on_trial, offset, named, widths)
       if owed < 0 { break }
     }
 
@@ -47,12 +53,19 @@ fn gather(stretches_by_officer: [List<Stretch>]) -> List<Proposal> {
 }
 
 // Returns the bits that these days save if they may follow the proposed cycle too.
-fn saving(days: [Code], kept: Library, on_trial: [Cycle], offset: Size, widths: Widths) -> Int {
+fn saving(
+  days: [Code],
+  kept: Library,
+  on_trial: [Cycle],
+  offset: Size,
+  named: Named,
+  widths: Widths,
+) -> Int {
   proposed = Stretch { start: 0, end: days.size, cycle: on_trial[kept.rotations.size], offset }
   var tracks = kept.shortlist(days, [proposed])
-  without = spells.divide(days, on_trial, tracks, widths)
+  without = spells.divide(days, on_trial, tracks, widths, named)
   tracks.push(Track { rotation: kept.rotations.size, offset })
-  saved = without.cost - spells.divide(days, on_trial, tracks, widths).cost
+  saved = without.cost - spells.divide(days, on_trial, tracks, widths, named).cost
   if without.spells.all(spell => spell.source is :listed) { return saved }
 
   // Leaving a kept rotation is charged as a change. Otherwise, in a short roster of many officers,
@@ -142,9 +155,15 @@ pub fn keep_followed(edit rows: [Row], rotations: [Cycle]) -> List<Cycle> {
 }
 
 // Returns the rotations that save these rows more bits than they take to store.
-pub fn paying(held: [List<Code>], rows: [Row], rotations: [Cycle], widths: Widths) -> List<Cycle> {
+pub fn paying(
+  held: [List<Code>],
+  rows: [Row],
+  rotations: [Cycle],
+  named: Named,
+  widths: Widths,
+) -> List<Cycle> {
   savings_by_officer = parallel.filled_by(rows.size, officer => {
-    savings_by_rotation(held[officer], rows[officer].spells, rotations, widths)
+    savings_by_rotation(held[officer], rows[officer].spells, rotations, named, widths)
   })
 
   var saved = List.filled(rotations.size, 0), kept = List<Cycle>()
@@ -164,13 +183,14 @@ fn savings_by_rotation(
   held: [Code],
   row: [Spell],
   rotations: [Cycle],
+  named: Named,
   widths: Widths,
 ) -> Map<Size, Int> {
-  bits = row_bits(held, row, rotations, widths)
+  bits = row_bits(held, row, rotations, named, widths)
   var saved = Map<Size, Int>()
   for spell in row {
     if spell.source is :rotation(Track { rotation, .. }) and not saved.has(rotation) {
-      saved[rotation] = row_bits(held, avoiding(rotation, row), rotations, widths) - bits
+      saved[rotation] = row_bits(held, avoiding(rotation, row), rotations, named, widths) - bits
     }
   }
 
@@ -193,8 +213,14 @@ fn avoiding(rotation: Size, row: [Spell]) -> List<Spell> {
   joined
 }
 
-fn row_bits(held: [Code], division: [Spell], rotations: [Cycle], widths: Widths) -> Int {
+fn row_bits(
+  held: [Code],
+  division: [Spell],
+  rotations: [Cycle],
+  named: Named,
+  widths: Widths,
+) -> Int {
   var row = Row.of_spells(division, held)
-  row.exceptions = exceptions.list(held, row.expected(rotations), widths)
+  departures.record(held, row.expected(rotations), named, widths, edit row)
   widths.row_bits(row)
 }

@@ -119,22 +119,29 @@ pub spec fn is_absence(start: Int, end: Int, held: [Code], named: Named) -> Bool
 pub spec fn has_only_worthwhile_changes(held: [List<Code>], stored: Plan, widths: Widths) -> Bool {
   held.size == stored.rows.size and every officer, row in stored.rows {
     every index in 1..row.spells.size {
-      saving(held[officer], row, index, stored.rotations, widths) > 0
+      saving(held[officer], row, index, stored.rotations, stored.named, widths) > 0
     }
   }
 }
 
 // The bits that the row saves by the change to this spell. It's compared with the same row staying
-// on the earlier spell's source, with both of them listing their exceptions.
-pub spec fn saving(held: [Code], row: Row, index: Int, rotations: [Cycle], widths: Widths) -> Int {
+// on the earlier spell's source, with both of them listing their absences and exceptions.
+pub spec fn saving(
+  held: [Code],
+  row: Row,
+  index: Int,
+  rotations: [Cycle],
+  named: Named,
+  widths: Widths,
+) -> Int {
   if not 1 <= index < row.spells.size { return 0 }
   spell = row.spells[index]
   earlier = row.spells[index - 1].source
   goes_back = index + 1 < row.spells.size and row.spells[index + 1].source == earlier
   change_bits = event_bits(widths) + widths.flag + widths.source
-  staying = bits_from(0, held, codes_if_stayed(held, row, index, rotations), widths)
+  staying = departure_bits(held, codes_if_stayed(held, row, index, rotations), named, widths)
     + listed_bits(earlier, spell.end - spell.start, widths)
-  moving = bits_from(0, held, expected_codes(row, rotations, held.size), widths)
+  moving = departure_bits(held, expected_codes(row, rotations, held.size), named, widths)
     + listed_bits(spell.source, spell.end - spell.start, widths)
     + if goes_back { 2 * change_bits } else { change_bits }
   staying - moving
@@ -159,6 +166,53 @@ pub spec fn codes_if_stayed(held: [Code], row: Row, index: Int, rotations: [Cycl
 
 pub spec fn listed_bits(source: Source, days: Int, widths: Widths) -> Int {
   if source is :listed { days * widths.code } else { 0 }
+}
+
+// The bits of a row's exceptions, less what it gains by each absence that's cheaper stored once.
+pub spec fn departure_bits(held: [Code], expected: [Code], named: Named, widths: Widths) -> Int {
+  bits_from(0, held, expected, widths)
+    - range_list(0, held.size).sum(start => gain_on(start, held, expected, named, widths))
+}
+
+// The gain of the absence that starts on this day, if one does.
+pub spec fn gain_on(
+  start: Int,
+  held: [Code],
+  expected: [Code],
+  named: Named,
+  widths: Widths,
+) -> Int {
+  end = range_list(0, held.size + 1).find_where(end => is_absence(start, end, held, named))
+    else return 0
+  max(spared_bits(start, end, held, expected, named, widths) - absence_bits(end - start, widths), 0)
+}
+
+// The bits of exceptions that these days are spared if their absence is stored once.
+pub spec fn spared_bits(
+  start: Int,
+  end: Int,
+  held: [Code],
+  expected: [Code],
+  named: Named,
+  widths: Widths,
+) -> Int {
+  excused = excused_codes(held, expected, named)
+  bits_from(start, held, expected, widths)
+    - bits_from(end, held, expected, widths)
+    - (bits_from(start, held, excused, widths) - bits_from(end, held, excused, widths))
+}
+
+// A stored absence accounts for each day of its code, unless that was expected to be a rest day.
+pub spec fn excused_codes(held: [Code], expected: [Code], named: Named) -> [Code] {
+  range_list(0, held.size).map(day => {
+    (code, under) = (held.get(day) else 0, expected.get(day) else 0)
+    if named.is_absence(code) and not named.is_rest(under) { code } else { under }
+  })
+}
+
+// It's written as a run is, after a flag.
+pub spec fn absence_bits(days: Int, widths: Widths) -> Int {
+  event_bits(widths) + widths.flag + widths.code + length_bits(max(days, 2))
 }
 
 // The bits of the exceptions from `start` to the end of the row, a streak at a time.

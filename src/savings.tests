@@ -1,6 +1,6 @@
 import random
-import ./exceptions
-import ./helpers { any_spells, any_widths, labels_for }
+import ./departures
+import ./helpers { add_absences, any_spells, any_widths, labels_for, named_as }
 import ./invent
 import ./packed
 import ./packer
@@ -25,7 +25,8 @@ fn with_source(spells: [Spell], changed: Size, source: Source) -> List<Spell> {
 // Measures real files: eight copies of a row take as many bytes as one copy takes bits.
 fn measured_bits(held: [Code], spells: [Spell], contents: packed.Contents) -> Int {
   var row = Row.of_spells(spells, held)
-  row.exceptions = exceptions.list(held, row.expected(contents.plan.rotations), contents.widths)
+  expected = row.expected(contents.plan.rotations)
+  departures.record(held, expected, contents.plan.named, contents.widths, edit row)
   labels = roster.Labels { ..contents.plan.labels, officers: labels_for(8, 0).officers }
   packed.encode(Plan { ..contents.plan, labels, rows: List.filled(8, row) }, contents.widths).size
 }
@@ -63,10 +64,34 @@ test "any change's saving is the difference between two real files" (seed: Int) 
     widths: any_widths(edit rng),
   }
 
+  check_savings(held, contents, edit rng)
+}
+
+test "so it is with absences, whether or not they're cheaper stored once" (seed: Int) {
+  var rng = random.new(seed), held = List.filled(150, u32(0))
+  named = named_as("EF", "BC")
+  rotations: List<Cycle> =
+    List.filled_by(2, _ => List.filled_by(rng.between(1, 4), _ => u32(rng.below(3))))
+  for start in 0..150 by 50 {
+    plan.repeat(rotations[rng.below(2)], start, edit held[start..])
+  }
+
+  add_absences(edit rng, named, edit held)
+  contents = packed.Contents {
+    plan: Plan { labels: labels_for(0, held.size), rotations, rows: [], named },
+    widths: any_widths(edit rng, named),
+  }
+
+  check_savings(held, contents, edit rng)
+}
+
+fn check_savings(held: [Code], contents: packed.Contents, edit rng: random.Rng) {
+  Plan { rotations, named, .. } = contents.plan
   drawn = any_spells(edit rng, held.size, rotations)
   spells = with_source(drawn, 0, drawn[0].source)
   moved_bits = measured_bits(held, spells, contents)
-  for before, saving in of_changes(held, Row.of_spells(spells, held), rotations, contents.widths) {
+  row = Row.of_spells(spells, held)
+  for before, saving in of_changes(held, row, rotations, contents.widths, named) {
     stayed = with_source(spells, before + 1, spells[before].source)
     expect measured_bits(held, stayed, contents) - moved_bits == saving
   }

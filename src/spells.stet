@@ -3,7 +3,12 @@
 // It goes through the days in order. For each source, it keeps the cheapest way to store the days
 // so far that ends on that source. The prices are those of the file, and exceptions are counted as
 // exceptions.stet will list them, so no other division over the same tracks is cheaper.
+//
+// An absence with rest days is gone through twice, as exceptions and as stored once, and each
+// source keeps the cheaper. The row may change inside it either way.
 import arrays
+import ./absences
+import ./naming { Named }
 import ./plan { Cycle, Source, Spell, Track }
 import ./prices { Widths, shortest_run }
 import ./roster { Code }
@@ -83,14 +88,70 @@ inline fn Group.offer_run(edit self, run_bits: Int) {
 // leaders.
 type Ways { groups: List<Group>, listed: Way = Way {}, lead: Size = 0 }
 
-pub fn divide(held: [Code], rotations: [Cycle], tracks: [Track], widths: Widths) -> Division {
+pub fn divide(
+  held: [Code],
+  rotations: [Cycle],
+  tracks: [Track],
+  widths: Widths,
+  named: Named = Named {},
+) -> Division {
   claim plan.spells_cover(result.spells, held.size)
 
-  misses = find_misses(held, rotations, tracks)
+  misses = find_misses(held, rotations, tracks, _ => {})
+  spanning = absences.find(held, named).filter(absence => absence.rest_days() > 0)
+  misses_if_stored: List<[u64; lanes]> = if spanning.is_empty() {
+    []
+  } else {
+    find_misses(held, rotations, tracks, (edit codes) => named.blur_shifts(edit codes))
+  }
+
   var ways = Ways { groups: List.filled(tracks.size.ceil_div(lanes), Group {}) }
   var leaders: List<Leader> = [find_leader(ways.groups, ways.listed, 0, none)]
-  ways.advance(held, 0, held.size, misses, widths, edit leaders)
+  var done: Size = 0
+  for absences.Absence { start, end, .. } in spanning {
+    ways.advance(held, done, start, misses, widths, edit leaders)
+    var stored = ways.dearer_by(widths.absence_bits(end - start), edit leaders)
+    stored.advance(held, start, end, misses_if_stored, widths, edit leaders)
+    ways.advance(held, start, end, misses, widths, edit leaders)
+    ways.keep_cheaper(stored, edit leaders)
+    done = end
+  }
+
+  ways.advance(held, done, held.size, misses, widths, edit leaders)
   Division { spells: trace_back(leaders, held.size, tracks), cost: leaders[ways.lead].way.cost }
+}
+
+// Returns the same ways with these bits added to each.
+fn Ways.dearer_by(self, bits: Int, edit leaders: List<Leader>) -> Ways {
+  var dearer = copy self
+  dearer.listed.cost += bits
+  for edit group in dearer.groups {
+    for edit cost in group.cost { cost += bits }
+  }
+
+  dearer.elect(edit leaders)
+  dearer
+}
+
+fn Ways.keep_cheaper(edit self, other: Ways, edit leaders: List<Leader>) {
+  @listed = cheaper(@listed, other.listed)
+  for index, edit group in @groups {
+    rival = other.groups[index]
+    for k in 0..lanes {
+      if rival.cost[k] < group.cost[k] {
+        (group.cost[k], group.since[k]) = (rival.cost[k], rival.since[k])
+      }
+    }
+  }
+
+  @elect(edit leaders)
+}
+
+// Adds a new leader for the same day.
+fn Ways.elect(edit self, edit leaders: List<Leader>) {
+  Leader { day, track, .. } = leaders[@lead]
+  @lead = leaders.size
+  leaders.push(find_leader(@groups, @listed, day, track))
 }
 
 // Goes through the days from `start` up to `end`, which are whole streaks, and adds their leaders.
@@ -135,18 +196,26 @@ simd fn Ways.advance(
 }
 
 // Returns each group's `misses` for the first 64 days, then for the next 64, and so on. The lanes
-// that are left over repeat the last track, so they never lead it.
-simd fn find_misses(held: [Code], rotations: [Cycle], tracks: [Track]) -> List<[u64; lanes]> {
+// that are left over repeat the last track, so they never lead it. Codes are compared as `blur`
+// leaves them.
+simd fn find_misses(
+  held: [Code],
+  rotations: [Cycle],
+  tracks: [Track],
+  blur: fn(edit [Code]),
+) -> List<[u64; lanes]> {
   group_count = tracks.size.ceil_div(lanes)
   mask_count = held.size.ceil_div(days_per_mask)
   var misses = List.filled(mask_count * group_count, [u64(0); lanes])
   var padded = copy held, unrolled = List<Code>()
   padded.grow_to(mask_count * days_per_mask, 0)
+  blur(edit padded)
   for lane in 0..group_count * lanes {
     track = tracks[min(lane, tracks.size - 1)]
     length = rotations[track.rotation].size
     unrolled.grow_to(length + days_per_mask, 0)
     track.fill(rotations, 0, edit unrolled[..length + days_per_mask])
+    blur(edit unrolled[..length + days_per_mask])
     for index in 0..mask_count {
       start = index * days_per_mask
       days = padded[start..start + days_per_mask]

@@ -1,6 +1,7 @@
 import random
+import ./departures
 import ./exceptions
-import ./helpers { cycles_of, on_rotation, row_of }
+import ./helpers { add_absences, cycles_of, named_as, on_rotation, row_of }
 import ./plan { Row }
 
 // A single day costs 11 bits, and a change 12.
@@ -33,14 +34,26 @@ test "days that follow nothing are listed" {
 }
 
 // What the row costs once it's really been built.
-fn real_cost(held: [Code], spells: [Spell], rotations: [Cycle], prices: Widths) -> Int {
+fn real_cost(
+  held: [Code],
+  spells: [Spell],
+  rotations: [Cycle],
+  prices: Widths,
+  named: Named = Named {},
+) -> Int {
   var row = Row.of_spells(spells, held)
-  row.exceptions = exceptions.list(held, row.expected(rotations), prices)
+  departures.record(held, row.expected(rotations), named, prices, edit row)
   prices.row_bits(row) + (spells.size - 1) * prices.change_bits()
 }
 
 // Tries every source on every day.
-fn least_cost(held: [Code], rotations: [Cycle], sources: [Source], prices: Widths) -> Int {
+fn least_cost(
+  held: [Code],
+  rotations: [Cycle],
+  sources: [Source],
+  prices: Widths,
+  named: Named = Named {},
+) -> Int {
   var least = Int.max_value()
   for choice in 0..sources.size.pow(held.size) {
     var spells = List<Spell>()
@@ -53,7 +66,7 @@ fn least_cost(held: [Code], rotations: [Cycle], sources: [Source], prices: Width
       }
     }
 
-    least = min(least, real_cost(held, spells, rotations, prices))
+    least = min(least, real_cost(held, spells, rotations, prices, named))
   }
 
   least
@@ -69,6 +82,41 @@ test "no division is cheaper than the one that's found" {
   sources: List<Source> = [:listed, :rotation(tracks[1]), :rotation(tracks[2])]
   expect found.cost == least_cost(held, rotations, sources, cheap)
   expect found.cost == real_cost(held, found.spells, rotations, cheap)
+}
+
+// Code 1 is a rest code, and 2 is an absence code, which is on no rotation.
+test "nor is one cheaper where absences can be stored once" {
+  var rng = random.new(each(0..60))
+  named = named_as("C", "B")
+  cheap = Widths { block: 0, code: rng.between(4, 12), source: rng.below(2), flag: 1 }
+  rotations: List<Cycle> = List.filled_by(2, _ => List.filled_by(3, _ => u32(rng.below(2))))
+  held = List.filled_by(7, _ => if rng.chance(0.1) { u32(0) } else { u32(rng.between(1, 2)) })
+  found = divide(held, rotations, tracks[1..], cheap, named)
+  sources: List<Source> = [:listed, :rotation(tracks[1]), :rotation(tracks[2])]
+  expect found.cost == least_cost(held, rotations, sources, cheap, named)
+  expect found.cost == real_cost(held, found.spells, rotations, cheap, named)
+}
+
+test "a long row with absences costs just what the search says" (seed: Int) {
+  var rng = random.new(seed)
+  named = named_as("EF", "CD")
+  rotations: List<Cycle> = List.filled_by(3, _ => List.filled_by(9, _ => u32(rng.below(4))))
+  tried = List.filled_by(6, i => Track { rotation: i % 3, offset: i })
+  var held = List.filled(300, u32(0))
+  for start in 0..300 by 40 {
+    tried[rng.below(6)].fill(rotations, start, edit held[start..])
+  }
+
+  add_absences(edit rng, named, edit held)
+  flagged = Widths { ..widths, flag: 1 }
+  found = divide(held, rotations, tried, flagged, named)
+  expect found.cost == real_cost(held, found.spells, rotations, flagged, named)
+}
+
+test "a row may change inside an absence" {
+  held = row_of("ABAB" + "FB".repeat(8) + "FFDD".repeat(6) + "CCDD")
+  found = divide(held, cycles_of(["AB", "CCDD"]), tracks, widths, named_as("F", "BD")).spells
+  expect found == [on_rotation(0, 20, 0, 0), on_rotation(20, 48, 1, 0)]
 }
 
 // The same search, a track at a time, for the cost alone.
