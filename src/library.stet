@@ -2,8 +2,11 @@
 //
 // A force with many personal rotations has thousands of tracks, which is too many to try on every
 // day of every row. So a row is only tried on the tracks that it follows exactly for a fortnight,
-// either as it is or with its odd days outvoted.
+// either as it is or with its odd days outvoted. During an absence, only its rest days have to
+// match.
+import ./absences
 import ./cycles { Stretch }
+import ./naming { Named }
 import ./plan { Cycle, Track }
 import ./roster { Code }
 
@@ -19,26 +22,41 @@ const few_enough_to_try = 20_000
 pub type Library {
   pub readonly rotations: List<Cycle> = [],
   tracks: List<Track> = [],
-  by_fortnight: Map<u64, List<Track>> = Map(),  // by a hash of the track's first fortnight
+  named: Named,
+  by_codes: Index = Index {},
+  by_rest_days: Index = Index {},  // with the shifts blurred, unless no codes are named
 }
 
-pub fn Library.of(rotations: [Cycle]) -> Library {
-  var library = Library {}
+// `by_fortnight` has the cycles' tracks, by a hash of each one's first fortnight.
+type Index { cycles: List<Cycle> = [], by_fortnight: Map<u64, List<Track>> = Map() }
+
+pub fn Library.of(rotations: [Cycle], named: Named = Named {}) -> Library {
+  var library = Library { named }
   for cycle in rotations { library.add(cycle) }
   library
 }
 
 pub fn Library.add(edit self, cycle: Cycle) {
+  for offset in 0..cycle.size { @tracks.push(Track { rotation: @rotations.size, offset }) }
+  @rotations.push(cycle)
+  @by_codes.add(cycle)
+  if @named.is_empty() { return }
+  var blurred = copy cycle
+  @named.blur_shifts(edit blurred)
+  @by_rest_days.add(blurred)
+}
+
+fn Index.add(edit self, cycle: Cycle) {
   var codes = [u32(0); fortnight]
   for offset in 0..cycle.size {
-    track = Track { rotation: @rotations.size, offset }
-    @tracks.push(track)
     plan.repeat(cycle, offset, edit codes)
     edit known = @by_fortnight.get_or_insert(hash(codes), [])
-    if known.size < max_tracks_per_fortnight { known.push(track) }
+    if known.size < max_tracks_per_fortnight {
+      known.push(Track { rotation: @cycles.size, offset })
+    }
   }
 
-  @rotations.push(cycle)
+  @cycles.push(cycle)
 }
 
 fn hash(codes: [Code]) -> u64 {
@@ -56,13 +74,27 @@ pub fn Library.shortlist(self, held: [Code], stretches: [Stretch] = []) -> List<
     plan.repeat(cycle, offset, edit voted[start..end])
   }
 
-  @add_matches(held, edit found)
-  @add_matches(voted, edit found)
+  @by_codes.add_matches(held, 0, edit found)
+  @by_codes.add_matches(voted, 0, edit found)
+  @add_matches_while_absent(held, edit found)
   found.keys().sorted_by(track => (track.rotation, track.offset))
 }
 
-fn Library.add_matches(self, held: [Code], edit found: Set<Track>) {
-  var day: Size = 0
+fn Library.add_matches_while_absent(self, held: [Code], edit found: Set<Track>) {
+  long = absences.find(held, @named).filter(absence => absence.end - absence.start >= fortnight)
+  if long.is_empty() { return }
+  var blurred = copy held
+  @named.blur_shifts(edit blurred)
+  for absence in long {
+    @by_rest_days.add_matches(blurred[..absence.end], absence.start, edit found)
+  }
+
+  // Leave that's written over the rest days matches nothing, but is one run on any track.
+  if found.is_empty() { found.add(@tracks[0]) }
+}
+
+fn Index.add_matches(self, held: [Code], start: Size, edit found: Set<Track>) {
+  var day = start
   while day + fortnight <= held.size {
     if @longest_match(held, day) is some((track, end)) {
       found.add(track)
@@ -75,10 +107,10 @@ fn Library.add_matches(self, held: [Code], edit found: Set<Track>) {
 
 // Returns the track that's followed for longest from `start`, and the day on which that stops, if
 // it's for at least a fortnight.
-fn Library.longest_match(self, held: [Code], start: Size) -> (Track, Size)? {
+fn Index.longest_match(self, held: [Code], start: Size) -> (Track, Size)? {
   var best: (Track, Size)? = none, end_to_beat = start + fortnight - 1
   for candidate in try @by_fortnight.get(hash(held[start..start + fortnight])) {
-    cycle = @rotations[candidate.rotation]
+    cycle = @cycles[candidate.rotation]
     var end = start, position = candidate.offset
     while end < held.size and held[end] == cycle[position] {
       end += 1

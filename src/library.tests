@@ -1,4 +1,4 @@
-import ./helpers { cycles_of, row_of }
+import ./helpers { cycles_of, named_as, row_of }
 
 // The last is there to make too many tracks to try them all.
 fn sample() -> Library {
@@ -22,4 +22,12 @@ test "a rotation is told apart from one that it mostly matches" {
 test "a long row that follows nothing has no tracks, and a short one has them all" {
   expect sample().shortlist(row_of("ACB".repeat(40))) == []
   expect sample().shortlist(row_of("ACB")).size == 7 + 10 + 21 + 301
+}
+
+test "an absence is matched by its rest days, or else given the first track" {
+  known = Library.of(sample().rotations, named_as("F", "D"))
+  expect known.shortlist(row_of("ACB" + "FFFFFFDDDD".repeat(9)))
+    == [Track { rotation: 1, offset: 7 }]
+  expect known.shortlist(row_of("F".repeat(90))) == [Track { rotation: 3, offset: 0 }]
+  expect known.shortlist(row_of("FD".repeat(45))) == [Track { rotation: 0, offset: 0 }]
 }

@@ -84,7 +84,7 @@ fn analyze(given: Roster, max_cycle: Int, named: Named) -> Contents {
   // A cycle that paid when it was proposed may not in the end, and then the rows do without it.
   var allowed = voted
   loop {
-    var rows = divide_rows(given.rows, stretches, Library.of(allowed), named, widths)
+    var rows = divide_rows(given.rows, stretches, Library.of(allowed, named), named, widths)
     exchanges.rejoin(given.rows, allowed, given.labels.days.size, widths, edit rows, named)
     followed = rotations.keep_followed(edit rows, allowed)
     allowed = rotations.paying(given.rows, rows, followed, named, widths)

@@ -23,7 +23,7 @@ pub fn discover(
   widths: Widths,
   named: Named = Named {},
 ) -> Library {
-  var kept = Library.of([])
+  var kept = Library.of([], named)
   var on_trial = List<Cycle>()  // the kept cycles, and then the one that's proposed
   for proposal in gather(stretches) {
     on_trial.push(proposal.cycle)
