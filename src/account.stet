@@ -125,8 +125,11 @@ fn absence_table(stored: Plan) -> Text {
   var lines: List<List<Text>> = [["absence", "officers", "absences", "days"]]
   for text in stored.named.absence {
     var officers = 0, count = 0, days = 0
-    if codes.find_where(code => stored.labels.codes[code] == text) is some(index) {
-      for totals in by_officer {
+    if stored.labels.code_for(text) is some(code) and codes.find(code) is some(index) {
+      for done, totals in by_officer {
+        invariant 0 <= officers <= count <= days <= done * stored.labels.days.size
+
+        prove (done + 1) * stored.labels.days.size <= by_officer.size * stored.labels.days.size
         officers += Int(totals[index].absences > 0)
         count += totals[index].absences
         days += totals[index].days

@@ -26,6 +26,10 @@ pub fn find_breach(given: Roster, file: [u8], named: Named = Named {}) -> Breach
 
   contents = packed.decode(file) catch _ { return :unreadable }
   stored = contents.plan
+  proof if rules.are_kept(given, stored, contents.widths) {
+    plan.restores_what_it_describes(stored, given)
+  }
+
   if stored.restore() != given or stored.named != named { return :not_restored }
   if not has_only_real_swaps(given.rows, stored) { return :false_swap }
   if has_double_swap(stored.rows) { return :double_swap }

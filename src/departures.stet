@@ -2,7 +2,7 @@
 //
 // Each absence is settled by itself. It's stored once, with exceptions wherever it departs from the
 // expected rest days, if that's cheaper than leaving all of it to the exceptions.
-import ./absences
+import ./absences { Absence }
 import ./exceptions
 import ./naming { Named }
 import ./plan { Exception, Row }
@@ -28,22 +28,22 @@ pub fn record(held: [Code], expected: [Code], named: Named, widths: Widths, edit
   claim row == Row { ..old row, absences: row.absences, exceptions: row.exceptions }
 
   row.absences = absences.find(held, named)
-    .filter(absence => absence.rest_days() > 0)
-    .map(absence => Exception { start: absence.start, end: absence.end, code: absence.code })
     .filter(absence => is_worth_storing(absence, held, expected, named, widths))
+    .map(absence => Exception { start: absence.start, end: absence.end, code: absence.code })
   var laid = copy expected
   plan.apply_absences(row.absences, named, edit laid)
   row.exceptions = exceptions.list(held, laid, widths)
 }
 
 fn is_worth_storing(
-  absence: Exception,
+  absence: Absence,
   held: [Code],
   expected: [Code],
   named: Named,
   widths: Widths,
 ) -> Bool {
-  Exception { start, end, code } = absence
+  if absence.rest_days() == 0 { return false }
+  Absence { start, end, code, .. } = absence
   laid = expected[start..end].map(under => if named.is_rest(under) { under } else { code })
   as_one = widths.absence_bits(end - start)
     + widths.exception_bits(exceptions.list(held[start..end], laid, widths))

@@ -160,6 +160,19 @@ fn explain(input: cli.FileOrDash, options: Explain) {
 fn report_absences(input: cli.FileOrDash, options: Absences) {
   claim never panics
 
+  // Either report is of the roster that the input's plan restores, by the codes that it names.
+  claim before report.write_absences(given, named, _, _) {
+    any read(_, _) returned file {
+      packed.decode(file).plan.restore() == given and packed.decode(file).plan.named == named
+    }
+  }
+
+  claim before report.write_totals(given, named, _, _) {
+    any read(_, _) returned file {
+      packed.decode(file).plan.restore() == given and packed.decode(file).plan.named == named
+    }
+  }
+
   stored = decode(input, read(input)).plan
   if stored.named.is_empty() {
     fail Refusal.bad_input("{input.text()}: it was packed without --absence")

@@ -205,16 +205,12 @@ proof fn gives_one_code(stored: Plan, officer: Int, day: Int, code: Code, other:
     every first, row in rows {
       every swap in row.swaps {
         if swap.day == day and (first == officer or swap.partner == officer) {
+          under = rows[if first == officer { swap.partner } else { first }].expected_on(
+            stored.rotations, day,
+          )
           have_swapped(rows, first, swap.partner, day)
-            and is_laid(
-              rows[officer].absences,
-              stored.named,
-              day,
-              rows[if first == officer { swap.partner } else { first }].expected_on(
-                stored.rotations, day,
-              ),
-              code,
-            )
+            and is_laid(rows[officer].absences, stored.named, day, under, code)
+            and is_laid(rows[officer].absences, stored.named, day, under, other)
             and code == other
         }
       }

@@ -8,17 +8,19 @@ pub data Named {
   absence: List<Text> = [],
   rest: List<Text> = [],
   roles: List<Role> = [],  // for each of the roster's codes, unless nothing is named
-}
+} where not absence.is_empty() or (rest.is_empty() and roles.is_empty())
 
 // `codes` are the roster's. Repeats count once.
 pub fn Named.of(absence: [Text], rest: [Text], codes: [Text]) -> Named {
+  require not absence.is_empty() or rest.is_empty()
+
   claim never panics
   claim every code, text in codes {
     (result.roles.get(code) == :absence) == absence.has(text)
       and (result.roles.get(code) == :rest) == (rest.has(text) and not absence.has(text))
   }
 
-  if absence.is_empty() and rest.is_empty() { return Named {} }
+  if absence.is_empty() { return Named {} }
   absent = Set.of(absence)
   resting = Set.of(rest)
   roles: List<Role> = codes.map(text => {

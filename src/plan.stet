@@ -181,6 +181,12 @@ pub fn apply_absences(absences: [Exception], named: Named, edit codes: [Code]) {
 
   claim never panics
   claim are_laid(absences, named, old codes, codes)
+  claim every limit: Size {
+    if (every code in old codes { code < limit })
+        and every absence in absences { absence.code < limit } {
+      every code in codes { code < limit }
+    }
+  }
 
   for absence in absences {
     for day in absence.start..absence.end {
@@ -220,7 +226,16 @@ pub fn Plan.restore(self) -> Roster {
   prove are_below(codes, @labels.codes.size)
   apply_swaps(@rows, edit codes)
   spec swapped = codes
-  for officer, row in @rows { apply_absences(row.absences, @named, edit codes[officer]) }
+  for officer, row in @rows {
+    invariant are_below(codes, @labels.codes.size) and codes.size == swapped.size
+    invariant every later in officer..codes.size { codes[later] == swapped[later] }
+    invariant every done in 0..officer {
+      are_laid(@rows[done].absences, @named, swapped[done], codes[done])
+    }
+
+    apply_absences(row.absences, @named, edit codes[officer])
+  }
+
   spec laid = codes
   prove are_below(laid, @labels.codes.size)
   for officer, row in @rows {

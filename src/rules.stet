@@ -1,5 +1,5 @@
 // The rules of a packed roster, as claims state them. None of this is built, and it shares no
-// code with the packer or the audit.
+// code with the packer or the audit, apart from looking up a code's role.
 import ./naming { Named }
 import ./plan { Cycle, Exception, Plan, Row, Source }
 import ./prices { Widths }
@@ -170,8 +170,17 @@ pub spec fn listed_bits(source: Source, days: Int, widths: Widths) -> Int {
 
 // The bits of a row's exceptions, less what it gains by each absence that's cheaper stored once.
 pub spec fn departure_bits(held: [Code], expected: [Code], named: Named, widths: Widths) -> Int {
-  bits_from(0, held, expected, widths)
-    - range_list(0, held.size).sum(start => gain_on(start, held, expected, named, widths))
+  bits_from(0, held, expected, widths) - gains_before(held.size, held, expected, named, widths)
+}
+
+pub spec fn gains_before(
+  day: Int,
+  held: [Code],
+  expected: [Code],
+  named: Named,
+  widths: Widths,
+) -> Int {
+  range_list(0, day).sum(start => gain_on(start, held, expected, named, widths))
 }
 
 // The gain of the absence that starts on this day, if one does.
@@ -329,5 +338,118 @@ pub proof fn expected_days_are_free(
 
   if from < to {
     expected_days_are_free(end_of_streak(held, from), to, held, expected, widths)
+  }
+}
+
+// An absence is whole streaks, and no other starts in it or on the same day.
+pub proof fn absence_stands_alone(start: Int, end: Int, held: [Code], named: Named) {
+  require is_absence(start, end, held, named)
+
+  claim is_between_streaks(held, start) and is_between_streaks(held, end)
+  claim every from in start..end {
+    every to in 0..held.size + 1 {
+      if is_absence(from, to, held, named) { from == start and to == end }
+    }
+  }
+
+  prove not is_absent(start - 1, end, held, named) and not is_absent(start, end + 1, held, named)
+  prove every from in start..end {
+    every to in 0..held.size + 1 {
+      if is_absence(from, to, held, named) { is_absent(start, max(to, end), held, named) }
+    }
+  }
+}
+
+pub proof fn absence_has_its_gain(
+  start: Int,
+  end: Int,
+  held: [Code],
+  expected: [Code],
+  named: Named,
+  widths: Widths,
+) {
+  require is_absence(start, end, held, named)
+
+  claim gains_before(end, held, expected, named, widths)
+      - gains_before(start, held, expected, named, widths)
+    == max(
+      spared_bits(start, end, held, expected, named, widths) - absence_bits(end - start, widths),
+      0,
+    )
+
+  absence_stands_alone(start, end, held, named)
+  prove range_list(0, held.size + 1)[end] == end
+  prove range_list(0, held.size + 1).find_where(to => is_absence(start, to, held, named)) == end
+  prove gain_on(start, held, expected, named, widths) == max(
+    spared_bits(start, end, held, expected, named, widths) - absence_bits(end - start, widths),
+    0,
+  )
+  prove every day in start + 1..end { gain_on(day, held, expected, named, widths) == 0 }
+  prove range_list(start + 1, end).sum(day => gain_on(day, held, expected, named, widths)) == 0
+}
+
+pub proof fn same_codes_spare_the_same(
+  from: Int,
+  to: Int,
+  held: [Code],
+  one: [Code],
+  other: [Code],
+  named: Named,
+  widths: Widths,
+) {
+  require 0 <= from <= to <= held.size, from == to or is_between_streaks(held, to)
+  require every day in from..to { one.get(day) == other.get(day) }
+
+  claim spared_bits(from, to, held, one, named, widths)
+    == spared_bits(from, to, held, other, named, widths)
+
+  if from < to {
+    same_codes_cost_the_same(from, to, held, one, other, widths)
+    same_codes_cost_the_same(
+      from,
+      to,
+      held,
+      excused_codes(held, one, named),
+      excused_codes(held, other, named),
+      widths,
+    )
+  }
+}
+
+// Two versions of a row gain the same by the absences that start on these days, if they expect the
+// same codes throughout each.
+pub proof fn same_codes_gain_the_same(
+  from: Int,
+  to: Int,
+  held: [Code],
+  one: [Code],
+  other: [Code],
+  named: Named,
+  widths: Widths,
+) {
+  require 0 <= from <= to
+  require every start in from..to {
+    every end in 0..held.size + 1 {
+      if is_absence(start, end, held, named) {
+        every day in start..end { one.get(day) == other.get(day) }
+      }
+    }
+  }
+
+  decreases to - from
+
+  claim gains_before(to, held, one, named, widths) - gains_before(from, held, one, named, widths)
+    == gains_before(to, held, other, named, widths) - gains_before(from, held, other, named, widths)
+
+  if from < to {
+    start = to - 1
+    same_codes_gain_the_same(from, start, held, one, other, named, widths)
+    if range_list(0, held.size + 1).find_where(end => is_absence(start, end, held, named))
+        is some(end) {
+      absence_stands_alone(start, end, held, named)
+      same_codes_spare_the_same(start, end, held, one, other, named, widths)
+    }
+
+    prove gain_on(start, held, one, named, widths) == gain_on(start, held, other, named, widths)
   }
 }

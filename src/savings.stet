@@ -2,7 +2,9 @@
 //
 // It counts from the format in packed.stet. It deliberately uses neither the packer's prices nor
 // its exception lister, so that a slip in those can't also change what they're checked against.
-import ./absences
+part proofs/savings
+
+import ./absences { Absence }
 import ./naming { Named }
 import ./plan { Cycle, Row, Source, Spell }
 import ./prices { Widths }
@@ -64,9 +66,10 @@ fn of_change(
   edit codes: [Code],
 ) -> Int {
   require 1 <= index < row.spells.size, row.spells[index].end <= held.size, codes.size == held.size
+  proved require codes == expected and are_margins(margins, held, expected, named, widths)
 
-  claim codes == old codes
-  claim if old codes == rules.expected_codes(row, rotations, held.size) {
+  claim codes == expected
+  claim if expected == rules.expected_codes(row, rotations, held.size) {
     result == rules.saving(held, row, index, rotations, named, widths)
   }
 
@@ -87,13 +90,13 @@ fn of_change(
   }
 
   spec stayed = codes
-  prove if old codes == rules.expected_codes(row, rotations, held.size) {
+  prove if expected == rules.expected_codes(row, rotations, held.size) {
     stayed == rules.codes_if_stayed(held, row, index, rotations)
   }
 
   // The two versions cost the same outside those streaks.
-  proof rules.same_codes_cost_the_same(0, from, held, old codes, stayed, widths)
-  proof rules.same_codes_cost_the_same(to, held.size, held, old codes, stayed, widths)
+  proof rules.same_codes_cost_the_same(0, from, held, expected, stayed, widths)
+  proof rules.same_codes_cost_the_same(to, held.size, held, expected, stayed, widths)
   staying = exception_bits(held, codes, from, to, widths)
     + listed_bits(earlier, end - start, widths)
     + lost_gains(held, expected, codes, from, to, margins, named, widths)
@@ -105,11 +108,29 @@ fn of_change(
 type Margin { start: Size, end: Size, bits: Int }
 
 fn find_margins(held: [Code], expected: [Code], named: Named, widths: Widths) -> List<Margin> {
-  absences.find(held, named).map(absence => {
-    absences.Absence { start, end, .. } = absence
-    price = widths.block + 3 + widths.flag + widths.code + length_bits(max(end - start, 2))
-    Margin { start, end, bits: spared_bits(held, expected, start, end, named, widths) - price }
-  })
+  claim if expected.size == held.size { are_margins(result, held, expected, named, widths) }
+
+  absences.find(held, named).map(absence => margin_of(absence, held, expected, named, widths))
+}
+
+fn margin_of(
+  absence: Absence,
+  held: [Code],
+  expected: [Code],
+  named: Named,
+  widths: Widths,
+) -> Margin {
+  require expected.size == held.size
+  proved require rules.is_absence(absence.start, absence.end, held, named)
+
+  claim never panics
+  claim result.start == absence.start and result.end == absence.end
+  claim result.is_right(held, expected, named, widths)
+
+  Absence { start, end, .. } = absence
+  proof rules.absence_stands_alone(start, end, held, named)
+  price = widths.block + 3 + widths.flag + widths.code + length_bits(max(end - start, 2))
+  Margin { start, end, bits: spared_bits(held, expected, start, end, named, widths) - price }
 }
 
 // Returns how much less the absences gain against `stayed` than against `expected`, which only
@@ -125,18 +146,71 @@ fn lost_gains(
   named: Named,
   widths: Widths,
 ) -> Int {
+  require from < to <= held.size, expected.size == held.size, stayed.size == held.size
+  proved require are_margins(margins, held, expected, named, widths)
+  proved require is_between_streaks(held, from) and is_between_streaks(held, to)
+  proved require every day in 0..held.size { from <= day < to or stayed[day] == expected[day] }
+
+  claim never panics
+  claim -135 * held.size <= result <= 45 * held.size
+  claim result == lost_before(held.size, held, expected, stayed, named, widths)
+
   var lost = 0, next = margins.partition_point(margin => margin.end <= from)
+  spec var counted = margins.get(next - 1)?.end else 0
+  proof loses_nothing(0, counted, from, to, margins, held, expected, stayed, named, widths)
   while next < margins.size and margins[next].start < to {
+    invariant 0 <= next <= margins.size and counted == (margins.get(next - 1)?.end else 0)
+    invariant next == margins.size or from < margins[next].end
+    invariant -135 * counted <= lost <= 45 * counted and counted <= held.size
+    invariant lost == lost_before(counted, held, expected, stayed, named, widths)
+
     margin = margins[next]
-    (start, end) = (max(margin.start, from), min(margin.end, to))
-    if_stayed = margin.bits
-      - spared_bits(held, expected, start, end, named, widths)
-      + spared_bits(held, stayed, start, end, named, widths)
-    lost += max(margin.bits, 0) - max(if_stayed, 0)
+    proof loses_nothing(
+      counted, margin.start, from, to, margins, held, expected, stayed, named, widths,
+    )
+    lost += lost_gain(held, expected, stayed, from, to, margin, named, widths)
     next += 1
+    spec counted = margin.end
   }
 
+  proof loses_nothing(counted, held.size, from, to, margins, held, expected, stayed, named, widths)
   lost
+}
+
+// The same for one absence, which has some of those days.
+fn lost_gain(
+  held: [Code],
+  expected: [Code],
+  stayed: [Code],
+  from: Size,
+  to: Size,
+  margin: Margin,
+  named: Named,
+  widths: Widths,
+) -> Int {
+  require from < to <= held.size, expected.size == held.size, stayed.size == held.size
+  proved require margin.is_right(held, expected, named, widths)
+    and from < margin.end
+    and margin.start < to
+  proved require is_between_streaks(held, from) and is_between_streaks(held, to)
+  proved require every day in 0..held.size { from <= day < to or stayed[day] == expected[day] }
+
+  claim never panics
+  claim -135 * (margin.end - margin.start) <= result <= 45 * (margin.end - margin.start)
+  claim result
+    == lost_before(margin.end, held, expected, stayed, named, widths)
+      - lost_before(margin.start, held, expected, stayed, named, widths)
+
+  (start, end) = (max(margin.start, from), min(margin.end, to))
+  proof rules.absence_stands_alone(margin.start, margin.end, held, named)
+  proof rules.same_codes_spare_the_same(margin.start, start, held, expected, stayed, named, widths)
+  proof rules.same_codes_spare_the_same(end, margin.end, held, expected, stayed, named, widths)
+  proof rules.absence_has_its_gain(margin.start, margin.end, held, expected, named, widths)
+  proof rules.absence_has_its_gain(margin.start, margin.end, held, stayed, named, widths)
+  if_stayed = margin.bits
+    - spared_bits(held, expected, start, end, named, widths)
+    + spared_bits(held, stayed, start, end, named, widths)
+  max(margin.bits, 0) - max(if_stayed, 0)
 }
 
 // Returns the bits of exceptions that these streaks are spared if their absence is stored once.
@@ -149,17 +223,31 @@ fn spared_bits(
   widths: Widths,
 ) -> Int {
   require from <= to <= held.size, expected.size == held.size
+  proved require is_between_streaks(held, to)
 
+  claim never panics
+  claim -45 * (to - from) <= result <= 45 * (to - from)
+  claim result == rules.spared_bits(from, to, held, expected, named, widths)
+
+  spec excused = rules.excused_codes(held, expected, named)
   var bits = 0, start = from
   while start < to {
+    invariant from <= start <= to and -45 * (start - from) <= bits <= 45 * (start - from)
+    invariant bits == rules.spared_bits(from, start, held, expected, named, widths)
+
     var end = start, misses = 0, left = 0
     while end < to and held[end] == held[start] {
+      invariant start <= end <= to and 0 <= left <= misses <= end - start
+      invariant misses == rules.misses(held, expected, start, end)
+      invariant left == rules.misses(held, excused, start, end)
+
       is_miss = expected[end] != held[end]
       misses += Int(is_miss)
       left += Int(is_miss and (not named.is_absence(held[end]) or named.is_rest(expected[end])))
       end += 1
     }
 
+    proof rules.streak_ends_by(held, start, end)
     bits += streak_bits(end - start, misses, widths) - streak_bits(end - start, left, widths)
     start = end
   }
@@ -204,7 +292,7 @@ fn exception_bits(held: [Code], expected: [Code], from: Size, to: Size, widths: 
 
 // A streak of one code takes a run, or an exception for each unexpected day if that's less.
 fn streak_bits(days: Size, misses: Size, widths: Widths) -> Int {
-  proved require misses <= days
+  proved require misses <= days <= 1 << 48
 
   claim never panics
   claim 0 <= result <= 45 * misses and result == rules.streak_bits(days, misses, widths)
@@ -215,7 +303,7 @@ fn streak_bits(days: Size, misses: Size, widths: Widths) -> Int {
 }
 
 fn length_bits(days: Size) -> Int {
-  proved require days >= 2
+  proved require 2 <= days <= 1 << 48
 
   claim 0 <= result <= 128 and result == rules.length_bits(days)
 
