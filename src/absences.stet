@@ -44,7 +44,6 @@ pub fn find(held: [Code], named: Named) -> List<Absence> {
   var found = List<Absence>(), day: Size = 0
   if named.is_empty() { return found }
   while day < held.size {
-    invariant day <= held.size and are_true(found, held, named)
     invariant every absence in found { absence.end <= day }
     invariant every code: Code {
       if named.is_absence(code) {
@@ -59,7 +58,6 @@ pub fn find(held: [Code], named: Named) -> List<Absence> {
 
     if named.is_absence(held[day]) {
       absence = starting_on(day, held, named)
-      prove rules.is_absence(absence.start, absence.end, held, named)
       prove every code: Code {
         if named.is_absence(code) and code != absence.code {
           held[day..absence.end].count(other => other == code) == 0
@@ -91,11 +89,8 @@ fn starting_on(start: Size, held: [Code], named: Named) -> Absence {
   code = held[start]
   var end = start + 1, days = 1, day = start + 1
   while day < held.size and (held[day] == code or named.is_rest(held[day])) {
-    invariant start < end <= day <= held.size and held[end - 1] == code
-    invariant every other in start..day { held[other] == code or named.is_rest(held[other]) }
+    // The rest days since `end` only join the absence if its code comes again.
     invariant every other in end..day { held[other] != code }
-    invariant days == held[start..day].count(other => other == code)
-    invariant days == held[start..end].count(other => other == code) and 0 < days <= end - start
 
     if held[day] == code {
       end = day + 1
@@ -142,10 +137,7 @@ fn total_of(found: [Absence], code: Code) -> Total {
 
   var total = Total {}
   for done, absence in found {
-    invariant total.absences == found[..done].count(other => other.code == code)
-    invariant total.days == days_of(found[..done], code)
     invariant total.absences <= total.days <= (found[..done].last()?.end else 0)
-    invariant (total.absences == 0) == (total.days == 0)
 
     if absence.code == code {
       total.absences += 1

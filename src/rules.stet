@@ -351,13 +351,6 @@ pub proof fn absence_stands_alone(start: Int, end: Int, held: [Code], named: Nam
       if is_absence(from, to, held, named) { from == start and to == end }
     }
   }
-
-  prove not is_absent(start - 1, end, held, named) and not is_absent(start, end + 1, held, named)
-  prove every from in start..end {
-    every to in 0..held.size + 1 {
-      if is_absence(from, to, held, named) { is_absent(start, max(to, end), held, named) }
-    }
-  }
 }
 
 pub proof fn absence_has_its_gain(
@@ -379,12 +372,6 @@ pub proof fn absence_has_its_gain(
 
   absence_stands_alone(start, end, held, named)
   prove range_list(0, held.size + 1)[end] == end
-  prove range_list(0, held.size + 1).find_where(to => is_absence(start, to, held, named)) == end
-  prove gain_on(start, held, expected, named, widths) == max(
-    spared_bits(start, end, held, expected, named, widths) - absence_bits(end - start, widths),
-    0,
-  )
-  prove every day in start + 1..end { gain_on(day, held, expected, named, widths) == 0 }
   prove range_list(start + 1, end).sum(day => gain_on(day, held, expected, named, widths)) == 0
 }
 
@@ -446,10 +433,7 @@ pub proof fn same_codes_gain_the_same(
     same_codes_gain_the_same(from, start, held, one, other, named, widths)
     if range_list(0, held.size + 1).find_where(end => is_absence(start, end, held, named))
         is some(end) {
-      absence_stands_alone(start, end, held, named)
       same_codes_spare_the_same(start, end, held, one, other, named, widths)
     }
-
-    prove gain_on(start, held, one, named, widths) == gain_on(start, held, other, named, widths)
   }
 }

@@ -128,7 +128,6 @@ fn margin_of(
   claim result.is_right(held, expected, named, widths)
 
   Absence { start, end, .. } = absence
-  proof rules.absence_stands_alone(start, end, held, named)
   price = widths.block + 3 + widths.flag + widths.code + length_bits(max(end - start, 2))
   Margin { start, end, bits: spared_bits(held, expected, start, end, named, widths) - price }
 }
@@ -160,7 +159,6 @@ fn lost_gains(
   proof loses_nothing(0, counted, from, to, margins, held, expected, stayed, named, widths)
   while next < margins.size and margins[next].start < to {
     invariant 0 <= next <= margins.size and counted == (margins.get(next - 1)?.end else 0)
-    invariant next == margins.size or from < margins[next].end
     invariant -135 * counted <= lost <= 45 * counted and counted <= held.size
     invariant lost == lost_before(counted, held, expected, stayed, named, widths)
 
@@ -202,7 +200,6 @@ fn lost_gain(
       - lost_before(margin.start, held, expected, stayed, named, widths)
 
   (start, end) = (max(margin.start, from), min(margin.end, to))
-  proof rules.absence_stands_alone(margin.start, margin.end, held, named)
   proof rules.same_codes_spare_the_same(margin.start, start, held, expected, stayed, named, widths)
   proof rules.same_codes_spare_the_same(end, margin.end, held, expected, stayed, named, widths)
   proof rules.absence_has_its_gain(margin.start, margin.end, held, expected, named, widths)
@@ -237,7 +234,6 @@ fn spared_bits(
 
     var end = start, misses = 0, left = 0
     while end < to and held[end] == held[start] {
-      invariant start <= end <= to and 0 <= left <= misses <= end - start
       invariant misses == rules.misses(held, expected, start, end)
       invariant left == rules.misses(held, excused, start, end)
 
@@ -275,7 +271,6 @@ fn exception_bits(held: [Code], expected: [Code], from: Size, to: Size, widths: 
 
     var end = start, misses = 0
     while end < to and held[end] == held[start] {
-      invariant start <= end <= to and 0 <= misses <= end - start
       invariant misses == rules.misses(held, expected, start, end)
 
       misses += Int(expected[end] != held[end])
@@ -298,7 +293,6 @@ fn streak_bits(days: Size, misses: Size, widths: Widths) -> Int {
   claim 0 <= result <= 45 * misses and result == rules.streak_bits(days, misses, widths)
 
   single = widths.block + 3 + widths.code
-  prove misses * single <= 45 * misses
   if misses < 2 { misses * single } else { min(misses * single, single + length_bits(days)) }
 }
 

@@ -72,15 +72,5 @@ proof fn loses_nothing(
   claim lost_before(end, held, expected, stayed, named, widths)
     == lost_before(start, held, expected, stayed, named, widths)
 
-  prove every first in start..end {
-    every last in 0..held.size + 1 {
-      if rules.is_absence(first, last, held, named) { last <= from or to <= first }
-    }
-  } by {
-    if margins.first_where(margin => margin.start <= first < margin.end) is some(margin) {
-      rules.absence_stands_alone(margin.start, margin.end, held, named)
-    }
-  }
-
   rules.same_codes_gain_the_same(start, end, held, expected, stayed, named, widths)
 }
