@@ -48,7 +48,7 @@ type CycleLength = Int where it >= 1
 
 data Pack {
   max_cycle: CycleLength = packer.default_max_cycle,  // the longest rotation to look for, in days
-  absence: List<Text>,  // a code for leave or sickness, as often as wanted
+  absence: List<Text>,  // a code for leave or sickness
   rest: List<Text>,  // a code for rest days, which an absence may span
 }
   where rest.is_empty() or not absence.is_empty(), "--rest needs --absence",
