@@ -6,7 +6,6 @@
 //
 // An absence with rest days is gone through twice, as exceptions and as stored once, and each
 // source keeps the cheaper. The row may change inside it either way.
-import arrays
 import ./absences
 import ./naming { Named }
 import ./plan { Cycle, Source, Spell, Track }
@@ -171,7 +170,8 @@ simd fn Ways.advance(
     if day % days_per_mask == 0 or day == start {
       first = day / days_per_mask * @groups.size
       for index, edit group in @groups {
-        group.misses = arrays.map(misses[first + index], mask => mask >> (day % days_per_mask))
+        group.misses = misses[first + index]
+        for edit mask in group.misses { mask >>= day % days_per_mask }
       }
     }
 
