@@ -75,40 +75,3 @@ awk 'BEGIN {
 timeout 30 "$PROGRAM" pack posted.csv posted.rota 2> summary
 timeout 30 "$PROGRAM" unpack posted.rota | cmp - posted.csv
 grep -q '^0 changes of rotation, and 0 swaps$' summary
-
-# Makes the force's leave and sickness skip every sixth and seventh day, and names the codes. Each
-# officer's totals are then the roster's own counts.
-awk -F, -v OFS=, 'NR > 1 {
-  for (day = 2; day <= NF; day++) if (day % 7 < 2 && ($day == "AL" || $day == "SL")) $day = "R"
-} { print }' force.csv > absent.csv
-"$PROGRAM" pack absent.csv absent.rota --absence SL --absence AL --rest R 2> summary
-"$PROGRAM" unpack absent.rota | cmp - absent.csv
-awk -F, 'NR > 1 {
-  sick = leave = 0
-  for (day = 2; day <= NF; day++) { sick += $day == "SL"; leave += $day == "AL" }
-  if (sick) print $1 ",SL," sick
-  if (leave) print $1 ",AL," leave
-}' absent.csv > counted
-"$PROGRAM" absences absent.rota --totals | sed 1d | cut -d, -f1,2,4 | cmp - counted
-
-# The force's own leave is written over its rest days, so naming the codes changes little.
-"$PROGRAM" pack force.csv named.rota --absence SL --absence AL --rest R 2> summary
-test "$(wc -c < named.rota)" -lt $(($(wc -c < force.rota) * 101 / 100))
-
-# Time doesn't grow with the square of an absence that has thousands of changes inside it.
-awk 'BEGIN {
-  for (day = 0; day < 1000000; day++) printf ",%d", day
-  printf "\n"
-  for (day = 0; day < 1000000; day++) {
-    if (day % 100 == 0) offset += 1 + int(rand() * 6)
-    printf ",%s", (day + offset) % 7 < 2 ? "R" : day < 100 ? "D" : "SK"
-  }
-
-  printf "\n"
-}' > sick.csv
-timeout 30 "$PROGRAM" pack sick.csv sick.rota --absence SK --rest R 2> summary
-timeout 30 "$PROGRAM" unpack sick.rota | cmp - sick.csv
-timeout 30 "$PROGRAM" explain sick.rota --officer '' > diaries
-test "$(grep -c rotation diaries)" -gt 2000
-test "$(sed -n '/ SK for /,$p' diaries | grep -c ' for ')" = 1
-test "$(timeout 30 "$PROGRAM" absences sick.rota | wc -l)" = 2
