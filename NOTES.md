@@ -15,8 +15,8 @@ None.
 7. Of any two officers who hold each other's different expected shifts on a day, with neither on a
    posting, at least one is in a swap that day.
 8. No rotation contains an absence code, and no swap gives or takes one.
-9. Every day that holds an absence code, for the officers and period asked for, is counted in exactly
-   one reported absence. So each total of days equals the roster's own count.
+9. Every day that holds an absence code, for the officers and period asked for, is counted in
+   exactly one reported absence. So each total of days equals the roster's own count.
 
 ## Other rules
 - A roster is a UTF-8 CSV file. If its heading row is read as a single cell that has a semicolon or
@@ -48,6 +48,9 @@ None.
 - An absence is stored once, with an exception wherever it departs from the rest days that are
   expected after swaps. If its separate runs take no more room than that, it's stored as those. It's
   shown and reported as one absence either way.
+- Where an officer is absent on the same day of every cycle, and follows no rotation that others
+  work, their rotation shows another code for that day. It's a shift that they work if there is one.
+  If the roster has nothing but absence codes, there are no rotations.
 - The summary has a line for each absence code, in the order named, even one that the roster lacks.
 - A file that's packed with `--absence` is version 2, which an older rota refuses.
 - A rotation is only found if some officer follows it at least twice round. Rotations are numbered

@@ -11,6 +11,9 @@ officer as a rotation, an offset and exceptions. It also gives a readable accoun
     out/rota explain roster.rota --officer "PC 1002"     # one officer's spells, swaps and leave
     out/rota unpack roster.rota -o restored.csv
 
+    out/rota pack roster.csv roster.rota --absence AL --absence SL --rest R
+    out/rota absences roster.rota --totals --from 2021-04-01 --to 2022-03-31
+
 A roster is a CSV file with a heading for each day and a row for each officer. Headings, names and
 codes can be any text, and a blank is a code too. Cells must be separated by commas, and not by
 semicolons or tabs. An input of `-` is standard input.
@@ -37,23 +40,46 @@ days differ from what the officer's spells expect, it's a *posting*. No day of a
 swap, even if the other officer isn't on one. Each officer's differing days are then their own
 exceptions.
 
-The exit code is 1 for a bad roster, a damaged file or an unknown officer, and 2 for a wrong command
-line or a file that can't be read or written.
+The exit code is 1 for a bad roster, a damaged file, an unknown officer or a report that can't be
+made, and 2 for a wrong command line or a file that can't be read or written.
+
+## Absences
+`pack` takes `--absence CODE` and `--rest CODE`, each as often as wanted, and the file remembers
+them. Codes match exactly, and `''` names a blank. No code can be both, and `--rest` needs
+`--absence`. A code that the roster lacks gets a warning.
+
+An *absence* is a stretch of one officer's days that begins and ends with the same absence code,
+holds only that code and rest codes, and can't be made longer. Its *days* hold the code, and the
+others are its *rest days*. One that follows the officer's rest days is stored once, so long
+sickness isn't taken for a change of rotation. The summary adds up each code's absences, and
+`explain --officer` shows each as one line, such as `AL for 9 days, with 4 rest days`.
+
+`absences` prints them as CSV, in roster order and then by first day:
+
+    officer,code,first,last,days,rest days
+    Ann,AL,2021-01-14,2021-01-26,9,4
+
+- `--totals` prints `officer,code,absences,days` instead, with codes in the order they were named.
+- `--officer NAME` keeps just the officers of that name, who are never added together.
+- `--from DAY` and `--to DAY` give a period, ends included, which is reported as if the roster had
+  only those days. DAY must be exactly one day's heading, and `--from` can't be after `--to`.
+
+A file that was packed without `--absence` has no report.
 
 ## How it works
 1. Each row is compared with shifted copies of itself to find likely cycle lengths, and its days
    vote on the cycle's contents (src/cycles.stet). Cycles of up to 53 weeks are looked for, or as
    many days as `--max-cycle` says. Rows don't vote together at this stage, so a long cycle that
    only pays when it's shared can be missed, such as term-time working. Those rows are still
-   restored exactly, but take more room.
+   restored exactly, but take more room. Days that hold an absence code don't vote.
 2. A cycle is kept if it saves more bits than it takes, and then everyone who follows it votes on it
    again (src/rotations.stet). One that no longer pays once the rows are divided is given up.
 3. Dynamic programming divides each row into spells, at the file's exact prices (src/spells.stet).
    Someone who follows no rotation has their days listed. A short spell that's only one half of an
    exchange of lines is taken back, so that its days can be paired (src/exchanges.stet).
 4. Swapped shifts are paired (src/swaps.stet), except in postings (src/postings.stet). What's left
-   becomes runs and single days (src/exceptions.stet). The file's format is described at the top of
-   src/packed.stet.
+   becomes absences (src/departures.stet), runs and single days (src/exceptions.stet). The file's
+   format is described at the top of src/packed.stet.
 
 These are invented rosters, on four cores. `xz -9` takes the first to 1.39 MB.
 
@@ -64,37 +90,49 @@ These are invented rosters, on four cores. `xz -9` takes the first to 1.39 MB.
 
 ## What's proved, checked and tested
 The claims are written in terms of src/meaning.stet, which says what a plan means for each day, and
-src/rules.stet, which states the rules. A *plan* is a roster as spells, swaps and exceptions. The
-proofs take the libraries' claims as given, and assume that memory and time don't run out.
+src/rules.stet, which states the rules. A *plan* is a roster as spells, swaps, absences and
+exceptions. The proofs take the libraries' claims as given, and assume that memory and time don't
+run out.
 
 **Proved of the plan that the packer makes,** whatever rotations the search finds:
-- Its spells, swaps and exceptions together give every officer's code on every day, and restoring
-  a plan gives just what it says.
+- It gives every officer's code on every day, whichever codes are named, and restoring a plan gives
+  just what it says.
 - A swap is only recorded between two officers who hold each other's expected shifts, where those
   differ. Nobody is in two swaps on one day.
 - No swap is on a day of either officer's posting.
 - No other swap is missed: of any two officers who hold each other's different expected shifts on a
   day, with neither on a posting, at least one is in a swap that day.
-- A row's spells cover each day once. Its swaps and exceptions are in order, and its exceptions
-  never overlap, as the file's writer needs.
+- A row's spells cover each day once. Its swaps, absences and exceptions are in order, and no two
+  absences or two exceptions overlap, as the file's writer needs.
 
 These proofs stop at the plan. They don't cover writing it as bits, or say that `pack` finishes.
 
 **Checked on every `pack`.** Before a file is saved, it's read back and audited (src/audit.stet). If
 it fails, `pack` panics and saves nothing. It's proved that no other packed file is saved, and that
 the audit passes a file exactly when:
-- it unpacks to the roster that was read, with every code and label,
+- it unpacks to the roster that was read, with every code and label, and remembers the named codes,
+- no rotation contains an absence code, and no swap gives or takes one,
 - every swap in it is real and outside both officers' postings, nobody is in two on one day, and
-- every change of rotation saves bits over staying and listing exceptions. That counts the row's
-  own bits, and not those of the cycle that it changes to.
+- every change of rotation saves bits over staying and listing exceptions, with each absence
+  priced in the cheaper of its two forms. That counts the row's own bits, and not those of the cycle
+  that it changes to.
 
-So the trip through the file's bits, and the rule that a change saves bits, hold because they're
-checked. That the audit never fails is only tested. The audit works out a saving without the
-packer's prices or its exception lister. Both its count and the lister's are proved to match the
-prices in src/rules.stet. That those are the sizes of real files is only tested.
+So the trip through the file's bits, and the rules that a change saves bits and that rotations and
+swaps have no absence codes, hold because they're checked. That the audit never fails is only
+tested. The audit works out a saving without the packer's prices or its exception lister. Both its
+count and the lister's are proved to match the prices in src/rules.stet. That the packer stores each
+absence in its cheaper form, and that those prices are the sizes of real files, is only tested.
+
+**Proved of finding absences** in any stretch of an officer's days:
+- Each one that's found meets the definition above, and has the right number of days.
+- Every day that holds an absence code is in exactly one of them, and each code's total of days is
+  the count of the days that hold it.
+- The report is given the roster that its input restores, and the codes that the file names.
+
+Picking out the officers and the period, and writing the report's lines, are only tested.
 
 **Proved of reading a packed file:**
-- No file can crash `unpack` or `explain`, with or without `--officer`, even one that's forged with
+- No file can crash `unpack`, `explain` or `absences`, with any options, even one that's forged with
   a right checksum. A small file can still stand for a roster that doesn't fit in memory, and a
   forged one can be slow to explain.
 - A file is only accepted if its checksum is right, and all that's in it is in order and in range.
@@ -114,6 +152,8 @@ that it read, and only succeeds if it saved the audited file as its output. The 
 - That a change saves its bits twice over, that an exchange of lines is swaps or a spell each
   outside postings, and that a spell isn't taken back where postings leave nothing to pair.
 - That a roster of long postings makes a small file, and that older files are still read.
+- That naming the codes shrinks a roster whose leave skips rest days, and hardly changes one whose
+  leave is written over them.
 - That damage changes the checksum, a CRC-32.
 - That an output is whole or untouched after a crash, and that one which is the input is refused.
 - What the account says, and that very tall and very wide rosters are quick.
