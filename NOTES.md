@@ -4,7 +4,8 @@
 None.
 
 ## Rules that must always hold
-1. Every person's code on every day is restored exactly, whichever codes are named.
+1. Every person's code on every day is restored exactly, as it was spelled, whichever codes and
+   aliases are named.
 2. A swap is recorded only when two people really hold each other's expected shifts on that day.
    Nobody is in two swaps on one day.
 3. A row changes rotation only where doing so saves bits over listing exceptions, with absences
@@ -14,9 +15,11 @@ None.
 6. `pack` never records a swap on a day of either officer's posting. README.md defines a posting.
 7. Of any two officers who hold each other's different expected shifts on a day, with neither on a
    posting, at least one is in a swap that day.
-8. No rotation contains an absence code, and no swap gives or takes one.
-9. Every day that holds an absence code, for the officers and period asked for, is counted in
-   exactly one reported absence. So each total of days equals the roster's own count.
+8. No rotation contains an absence code or a spelling of one, and no swap gives or takes either.
+9. Every day that holds an absence code or a spelling of it, for the officers and period asked for,
+   is counted in exactly one reported absence. So each total of days equals the roster's own count.
+10. `absences` prints just what it would if each alias's code had been typed every time, whatever
+    its options.
 
 ## Other rules
 - A roster is a UTF-8 CSV file. If its heading row is read as a single cell that has a semicolon or
@@ -52,7 +55,12 @@ None.
   work, their rotation shows another code for that day. It's a shift that they work if there is one.
   If the roster has nothing but absence codes, there are no rotations.
 - The summary has a line for each absence code, in the order named, even one that the roster lacks.
-- A file that's packed with `--absence` is version 2, which an older rota refuses.
+- A file that's packed with `--absence` is version 2, or version 3 if the roster holds a spelling
+  that `--alias` names. An older rota refuses a version that it doesn't know.
+- A roster with spellings gets the rotations, spells and swaps that it would if the code had been
+  typed every time. Only `unpack` shows the spellings, and they add to the file's size.
+- Warnings are for absence codes, then rest codes, then spellings, each in the order named.
+- A spelling may start with a dash, as in `--alias -=AL`.
 - A rotation is only found if some officer follows it at least twice round. Rotations are numbered
   from the most followed.
 - In all but a small roster, a move of under a fortnight is usually stored as exceptions or swaps.
