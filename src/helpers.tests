@@ -5,6 +5,7 @@ import ./naming { Named }
 import ./plan { Cycle, Exception, Plan, Row, Source, Spell, Swap, Track }
 import ./prices { Widths }
 import ./roster { Code, Labels, Roster }
+import ./spellings { Spellings }
 
 // With only three codes, generated days often match.
 pub type FewCodes = u8 where it < 3
@@ -64,6 +65,18 @@ pub fn sample_with_absences() -> Plan {
   stored.rows[0].absences = [Exception { start: 0, end: 8, code: 5 }]
   stored.rows[1].absences = [Exception { start: 0, end: 5, code: 5 }]
   stored
+}
+
+// That plan's F is usually typed as f, and on a few days as itself or as a blank.
+pub fn sample_spellings() -> Spellings {
+  Spellings {
+    typed: ["A", "B", "C", "D", "E", "f", "F", ""],
+    usual: row_of("ABCDEF"),
+    strays: [
+      [Exception { start: 0, end: 1, code: 6 }, Exception { start: 3, end: 6, code: 7 }],
+      [Exception { start: 4, end: 5, code: 6 }],
+    ],
+  }
 }
 
 // Reads a roster whose rows have a letter from A to F for each day.

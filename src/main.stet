@@ -133,12 +133,12 @@ fn pack(input: cli.FileOrDash, output: Path, options: Pack) {
 fn unpack(input: cli.FileOrDash, output: Path?) {
   claim never panics
 
-  // The only roster that's written out is the one that the input's plan restores.
+  // The only roster that's written out is the one that the input restores, spellings and all.
   claim before roster.Roster.write_csv(written, _) {
-    any read(_, _) returned file { packed.decode(file).plan.restore() == written }
+    any read(_, _) returned file { packed.decode(file).restore() == written }
   }
 
-  restored = decode(input, read(input, output)).plan.restore()
+  restored = decode(input, read(input, output)).restore()
   io.save_or_print(output, add => restored.write_csv(add))
 }
 

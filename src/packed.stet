@@ -1,13 +1,16 @@
 // The packed file. fields.stet defines number(k) and texts.
 //
-//   5 bytes    "ROTA" and the version, which is 2 if any codes are named, or else 1
+//   5 bytes    "ROTA" and the version, which is 3 if there are spellings, 2 if any codes are
+//              named, or else 1
 //   labels     a bit each for a byte-order mark and CR LF, then texts for the title, the officers
 //              and the codes. Then 1, number(8) for the first date and number(8) for the count, if
 //              the days are consecutive dates, or else 0 and their texts
-//   named      in version 2, texts for the absence codes and for the rest codes
-//   widths     6 bits each for block, code, source and partner. In version 2, then 1 bit for flag
+//   named      from version 2, texts for the absence codes and for the rest codes
+//   widths     6 bits each for block, code, source and partner. From version 2, then 1 bit for flag
 //   rotations  number(2) of them. Each has number(3) for its length less 1, and its codes
 //   rows       one for each officer, unless there are no days
+//   spellings  in version 3, texts for the codes as they were typed, and 6 bits each for the widths
+//              of a typed code and a gap. Then each code's usual typed code, and each row's strays
 //   4 bytes    after zeros up to a whole byte, the CRC-32 of all that came before, low byte first
 //
 // A row has its first spell's source, its events, and then the codes of its listed spells. Source 0
@@ -23,6 +26,9 @@
 //   3 run      the code, and number(2) for the length less 2
 //
 // A flag may have no bits, as in version 1, and then there are no absences.
+//
+// A stray is a 1 bit, number(gap) for the days since the row's start or its last stray, the typed
+// code, and number(0) for the length less 1. A 0 bit ends a row's strays.
 part writing, reading
 
 import crc
@@ -31,11 +37,13 @@ import ./fields { Malformed }
 import ./naming { Named }
 import ./plan { Cycle, Exception, Plan, Row, Source, Spell, Swap, Track }
 import ./prices { BlockWidth, CodeWidth, Width, Widths, kind_width, run_low_bits, shortest_run }
-import ./roster { Code, Labels, max_duties }
+import ./roster { Code, Labels, Roster, max_duties }
+import ./spellings { Spellings }
 
 const magic = "ROTA"
 const plain_version = 1
 const named_version = 2
+const spelled_version = 3
 const header_size = 5
 const checksum_size = 4
 const width_width = 6

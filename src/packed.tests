@@ -3,7 +3,8 @@ import random
 import ./account
 import ./report
 import ./helpers {
-  any_plan, any_widths, labels_for, sample_plan, sample_with_absences, to_csv, with_checksum,
+  any_plan, any_widths, labels_for, sample_plan, sample_spellings, sample_with_absences, to_csv,
+  with_checksum,
 }
 
 const widths = Widths { block: 2, code: 3, source: 3 }
@@ -28,6 +29,18 @@ test "a file that version 2 wrote can still be read" {
   file = codec.from_hex(hex) else panic("it's hex")
   expect codec.hex(encode(sample_with_absences(), flagged)) == codec.hex(file)
   expect decode(file) == Contents { plan: sample_with_absences(), widths: flagged }
+}
+
+test "a file that version 3 wrote can still be read, and gives the codes as they were typed" {
+  hex = "524f54410328096f666669636572c06504320311e64a06820d081a18344068a0d18e03b230bc90189332"
+    + "26664cd099a9336266e4ce099c910c4c28346a0d1020c303a8152e2ae1aafd8c2161be41c0102c06820d"
+    + "081a18344068a0d981a3020c005397dbed2e80fc7ee2c2"
+  file = codec.from_hex(hex) else panic("it's hex")
+  expect codec.hex(encode(sample_with_absences(), flagged, sample_spellings())) == codec.hex(file)
+  expect decode(file)
+    == Contents { plan: sample_with_absences(), widths: flagged, spelled: sample_spellings() }
+  expect to_csv(decode(file).restore()).lines()[1..]
+    == ["PC 1,F,D,f,,,,D,f,D,E", "PC 2,A,f,f,D,F,D,E,C,A,B"]
 }
 
 fn with_days(days: [Str]) -> Plan {
@@ -69,7 +82,11 @@ test "a row takes exactly the bits that it's priced at" {
 }
 
 fn sample_file() -> List<u8> {
-  each(encode(sample_plan(), widths), encode(sample_with_absences(), flagged))
+  each(
+    encode(sample_plan(), widths),
+    encode(sample_with_absences(), flagged),
+    encode(sample_with_absences(), flagged, sample_spellings()),
+  )
 }
 
 test "a file with any bit flipped, any end lost or a byte added is refused" {
@@ -85,7 +102,9 @@ test "a file with any bit flipped, any end lost or a byte added is refused" {
 
   expect decode(file + [0]) fails :damaged
   expect decode("officer,2024-01-01\n") fails :not_packed
-  expect decode(concat(["ROTA", [3], file[5..]])) fails :other_version
+  for version in [u8(0), 4] {
+    expect decode(concat(["ROTA", [version], file[5..]])) fails :other_version
+  }
 }
 
 // Does all that unpack, explain and absences do with a file.
@@ -93,6 +112,7 @@ fn check_usable(contents: Contents) {
   restored = contents.plan.restore()
   expect restored.rows.all(row => row.size == restored.labels.days.size)
   _ = to_csv(restored)
+  _ = to_csv(contents.restore())
   _ = account.summary(contents.plan, 100, contents.plan.rotations.size)
   _ = account.officers(contents)
   for name in restored.labels.officers { expect account.diary(contents, name) is not none }

@@ -96,7 +96,7 @@ test "with exchanges of lines as well, each change saves its bits twice over" (s
     }
   }
 
-  Contents { plan: found, widths } = packed.decode(pack(given))
+  Contents { plan: found, widths, .. } = packed.decode(pack(given))
   for officer, row in found.rows {
     for before, saving in savings.of_changes(given.rows[officer], row, found.rotations, widths) {
       expect saving >= savings.changes_paid_for(row.spells, before + 1) * widths.change_bits()
@@ -160,7 +160,7 @@ test "a rotation of long streaks isn't taken for one code with runs" {
 // The bits that a rotation saves, less those of its cycle. Without it, each of its spells stays on
 // the source before, or is listed if it starts the row.
 fn net_saving(given: Roster, contents: Contents, rotation: Size) -> Int {
-  Contents { plan: found, widths } = contents
+  Contents { plan: found, widths, .. } = contents
   var saved = -widths.cycle_bits(found.rotations[rotation])
   for officer, row in found.rows {
     var stayed = List<Spell>()
@@ -334,7 +334,7 @@ test "whichever codes are named, the rules are kept" (seed: Int) {
     named = any_named(edit rng)
     var given = copy drawn
     for edit row in given.rows { add_absences(edit rng, named, edit row) }
-    Contents { plan: found, widths } = packed.decode(pack(given, named: named))
+    Contents { plan: found, widths, .. } = packed.decode(pack(given, named: named))
     for officer, row in found.rows {
       saved = savings.of_changes(given.rows[officer], row, found.rotations, widths, named)
       for before, saving in saved {

@@ -1,7 +1,13 @@
 part of packed
 
-// What a file holds.
-pub data Contents { plan: Plan, widths: Widths }
+// What a file holds. If it has spellings, its plan is of the unified roster.
+pub data Contents { plan: Plan, widths: Widths, spelled: Spellings? = none }
+
+// Returns the roster as it was typed.
+pub fn Contents.restore(self) -> Roster {
+  unified = @plan.restore()
+  if @spelled is some(found) { found.restore(unified) } else { unified }
+}
 
 pub fn decode(file: [u8]) -> Contents fails Unreadable {
   claim never panics
@@ -15,7 +21,7 @@ pub fn decode(file: [u8]) -> Contents fails Unreadable {
   if not file.starts_with(magic) { fail :not_packed }
   if file.size < header_size + checksum_size { fail :damaged }
   version = file[header_size - 1]
-  if version != plain_version and version != named_version { fail :other_version }
+  if not plain_version <= version <= spelled_version { fail :other_version }
   end = file.size - checksum_size
   if file.le32(end) != crc.crc32(0, file[..end]) { fail :damaged }
   read_contents(file[header_size..end], version) catch Malformed(_) { fail :damaged }
@@ -26,7 +32,7 @@ fn read_contents(body: [u8], version: u8) -> Contents {
 
   var input = fields.Reader.new(body)
   labels = read_labels(edit input)
-  named = if version == named_version { read_named(edit input, labels) } else { Named {} }
+  named = if version >= named_version { read_named(edit input, labels) } else { Named {} }
   var widths = Widths {
     block: BlockWidth.of(input.fixed(width_width)) else fail Malformed {},
     code: CodeWidth.of(input.fixed(width_width)) else fail Malformed {},
@@ -34,7 +40,7 @@ fn read_contents(body: [u8], version: u8) -> Contents {
   }
 
   partner_width = Width.of(input.fixed(width_width)) else fail Malformed {}
-  if version == named_version { widths.flag = Int(input.flag()) }
+  if version >= named_version { widths.flag = Int(input.flag()) }
   var reader = RowReader {
     input,
     widths,
@@ -57,8 +63,14 @@ fn read_contents(body: [u8], version: u8) -> Contents {
     rows.push(reader.row(officer))
   }
 
+  spelled: Spellings? = if version == spelled_version {
+    read_spellings(edit reader.input, labels)
+  } else {
+    none
+  }
+
   reader.input.finish()
-  Contents { plan: Plan { labels, rotations, rows, named }, widths }
+  Contents { plan: Plan { labels, rotations, rows, named }, widths, spelled }
 }
 
 fn read_labels(edit input: fields.Reader) -> Labels {
@@ -82,6 +94,33 @@ fn read_named(edit input: fields.Reader, labels: Labels) -> Named {
   absence = input.texts()
   if absence.is_empty() { fail Malformed {} }
   Named.of(absence, input.texts(), labels.codes)
+}
+
+fn read_spellings(edit input: fields.Reader, labels: Labels) -> Spellings {
+  typed = input.texts()
+  code_width = CodeWidth.of(input.fixed(width_width)) else fail Malformed {}
+  gap_width = Width.of(input.fixed(width_width)) else fail Malformed {}
+  usual = labels.codes.map(_ => read_code(edit input, code_width, typed.size))
+  strays = labels.officers.map(_ => {
+    var row = List<Exception>()
+    while input.flag() {
+      start = (row.last()?.end else 0) + input.number(gap_width)
+      code = read_code(edit input, code_width, typed.size)
+      end = start + 1 + input.number(0)
+      if end > labels.days.size { fail Malformed {} }
+      row.push(Exception { start, end, code })
+    }
+
+    row
+  })
+
+  Spellings { typed, usual, strays }
+}
+
+fn read_code(edit input: fields.Reader, width: CodeWidth, codes: Size) -> Code {
+  code = input.fixed(width)
+  if code >= codes { fail Malformed {} }
+  code
 }
 
 type RowReader {
@@ -206,8 +245,4 @@ fn RowReader.source(edit self) -> Source {
   @sources.get(number) else fail Malformed {}
 }
 
-fn RowReader.code(edit self) -> Code {
-  code = @input.fixed(@widths.code)
-  if code >= @codes { fail Malformed {} }
-  code
-}
+fn RowReader.code(edit self) -> Code { read_code(edit @input, @widths.code, @codes) }

@@ -1,12 +1,19 @@
 part of packed
 
-pub fn encode(plan: Plan, widths: Widths) -> List<u8> {
+pub fn encode(plan: Plan, widths: Widths, spelled: Spellings? = none) -> List<u8> {
   proved require plan.is_in_order()
 
-  version: u8 = if plan.named.is_empty() { plain_version } else { named_version }
+  version: u8 = if spelled is not none {
+    spelled_version
+  } else if plan.named.is_empty() {
+    plain_version
+  } else {
+    named_version
+  }
+
   var out = fields.Writer.append_to(concat([magic, [version]]))
   write_labels(plan.labels, edit out)
-  if version == named_version {
+  if version >= named_version {
     out.texts(plan.named.absence)
     out.texts(plan.named.rest)
   }
@@ -16,7 +23,7 @@ pub fn encode(plan: Plan, widths: Widths) -> List<u8> {
     out.fixed(width, width_width)
   }
 
-  if version == named_version { out.fixed(widths.flag, 1) }
+  if version >= named_version { out.fixed(widths.flag, 1) }
   var first_sources = List<Size>(), next_source = 1
   out.number(plan.rotations.size, 2)
   for cycle in plan.rotations {
@@ -28,6 +35,10 @@ pub fn encode(plan: Plan, widths: Widths) -> List<u8> {
 
   var writer = RowWriter { out, widths, partner_width, first_sources }
   for officer, row in plan.rows { writer.row(officer, row, plan.labels.days.size) }
+  if spelled is some(found) {
+    write_spellings(found, plan.labels.days.size, edit writer.out)
+  }
+
   var bytes = (take writer.out).finish()
   bytes.put_le32(crc.crc32(0, bytes))
   bytes
@@ -60,11 +71,38 @@ fn cheapest_partner_width(rows: [Row]) -> Width {
     for swap in row.swaps { gaps.push(swap.partner - officer - 1) }
   }
 
-  totals = List.filled_by(
-    rows.size.bit_width() + 1,
-    width => gaps.sum(gap => prices.number_bits(gap, width)),
-  )
+  cheapest_width(gaps, rows.size)
+}
+
+// Returns the k for which these gaps, which are below `limit`, take fewest bits as number(k).
+fn cheapest_width(gaps: [Size], limit: Size) -> Width {
+  totals =
+    List.filled_by(limit.bit_width() + 1, width => gaps.sum(gap => prices.number_bits(gap, width)))
   totals.find_min_by(total => total) else panic("width 0 is always tried")
+}
+
+fn write_spellings(spelled: Spellings, days: Size, edit out: fields.Writer) {
+  code_width = prices.code_width(spelled.typed.size)
+  gaps = spelled.strays.flat_map(row => List.filled_by(row.size, index => gap_before(index, row)))
+  gap_width = cheapest_width(gaps, days)
+  out.texts(spelled.typed)
+  out.fixed(code_width, width_width)
+  out.fixed(gap_width, width_width)
+  for code in spelled.usual { out.fixed(code, code_width) }
+  for row in spelled.strays {
+    for index, stray in row {
+      out.flag(true)
+      out.number(gap_before(index, row), gap_width)
+      out.fixed(stray.code, code_width)
+      out.number(stray.end - stray.start - 1, 0)
+    }
+
+    out.flag(false)
+  }
+}
+
+fn gap_before(index: Size, strays: [Exception]) -> Size {
+  strays[index].start - (strays[..index].last()?.end else 0)
 }
 
 type RowWriter {
