@@ -7,6 +7,7 @@ import ./postings
 import ./roster { Code, Roster }
 import ./rules
 import ./savings
+import ./spellings { Spellings }
 
 pub type Breach =
   | unreadable
@@ -16,11 +17,18 @@ pub type Breach =
   | wasteful_change
   | absence_as_shift
 
-pub fn find_breach(given: Roster, file: [u8], named: Named = Named {}) -> Breach? {
-  // A file passes if it can be read, has the named codes and keeps every rule, and not otherwise.
+pub fn find_breach(
+  given: Roster,
+  file: [u8],
+  named: Named = Named {},
+  spelled: Spellings? = none,
+) -> Breach? {
+  // A file passes if it can be read, has the named codes and the spellings, and keeps every rule,
+  // and not otherwise.
   claim (result is none)
     == (packed.decode(file) returns read
       and read.plan.named == named
+      and read.spelled == spelled
       and rules.are_kept(given, read.plan, read.widths))
   claim if result is none { packed.decode(file).plan.restore() == given }
 
@@ -30,7 +38,10 @@ pub fn find_breach(given: Roster, file: [u8], named: Named = Named {}) -> Breach
     plan.restores_what_it_describes(stored, given)
   }
 
-  if stored.restore() != given or stored.named != named { return :not_restored }
+  if stored.restore() != given or stored.named != named or contents.spelled != spelled {
+    return :not_restored
+  }
+
   if not has_only_real_swaps(given.rows, stored) { return :false_swap }
   if has_double_swap(stored.rows) { return :double_swap }
   if has_absence_as_shift(given.rows, stored) { return :absence_as_shift }

@@ -24,6 +24,21 @@ test "a file that forgets the named codes is caught" {
   expect find_breach(given, packed.encode(stored, widths), named_as("F", "B")) == :not_restored
 }
 
+test "a file that forgets the spellings, or has other ones, is caught" {
+  (given, named) = (roster_of(["ABAB"]), named_as("F", ""))
+  stored = Plan { labels: given.labels, rotations: cycles_of(["AB"]), rows: [steady(0)], named }
+  spelled = Spellings {
+    typed: ["A", "B", "C", "D", "E", "f"],
+    usual: row_of("ABCDEF"),
+    strays: [[]],
+  }
+
+  other = Spellings { ..spelled, strays: [[Exception { start: 0, end: 1, code: 5 }]] }
+  written: Spellings? = each(none, other, spelled)
+  expect find_breach(given, packed.encode(stored, widths, written), named, spelled)
+    == if written == spelled { none } else { :not_restored }
+}
+
 test "a rotation that contains an absence code is caught" {
   (given, named) = (roster_of(["ABAB"]), named_as(each("B", "F"), ""))
   stored = Plan { labels: given.labels, rotations: cycles_of(["AB"]), rows: [steady(0)], named }

@@ -10,16 +10,19 @@ import ./packer
 import ./report
 import ./roster
 import ./rules
+import ./spellings
 
 // The only packed file that's saved is one that the packer returned, and so has passed the audit.
 claim before io.save(_, bytes, _) {
   any packer.pack(_, _, _) returned file { file == bytes }
 }
 
-// And it keeps the rules for the roster that was read.
+// And it restores the roster that was read, and keeps the rules for that roster once it's unified.
 claim before io.save(_, bytes, _) {
   any roster.from_csv(_) returned given {
-    packed.decode(bytes) returns read and rules.are_kept(given, read.plan, read.widths)
+    packed.decode(bytes) returns read
+      and read.restore() == given
+      and rules.are_kept(read.plan.restore(), read.plan, read.widths)
   }
 }
 
@@ -50,9 +53,26 @@ data Pack {
   max_cycle: CycleLength = packer.default_max_cycle,  // the longest rotation to look for, in days
   absence: List<Text>,  // a code for leave or sickness
   rest: List<Text>,  // a code for rest days, which an absence may span
+  alias: List<cli.AnyText>,  // another spelling of an absence code
 }
-  where rest.is_empty() or not absence.is_empty(), "--rest needs --absence",
+  where pairs_in(alias).size == alias.size, "--alias needs SPELLING=CODE",
+    pairs_in(alias).all(((_, code)) => absence.has(code)),
+    "the code of an --alias must be named by --absence",
+    not pairs_in(alias).any(((spelling, _)) => absence.has(spelling) or rest.has(spelling)),
+    "the spelling of an --alias can't be named by --absence or --rest",
+    Set.of(pairs_in(alias)).size == Map.of_pairs(pairs_in(alias)).size,
+    "--alias can't give one spelling for two codes",
+    rest.is_empty() or not absence.is_empty(), "--rest needs --absence",
     not rest.any(code => absence.has(code)), "a code can't be both --absence and --rest"
+
+// Returns the spelling and the code of each alias that has an `=`.
+fn pairs_in(aliases: [cli.AnyText]) -> List<(Text, Text)> {
+  aliases.filter_map(alias => {
+    text = alias.text()
+    (spelling, code) = text.cut_last('=')
+    (copy spelling, copy (try code))
+  })
+}
 
 data Explain {
   officer: Text?,  // list just this officer's spells, swaps and exceptions
@@ -78,7 +98,10 @@ data Invent {
 Options is cli.Cli { command as "COMMAND" }
 
 Pack is cli.Cli {
-  max_cycle as "--max-cycle DAYS", absence as "--absence CODE", rest as "--rest CODE"
+  max_cycle as "--max-cycle DAYS",
+  absence as "--absence CODE",
+  rest as "--rest CODE",
+  alias as "--alias SPELLING=CODE"
 }
 
 Explain is cli.Cli { officer as "--officer NAME" }
@@ -114,15 +137,17 @@ fn pack(input: cli.FileOrDash, output: Path, options: Pack) {
   claim if succeeds { io.save(output, _, _) returned _ }
   claim io.save_or_print never called
 
-  given = read_roster(input, output)
+  var given = read_roster(input, output)
+  aliases = Map.of_pairs(pairs_in(options.alias))
+  unused = aliases.keys().filter(spelling => not given.labels.codes.has(spelling))
+  spelled = spellings.unify(edit given, aliases)
   named = Named.of(options.absence, options.rest, given.labels.codes)
-  for code in named.absence + named.rest {
-    if not given.labels.codes.has(code) {
-      io.print_error("rota: warning: the roster has no code \"{code}\"")
-    }
+  missing = (named.absence + named.rest).filter(code => not given.labels.codes.has(code))
+  for code in missing + unused {
+    io.print_error("rota: warning: the roster has no code \"{code}\"")
   }
 
-  file = packer.pack(given, options.max_cycle, named)
+  file = packer.pack(given, options.max_cycle, named, spelled)
   contents = packed.decode(file) catch _ { panic("the audit has read this file") }
   io.save(output, file)
 

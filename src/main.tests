@@ -353,3 +353,110 @@ test "long sickness isn't a change of rotation, and each absence is one line" wi
       """
   })
 }
+
+fn with_spellings() -> Text {
+  dated_csv(["x".repeat(14)], first_day: 4).lines()[0] + """
+
+    Ann,E,A/L,AL,R,R,al,L,N,Sick,SK,A/L,CT,D,Sick
+    Bob,Sick,R,Sick,D,N,L,E,al,R,E,Al,N,a=l,AL
+    Cy,N,D,L,E,CT,R,D,E,N,L,R,D,N,E
+
+    """
+}
+
+test "other spellings count as their code, and are restored as they were typed" with scenarios {
+  aliases =
+    "--alias A/L=AL --alias al=AL --alias Sick=SK --alias a=l=AL --alias al=AL --alias sk=SK"
+  with_tool(() => {
+    outcome = run_command("{pack_absences} {aliases}", input: with_spellings())
+    expect outcome.exit_code == 0 and outcome.stdout == ""
+    expect outcome.stderr.starts_with("rota: warning: the roster has no code \"sk\"\n3 officers")
+    expect run_command("unpack r.rota") == CommandResult { stdout: with_spellings() }
+    expect run_command("absences r.rota").stdout == """
+      officer,code,first,last,days,rest days
+      Ann,AL,2021-01-05,2021-01-09,3,2
+      Ann,SK,2021-01-12,2021-01-13,2,0
+      Ann,AL,2021-01-14,2021-01-14,1,0
+      Ann,SK,2021-01-17,2021-01-17,1,0
+      Bob,SK,2021-01-04,2021-01-06,2,1
+      Bob,AL,2021-01-11,2021-01-11,1,0
+      Bob,AL,2021-01-16,2021-01-17,2,0
+
+      """
+    expect run_command("absences r.rota --totals --from 2021-01-07 --to 2021-01-16").stdout
+      == "officer,code,absences,days\nAnn,SK,1,2\nAnn,AL,2,2\nBob,AL,2,2\n"
+    expect run_command("explain r.rota --officer Ann").stdout == """
+      Ann
+        2021-01-04 to 2021-01-17  no rotation
+        2021-01-05 to 2021-01-09  AL for 3 days, with 2 rest days
+        2021-01-12 to 2021-01-13  SK for 2 days
+        2021-01-14                AL for 1 day
+        2021-01-17                SK for 1 day
+
+      """
+  })
+}
+
+test "a code needn't be in the roster if a spelling of it is, even a blank one" with scenarios {
+  given = "officer,Mon,Tue,Wed,Thu,Fri\nAnn,AL,,R,AL,D\nBob,D,N,,SK,AL\n"
+  options = "--absence Leave --absence SK --rest R --alias AL=Leave --alias =Leave"
+  with_tool(() => {
+    outcome = run_command("pack - u.rota {options}", input: given)
+    expect outcome.exit_code == 0 and outcome.stderr.starts_with("2 officers over 5 days")
+    expect run_command("absences u.rota --totals").stdout
+      == "officer,code,absences,days\nAnn,Leave,1,3\nBob,Leave,2,2\nBob,SK,1,1\n"
+    expect run_command("unpack u.rota") == CommandResult { stdout: given }
+  })
+}
+
+test "a code can be blank, and a spelling can start with a dash" with scenarios {
+  given = "name,Mon,Tue,Wed,Thu\nAnn,-,,--,D\n"
+  with_tool(() => {
+    expect run_command("pack - r.rota --absence '' --alias -= --alias --=", input: given).stderr
+      .starts_with("1 officer")
+    expect run_command("absences r.rota --totals").stdout.ends_with("\nAnn,,1,3\n")
+    expect run_command("unpack r.rota") == CommandResult { stdout: given }
+  })
+}
+
+test "spellings that the roster lacks get a warning each, and change nothing" with scenarios {
+  with_tool(() => {
+    options = "--absence AL --absence SK"
+    outcome = run_command("pack in.csv a.rota {options} --alias sk=SK --alias al=AL --alias sk=SK")
+    expect outcome.stderr.starts_with("""
+      rota: warning: the roster has no code "SK"
+      rota: warning: the roster has no code "sk"
+      rota: warning: the roster has no code "al"
+      2 officers
+      """)
+    expect run_command("pack in.csv b.rota {options}").exit_code == 0
+    expect read_file_bytes("a.rota") == read_file_bytes("b.rota")
+  })
+}
+
+test "a bad alias is refused, and nothing is written" with scenarios {
+  with_tool(() => {
+    for (options, message) in [
+      ("--absence AL --alias AL", "--alias needs SPELLING=CODE"),
+      ("--absence '' --alias al", "--alias needs SPELLING=CODE"),
+      ("--absence '' --alias ''", "--alias needs SPELLING=CODE"),
+      ("--alias al=AL", "--alias must be named by --absence"),
+      ("--rest R --alias al=AL", "--alias must be named by --absence"),
+      ("--absence AL --rest R --alias RD=R", "--alias must be named by --absence"),
+      ("--absence A=L --alias al=A=L", "--alias must be named by --absence"),
+      ("--absence AL --alias al=AL --alias a=al", "--alias must be named by --absence"),
+      ("--absence AL --alias AL=AL", "--alias can't be named by --absence or --rest"),
+      ("--absence AL --absence SK --alias SK=AL", "--alias can't be named by --absence or --rest"),
+      ("--absence AL --rest R --alias R=AL", "--alias can't be named by --absence or --rest"),
+      (
+        "--absence AL --absence SK --alias off=AL --alias off=SK",
+        "--alias can't give one spelling",
+      ),
+    ] {
+      outcome = run_command("pack in.csv a.rota {options}")
+      expect outcome.exit_code == 2 and outcome.stdout == "" and outcome.stderr.contains(message)
+    }
+
+    expect read_file("a.rota") is none
+  })
+}

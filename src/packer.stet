@@ -14,30 +14,33 @@ import ./prices { Widths }
 import ./roster { Code, Roster }
 import ./rotations
 import ./rules
+import ./spellings { Spellings }
 import ./spells
 import ./swaps
 
 // 53 weeks, so that a yearly pattern is found.
 pub const default_max_cycle = 371
 
+// If there are spellings, `given` is the roster that they were taken out of.
 pub fn pack(
   given: Roster,
   max_cycle: Int = default_max_cycle,
   named: Named = Named {},
+  spelled: Spellings? = none,
 ) -> List<u8> {
   proved require given.is_rectangular()
 
   // No file leaves here without passing the audit.
-  claim audit.find_breach(given, result, named) is none
+  claim audit.find_breach(given, result, named, spelled) is none
 
   // So it reads back as a plan that keeps all the rules, and unpacks to the same roster.
   claim packed.decode(result) returns read and rules.are_kept(given, read.plan, read.widths)
   claim packed.decode(result).plan.restore() == given
-  claim packed.decode(result).plan.named == named
+  claim packed.decode(result).plan.named == named and packed.decode(result).spelled == spelled
 
   contents = analyze(given, max_cycle, named)
-  file = packed.encode(contents.plan, contents.widths)
-  if audit.find_breach(given, file, named) is some(breach) {
+  file = packed.encode(contents.plan, contents.widths, spelled)
+  if audit.find_breach(given, file, named, spelled) is some(breach) {
     panic("the packed file failed its audit: {breach}")
   }
 
