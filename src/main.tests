@@ -1,5 +1,6 @@
 // These tests run the real main on a simulated machine.
 import codec
+import random
 import time
 import server/scenarios {
   CommandResult, check_all_or_nothing, read_file, read_file_bytes, run_command, write_file,
@@ -458,5 +459,71 @@ test "a bad alias is refused, and nothing is written" with scenarios {
     }
 
     expect read_file("a.rota") is none
+  })
+}
+
+// Types some of the days of each code another way. It may be none of them, or all.
+fn misspelled(tidy: Str, edit rng: random.Rng) -> Text {
+  ways: Map<Text, List<Text>> = Map.of_pairs([("AL", ["A/L", "al", ""]), ("SK", ["Sick"])])
+  share = [0.0, 0.05, 0.5, 1.0][rng.below(4)]
+  tidy.lines()
+    .map(line => {
+      line.split(',')
+          .map(cell => {
+            if ways.get(cell) is some(others) and rng.chance(share) {
+              others[rng.below(others.size)]
+            } else {
+              copy cell
+            }
+          })
+          .join(",")
+        + "\n"
+    })
+    .join("")
+}
+
+test "all but unpack and the file's size is as if the code had been typed every time" (seed: Int)
+    with scenarios {
+  var rng = random.new(seed)
+  typed = misspelled(with_absences(), edit rng)
+  from = rng.between(1, 28)
+  period = "--from 2021-03-{from.zero_pad(2)} --to 2021-0{rng.between(3, 6)}-{rng.between(28, 30)}"
+  aliases = "--alias A/L=AL --alias al=AL --alias =AL --alias Sick=SK"
+  with_tool(() => {
+    expect run_command(pack_absences, input: with_absences()).exit_code == 0
+    tidy = read_file_bytes("r.rota") else panic("it was saved")
+    expect run_command("{pack_absences} {aliases}", input: typed).exit_code == 0
+    expect run_command("unpack r.rota") == CommandResult { stdout: typed }
+    for (command, options) in [
+      ("absences", ""),
+      ("absences", "--totals"),
+      ("absences", period),
+      ("absences", "--totals --officer Ann {period}"),
+      ("explain", ""),
+      ("explain", "--officer Ann"),
+    ] {
+      [got, wanted] = ["r.rota", "-"].map(file => {
+        outcome = run_command("{command} {file} {options}", input: tidy)
+        expect outcome.exit_code == 0
+        outcome.stdout.lines().filter(line => not line.starts_with("Packed into")).join("\n")
+      }) else panic("there are two")
+
+      expect got == wanted
+    }
+  })
+}
+
+// Two officers on opposite days of one rotation, in which `A` is where a shift would be.
+test "a spelling is in no rotation and no swap, even if it's held like a shift" with scenarios {
+  given =
+    dated_csv(["AD".repeat(20) + "DA" + "AD".repeat(20), "DA".repeat(20) + "AD" + "DA".repeat(20)])
+  with_tool(() => {
+    as_shift = run_command("pack - r.rota --absence AL", input: given).stderr
+    expect as_shift.contains("and 2 swaps\n") and as_shift.contains("  A D\n")
+    expect run_command("pack - r.rota --absence AL --alias A=AL", input: given).exit_code == 0
+    shown = run_command("explain r.rota").stdout
+    expect shown.contains("and 0 swaps\n") and not shown.words().has("A")
+    expect shown.words().filter(word => word == "AL").size == 1
+    expect run_command("unpack r.rota") == CommandResult { stdout: given }
   })
 }

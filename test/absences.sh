@@ -19,6 +19,22 @@ awk -F, 'NR > 1 {
 }' absent.csv > counted
 "$PROGRAM" absences absent.rota --totals | sed 1d | cut -d, -f1,2,4 | cmp - counted
 
+# With one such day in twenty spelled another way, the report is the same, the spellings are
+# restored, and each takes under two bytes.
+awk -F, -v OFS=, 'NR > 1 {
+  for (day = 2; day <= NF; day++) {
+    if ($day == "AL" && rand() < 0.05) $day = rand() < 0.5 ? "A/L" : "al"
+    if ($day == "SL" && rand() < 0.05) $day = "Sick"
+  }
+} { print }' absent.csv > typed.csv
+"$PROGRAM" pack typed.csv typed.rota --absence SL --absence AL --rest R \
+  --alias A/L=AL --alias al=AL --alias Sick=SL 2> summary
+"$PROGRAM" unpack typed.rota | cmp - typed.csv
+"$PROGRAM" absences absent.rota > report
+"$PROGRAM" absences typed.rota | cmp - report
+strays=$(grep -oE ',(A/L|al|Sick)' typed.csv | wc -l)
+test "$(wc -c < typed.rota)" -lt $(($(wc -c < absent.rota) + 2 * strays))
+
 # The force's own leave is written over its rest days, so naming the codes changes little.
 "$PROGRAM" pack force.csv force.rota 2> summary
 "$PROGRAM" pack force.csv named.rota --absence SL --absence AL --rest R 2> summary
