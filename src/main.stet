@@ -137,10 +137,24 @@ fn pack(input: cli.FileOrDash, output: Path, options: Pack) {
   claim if succeeds { io.save(output, _, _) returned _ }
   claim io.save_or_print never called
 
+  // The saved plan, which is all that `explain` and `absences` look at, is of the roster that was
+  // read with each spelling's code in its place.
+  claim before io.save(_, bytes, _) {
+    any roster.from_csv(_) returned typed {
+      rules.is_unified(
+        typed,
+        Map.of_pairs(pairs_in(options.alias)),
+        packed.decode(bytes).plan.restore(),
+      )
+    }
+  }
+
   var given = read_roster(input, output)
   aliases = Map.of_pairs(pairs_in(options.alias))
   unused = aliases.keys().filter(spelling => not given.labels.codes.has(spelling))
+  spec typed = given
   spelled = spellings.unify(edit given, aliases)
+  proof if spelled is some(found) { spellings.restore_what_they_describe(found, given, typed) }
   named = Named.of(options.absence, options.rest, given.labels.codes)
   missing = (named.absence + named.rest).filter(code => not given.labels.codes.has(code))
   for code in missing + unused {

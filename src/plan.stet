@@ -195,7 +195,7 @@ pub fn apply_absences(absences: [Exception], named: Named, edit codes: [Code]) {
   }
 }
 
-spec fn are_applied(exceptions: [Exception], before: [Code], after: [Code]) -> Bool {
+pub spec fn are_applied(exceptions: [Exception], before: [Code], after: [Code]) -> Bool {
   after.size == before.size
     and exceptions_are_in_order(exceptions, after.size)
     and (every day, code in after { is_excepted(exceptions, day) or code == before[day] })

@@ -3,15 +3,24 @@ part of packed
 // What a file holds. If it has spellings, its plan is of the unified roster.
 pub data Contents { plan: Plan, widths: Widths, spelled: Spellings? = none }
 
+pub spec fn Contents.is_whole(self) -> Bool {
+  @plan.is_whole() and if @spelled is some(found) { found.fit(@plan.labels) }
+}
+
 // Returns the roster as it was typed.
 pub fn Contents.restore(self) -> Roster {
+  proved require @is_whole()
+
+  claim never panics
+  claim result.is_whole()
+
   unified = @plan.restore()
   if @spelled is some(found) { found.restore(unified) } else { unified }
 }
 
 pub fn decode(file: [u8]) -> Contents fails Unreadable {
   claim never panics
-  claim if succeeds { result.plan.is_whole() and result.plan.labels.is_countable() }
+  claim if succeeds { result.is_whole() and result.plan.labels.is_countable() }
 
   // Only a file with a right checksum is read.
   claim if succeeds {
@@ -28,7 +37,7 @@ pub fn decode(file: [u8]) -> Contents fails Unreadable {
 }
 
 fn read_contents(body: [u8], version: u8) -> Contents {
-  claim if succeeds { result.plan.is_whole() and result.plan.labels.is_countable() }
+  claim if succeeds { result.is_whole() and result.plan.labels.is_countable() }
 
   var input = fields.Reader.new(body)
   labels = read_labels(edit input)
@@ -97,6 +106,8 @@ fn read_named(edit input: fields.Reader, labels: Labels) -> Named {
 }
 
 fn read_spellings(edit input: fields.Reader, labels: Labels) -> Spellings {
+  claim if succeeds { result.fit(labels) }
+
   typed = input.texts()
   code_width = CodeWidth.of(input.fixed(width_width)) else fail Malformed {}
   gap_width = Width.of(input.fixed(width_width)) else fail Malformed {}

@@ -63,7 +63,7 @@ const line_breaks = ascii_set("\r\n")
 
 // Codes are numbered in the order in which they first appear.
 pub fn from_csv(input: [u8]) -> Roster fails Invalid {
-  claim if succeeds { result.is_rectangular() }
+  claim if succeeds { result.is_whole() }
 
   if heading_lacks_commas(input) { fail :no_commas }
   text = input.utf8() else fail :not_utf8
@@ -80,13 +80,17 @@ pub fn from_csv(input: [u8]) -> Roster fails Invalid {
 
   var book = CodeBook {}, rows = List<List<Code>>()
   while next_row(edit reader) {
+    invariant every row in rows {
+      every code in row { code < book.by_text.size }
+    }
+
     cells = reader.row[1..]
     if cells.size != labels.days.size {
       fail :wrong_length(reader.line, cells.size, labels.days.size)
     }
 
     labels.officers.push(reader.row[0])
-    rows.push(cells.map(cell => book.code_for(cell)))
+    rows.push(book.codes_for(cells))
   }
 
   labels.codes = book.by_text.keys()
@@ -122,12 +126,25 @@ fn first_row_ends_in_crlf(whole: Str) -> Bool {
 
 // Most codes are one letter, and a table finds those faster than hashing does.
 type CodeBook { by_text: Map<Text, Code> = Map(), by_letter: [Code?; 256] = [none; 256] }
+  claim every _, code in @by_text { code < @by_text.size }
+  claim every known in @by_letter {
+    known is none or (known is some(code) and code < @by_text.size)
+  }
 
 fn CodeBook.code_for(edit self, cell: Str) -> Code {
+  claim result < @by_text.size and @by_text.size >= (old @by_text).size
+
   if cell.size == 1 and @by_letter[cell[0]] is some(known) { return known }
   code = @by_text.get_or_insert(cell, u32(@by_text.size))
   if cell.size == 1 { @by_letter[cell[0]] = code }
   code
+}
+
+fn CodeBook.codes_for(edit self, cells: [Text]) -> List<Code> {
+  claim result.size == cells.size and @by_text.size >= (old @by_text).size
+  claim every code in result { code < @by_text.size }
+
+  cells.map(cell => @code_for(cell))
 }
 
 fn next_row(edit reader: csv.Reader) -> Bool fails Invalid {

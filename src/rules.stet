@@ -3,7 +3,8 @@
 import ./naming { Named }
 import ./plan { Cycle, Exception, Plan, Row, Source }
 import ./prices { Widths }
-import ./roster { Code, Roster }
+import ./roster { Code, Labels, Roster }
+import ./spellings { Aliases }
 
 pub spec fn are_kept(given: Roster, stored: Plan, widths: Widths) -> Bool {
   stored.is_whole()
@@ -14,6 +15,19 @@ pub spec fn are_kept(given: Roster, stored: Plan, widths: Widths) -> Bool {
     and has_only_worthwhile_changes(given.rows, stored, widths)
     and has_no_absence_in_a_rotation(stored)
     and has_no_absence_in_a_swap(given.rows, stored)
+}
+
+// `unified` is the typed roster with each spelling's code in its place, and nothing else changed.
+pub spec fn is_unified(typed: Roster, aliases: Aliases, unified: Roster) -> Bool {
+  unified.labels == Labels { ..typed.labels, codes: unified.labels.codes }
+    and typed.is_whole()
+    and unified.is_whole()
+    and every officer, row in typed.rows {
+      every day, code in row {
+        text = typed.labels.codes[code]
+        unified.labels.codes[unified.rows[officer][day]] == (aliases.get(text) else text)
+      }
+    }
 }
 
 // These go by the codes' text, and not by the roles that the packer looks up.
