@@ -154,6 +154,8 @@ fn RowReader.rotations(edit self) -> List<Cycle> {
   var rotations = List<Cycle>()
   for rotation in 0..@input.number(2) {
     invariant rotations.size == rotation
+
+    // Each source that's been added is an offset of a rotation that's been read.
     invariant every source in @sources {
       (old @sources).has(source) or plan.is_known(source, rotations)
     }
@@ -183,11 +185,13 @@ fn RowReader.row(edit self, officer: Size) -> Row {
   if @days == 0 { return Row { spells: [] } }
   var row = Row { spells: [Spell { start: 0, end: @days, source: @source() }] }
   for block_start in 0..@days by 1 << @widths.block {
+    // Each event is checked against the one of its kind before it, within a block and across them.
     invariant row.is_in_order(officer, @officers, @days)
       and row.has_codes_below(@codes)
       and row.listed.is_empty()
 
     while @input.flag() {
+      // The same holds after each event.
       invariant row.is_in_order(officer, @officers, @days)
         and row.has_codes_below(@codes)
         and row.listed.is_empty()

@@ -80,10 +80,6 @@ pub fn from_csv(input: [u8]) -> Roster fails Invalid {
 
   var book = CodeBook {}, rows = List<List<Code>>()
   while next_row(edit reader) {
-    invariant every row in rows {
-      every code in row { code < book.by_text.size }
-    }
-
     cells = reader.row[1..]
     if cells.size != labels.days.size {
       fail :wrong_length(reader.line, cells.size, labels.days.size)

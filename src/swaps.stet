@@ -162,6 +162,8 @@ fn pairs_on(day: Size, held: [List<Code>], expected: [List<Code>]) -> List<Pair>
   spec all = unpaired
   while reach < 2 * held.size {
     invariant every misfit in unpaired { misfit.is_candidate(day, held, expected) }
+
+    // Only real swaps are paired, however far the search reaches.
     invariant every pair in pairs { is_real(pair.first, pair.second, day, held, expected) }
     invariant are_sorted(unpaired) and are_apart(pairs)
     invariant every misfit in unpaired { not is_paired(pairs, misfit.officer) }
