@@ -66,7 +66,25 @@ sickness isn't taken for a change of rotation. The summary adds up each code's a
 
 A file that was packed without `--absence` has no report.
 
+### Other spellings
+`pack` takes `--alias SPELLING=CODE`, as often as wanted, for a roster that's typed by hand:
+
+    out/rota pack roster.csv roster.rota --absence AL --rest R --alias A/L=AL --alias al=AL
+
+A day that holds SPELLING counts as a day of CODE, so `AL R A/L` is one absence. The summary,
+`explain` and `absences` show CODE alone, and `unpack` restores each day as it was typed.
+
+- The last `=` separates the two. A spelling matches exactly and may be blank, and repeats count
+  once.
+- CODE must be named by `--absence`. SPELLING can't be named by `--absence` or `--rest`, or be given
+  for two codes.
+- A spelling that the roster lacks gets a warning. CODE only gets one if none of its spellings is
+  there either.
+
 ## How it works
+Any other spellings are first replaced by their code (src/spellings.stet). The file keeps each
+code's commonest spelling, and about two bytes for each streak of another.
+
 1. Each row is compared with shifted copies of itself to find likely cycle lengths, and its days
    vote on the cycle's contents (src/cycles.stet). Cycles of up to 53 weeks are looked for, or as
    many days as `--max-cycle` says. Rows don't vote together at this stage, so a long cycle that
@@ -94,6 +112,17 @@ src/rules.stet, which states the rules. A *plan* is a roster as spells, swaps, a
 exceptions. The proofs take the libraries' claims as given, and assume that memory and time don't
 run out.
 
+**Proved of other spellings:**
+- The roster that's packed is the one that was read, with each spelling's code in its place and
+  nothing else changed. All of a code's days are then alike, however they were typed. Where the
+  rules below speak of a roster's codes, they mean this one's.
+- No spelling is left in it, so none can be in a rotation, a swap or an account. That takes it that
+  no spelling is also an alias's code, which the command line refuses.
+- Putting the spellings back gives the roster as it was typed.
+
+Reading and refusing `--alias` values, and the warnings, are only tested. So is that `absences` and
+`explain` then print what they would if the code had been typed every time, but for the file's size.
+
 **Proved of the plan that the packer makes,** whatever rotations the search finds:
 - It gives every officer's code on every day, whichever codes are named, and restoring a plan gives
   just what it says.
@@ -110,7 +139,8 @@ These proofs stop at the plan. They don't cover writing it as bits, or say that 
 **Checked on every `pack`.** Before a file is saved, it's read back and audited (src/audit.stet). If
 it fails, `pack` panics and saves nothing. It's proved that no other packed file is saved, and that
 the audit passes a file exactly when:
-- it unpacks to the roster that was read, with every code and label, and remembers the named codes,
+- its plan restores the roster that was packed, with every code and label, and it remembers the
+  named codes and the spellings, so that it unpacks to the roster that was read,
 - no rotation contains an absence code, and no swap gives or takes one,
 - every swap in it is real and outside both officers' postings, nobody is in two on one day, and
 - every change of rotation saves bits over staying and listing exceptions, with each absence
@@ -127,7 +157,7 @@ absence in its cheaper form, and that those prices are the sizes of real files, 
 - Each one that's found meets the definition above, and has the right number of days.
 - Every day that holds an absence code is in exactly one of them, and each code's total of days is
   the count of the days that hold it.
-- The report is given the roster that its input restores, and the codes that the file names.
+- The report is given the roster that its input's plan restores, and the codes that the file names.
 
 Picking out the officers and the period, and writing the report's lines, are only tested.
 
