@@ -112,16 +112,23 @@ src/rules.stet, which states the rules. A *plan* is a roster as spells, swaps, a
 exceptions. The proofs take the libraries' claims as given, and assume that memory and time don't
 run out.
 
+Two gaps apply throughout:
+- An officer's *expected* shifts are those of the rotation that the packer put them on. It isn't
+  proved or checked that this is their real rotation, or that the file is small. On a wrong one,
+  their codes are still restored exactly, but the account can show swaps and changes that never
+  happened.
+- The rules start from the roster and the named codes as they were read. Reading the CSV, and taking
+  the codes from `--absence`, `--rest` and `--alias`, are only tested.
+
 **Proved of other spellings:**
-- The roster that's packed is the one that was read, with each spelling's code in its place and
-  nothing else changed. All of a code's days are then alike, however they were typed. Where the
-  rules below speak of a roster's codes, they mean this one's.
-- No spelling is left in it, so none can be in a rotation, a swap or an account. That takes it that
-  no spelling is also an alias's code, which the command line refuses.
+- Before packing, each spelling is replaced by its code, and nothing else is changed. The rules
+  below are about the roster after that.
+- No spelling is left, so none can be in a rotation, a swap or an account. This relies on the
+  command line refusing a spelling that's also an absence code.
 - Putting the spellings back gives the roster as it was typed.
 
-Reading and refusing `--alias` values, and the warnings, are only tested. So is that `absences` and
-`explain` then print what they would if the code had been typed every time, but for the file's size.
+The refusals and warnings are only tested. So is the rule that `absences` and `explain` print what
+they would if the code had been typed every time, apart from the file's size.
 
 **Proved of the plan that the packer makes,** whatever rotations the search finds:
 - It gives every officer's code on every day, whichever codes are named, and restoring a plan gives
@@ -137,29 +144,32 @@ Reading and refusing `--alias` values, and the warnings, are only tested. So is 
 These proofs stop at the plan. They don't cover writing it as bits, or say that `pack` finishes.
 
 **Checked on every `pack`.** Before a file is saved, it's read back and audited (src/audit.stet). If
-it fails, `pack` panics and saves nothing. It's proved that no other packed file is saved, and that
-the audit passes a file exactly when:
-- its plan restores the roster that was packed, with every code and label, and it remembers the
-  named codes and the spellings, so that it unpacks to the roster that was read,
+it fails, `pack` panics and saves nothing. It's proved that only a file that passes is saved, and
+that a file passes exactly when:
+- it unpacks to the roster that was read, with every code, spelling, name and heading, and it
+  remembers the named codes,
 - no rotation contains an absence code, and no swap gives or takes one,
-- every swap in it is real and outside both officers' postings, nobody is in two on one day, and
+- in every swap, the two officers hold each other's expected shifts and neither is on a posting,
+- nobody is in two swaps on one day, and
 - every change of rotation saves bits over staying and listing exceptions, with each absence
   priced in the cheaper of its two forms. That counts the row's own bits, and not those of the cycle
   that it changes to.
 
-So the trip through the file's bits, and the rules that a change saves bits and that rotations and
-swaps have no absence codes, hold because they're checked. That the audit never fails is only
-tested. The audit works out a saving without the packer's prices or its exception lister. Both its
-count and the lister's are proved to match the prices in src/rules.stet. That the packer stores each
-absence in its cheaper form, and that those prices are the sizes of real files, is only tested.
+So three rules hold only because they're checked: the saved file unpacks exactly, each change saves
+bits, and no rotation or swap has an absence code. That the audit never fails is only tested.
+
+The audit counts a saving with its own code, and is proved to use the prices in src/rules.stet. The
+packer's exceptions are proved to cost the same. It's only tested that those prices are the sizes in
+a real file, and that each absence is stored in its cheaper form.
 
 **Proved of finding absences** in any stretch of an officer's days:
 - Each one that's found meets the definition above, and has the right number of days.
 - Every day that holds an absence code is in exactly one of them, and each code's total of days is
   the count of the days that hold it.
-- The report is given the roster that its input's plan restores, and the codes that the file names.
+- The report is made from the roster in the packed file, and the codes that the file remembers.
 
-Picking out the officers and the period, and writing the report's lines, are only tested.
+Picking out the officers, the period and the codes to total are only tested. So are the numbers of
+absences and of rest days, and writing the report's lines.
 
 **Proved of reading a packed file:**
 - No file can crash `unpack`, `explain` or `absences`, with any options, even one that's forged with
@@ -168,14 +178,14 @@ Picking out the officers and the period, and writing the report's lines, are onl
 - A file is only accepted if its checksum is right, and all that's in it is in order and in range.
   It isn't audited, since the roster isn't there to compare it with. So a forged file may unpack.
 
-**Proved of saving:** files are only written by the library's two calls that save a file whole, and
-only after the output's name has gone to the code that compares it with the input. `pack` parses all
-that it read, and only succeeds if it saved the audited file as its output. The only roster that
-`unpack` hands to the CSV writer is the one that its input restores.
+**Proved of saving:**
+- A file is only written by a library call that saves it whole, and only after the check that it
+  isn't the input. That the check gives the right answer is only tested.
+- `pack` parses all that it read, and only succeeds if it saved the audited file as its output.
+- The only roster that `unpack` writes as CSV is the one in the packed file.
 
 **Only tested:**
-- Reading and writing CSV, and refusing semicolons or tabs for commas. The audit starts from the
-  roster as it was read.
+- Writing CSV, and refusing semicolons or tabs for commas.
 - That the real rotations are found, and that dynamic programming finds the cheapest division of a
   row over the tracks that it's given, against a search of them all.
 - That every rotation in a file saves more bits than its cycle takes.
@@ -185,5 +195,5 @@ that it read, and only succeeds if it saved the audited file as its output. The 
 - That naming the codes shrinks a roster whose leave skips rest days, and hardly changes one whose
   leave is written over them.
 - That damage changes the checksum, a CRC-32.
-- That an output is whole or untouched after a crash, and that one which is the input is refused.
+- That an output is whole or untouched after a crash.
 - What the account says, and that very tall and very wide rosters are quick.
