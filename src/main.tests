@@ -74,6 +74,22 @@ test "no command writes over its input" with scenarios {
   })
 }
 
+const not_replaced = "it isn't a packed roster, so it won't be replaced"
+
+test "pack doesn't replace a second roster" with scenarios {
+  second = "ROTA,Wed,Thu,Fri\nCy,N,N,R\n"
+  with_tool(() => {
+    write_file("2022.csv", second)
+    expect run_command("pack in.csv 2022.csv") == refused(2, "2022.csv: {not_replaced}")
+    expect read_file("2022.csv") == second
+
+    write_file("r.rota", "")
+    expect run_command("pack 2022.csv r.rota").stderr.starts_with("1 officer over 3 days")
+    expect run_command("pack in.csv r.rota").stderr.starts_with("2 officers over 3 days")
+    expect run_command("unpack r.rota") == CommandResult { stdout: sample }
+  })
+}
+
 test "whatever fails, the packed file is the old one or the new one" with scenarios {
   with_tool(() => {
     expect run_command("pack - a.rota", input: "name,Mon\nAnn,N\n").exit_code == 0
