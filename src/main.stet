@@ -37,6 +37,13 @@ claim never uses files except [files.read, io.save, io.save_or_print]
 claim before io.save(path, _, _) { read(output: some(path)) returned _ }
 claim before io.save_or_print(path, _) { read(output: path) returned _ }
 
+// It never takes the place of a file that has something in it, unless that began as a packed file
+// does when it was last looked at.
+claim before io.save(path, _, _) {
+  last start_of_replaced(path) returned start
+    and (start.is_empty() or (start.size >= 5 and start.starts_with("ROTA") and 1 <= start[4] <= 3))
+}
+
 // Packs years of duty rosters into rotations, offsets and exceptions.
 data Options { command: Command }
 
@@ -234,8 +241,9 @@ fn report_absences(input: cli.FileOrDash, options: Absences) {
 // Reads all of the input, unless it's the file that the output goes to, which is standard output if
 // there's no path.
 fn read(input: cli.FileOrDash, output: Path? = none) -> List<u8> {
-  source = if input.path() is some(path) { io.stat(path) } else { redirected_file("/dev/stdin") }
-  target = if output is some(path) { io.stat(path) } else { redirected_file("/dev/stdout") }
+  // A terminal or a socket can be both streams without harm, so only a plain file counts.
+  source = if input.path() is some(path) { io.stat(path) } else { plain_file("/dev/stdin") }
+  target = if output is some(path) { io.stat(path) } else { plain_file("/dev/stdout") }
   if source is some(from) and target is some(to) and to.is_same_file(from) {
     fail Refusal.output_is_input
   }
@@ -243,9 +251,20 @@ fn read(input: cli.FileOrDash, output: Path? = none) -> List<u8> {
   io.reader_or_stdin(input.path()).read_all()
 }
 
-// A terminal or a socket can be both streams without harm, so only a plain file counts.
-fn redirected_file(stream: Path) -> io.Stat? {
-  found = try io.stat(stream)
+// These are written to as streams, even if the shell has redirected them to a file.
+const output_streams: List<Text> = ["/dev/stdout", "/dev/fd/1", "/dev/stderr", "/dev/fd/2"]
+
+// Returns the first bytes of the file that saving to this path would replace. There are none unless
+// it leads to a plain file.
+fn start_of_replaced(output: Path) -> List<u8> {
+  if output_streams.has(output.display()) or plain_file(output) is none { return [] }
+  var reader = io.reader(output)
+  _ = reader.fill(packed.header_size)
+  copy reader.buffered().first_items(packed.header_size)
+}
+
+fn plain_file(path: Path) -> io.Stat? {
+  found = try io.stat(path)
   if found.kind is :file { found } else { none }
 }
 

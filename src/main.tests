@@ -90,6 +90,23 @@ test "pack doesn't replace a second roster" with scenarios {
   })
 }
 
+// Each file is cut from the start of a packed one, or of something that's nearly one.
+test "pack only replaces a file that's empty or begins as a packed one does" with scenarios {
+  (mark, version) = (each("ROTA", "ROTa", "\nROT"), each(u8(0), 1, 2, 3, 4, ','))
+  with_tool(() => {
+    for size in [0, 1, 4, 5, 12] {
+      had = copy concat([mark, [version], "damaged"])[..size]
+      write_file("out", had)
+      outcome = run_command("pack in.csv out")
+      if size == 0 or (size >= 5 and mark == "ROTA" and 1 <= version <= 3) {
+        expect outcome.exit_code == 0 and run_command("unpack out").stdout == sample
+      } else {
+        expect outcome == refused(2, "out: {not_replaced}") and read_file_bytes("out") == had
+      }
+    }
+  })
+}
+
 test "whatever fails, the packed file is the old one or the new one" with scenarios {
   with_tool(() => {
     expect run_command("pack - a.rota", input: "name,Mon\nAnn,N\n").exit_code == 0

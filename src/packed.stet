@@ -44,7 +44,7 @@ const magic = "ROTA"
 const plain_version = 1
 const named_version = 2
 const spelled_version = 3
-const header_size = 5
+pub const header_size = 5
 const checksum_size = 4
 const width_width = 6
 

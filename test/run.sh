@@ -65,3 +65,29 @@ done
 "$PROGRAM" unpack - <> other.rota > other.csv
 cmp other.csv before.csv
 "$PROGRAM" unpack - <> /dev/null >&0 2> message || grep -q "isn't a packed roster" message
+
+# Another roster isn't replaced under any name, even while a stream is redirected to it.
+cp before.csv second.csv
+ln -s second.csv soft
+ln second.csv hard
+for output in second.csv soft hard 'second.csv >> second.csv' '/dev/fd/3 3>> second.csv' \
+  '/dev/stdin < second.csv'; do
+  echo "trying $output"
+  code=0
+  eval "\"\$PROGRAM\" pack roster.csv $output" 2> message || code=$?
+  test "$code" = 2
+  grep -q "^rota: ${output%% *}: it isn't a packed roster" message
+  cmp second.csv before.csv
+done
+
+# A link to a packed file or to nothing is written through, and so are streams and devices.
+"$PROGRAM" invent --officers 1 --days 1 | "$PROGRAM" pack - older.rota 2> summary
+for target in older.rota missing.rota; do
+  ln -s "$target" "to-$target"
+  "$PROGRAM" pack roster.csv "to-$target" 2> summary
+  cmp "$target" before.rota
+done
+
+"$PROGRAM" pack roster.csv /dev/null 2> summary
+"$PROGRAM" pack roster.csv /dev/stdout >> second.csv 2> summary
+cat before.csv before.rota | cmp - second.csv
