@@ -20,6 +20,8 @@ None.
    is counted in exactly one reported absence. So each total of days equals the roster's own count.
 10. `absences` prints just what it would if each alias's code had been typed every time, whatever
     its options.
+11. `pack` never replaces a roster, or any other file with something in it, unless it's a packed
+    file.
 
 ## Other rules
 - A roster is a UTF-8 CSV file. If its heading row is read as a single cell that has a semicolon or
@@ -66,8 +68,12 @@ None.
 - In all but a small roster, a move of under a fortnight is usually stored as exceptions or swaps.
 - `pack` prints its summary on standard error, with the ten most followed rotations. `explain`
   prints them all, on standard output.
-- `pack` and `unpack -o` replace an existing output file. `pack` can write to /dev/stdout, but not
-  to a named pipe.
+- `unpack -o` replaces any existing output file. `pack` can write to /dev/stdout, but not to a named
+  pipe.
+- `pack` doesn't look at what's behind /dev/stdout, /dev/stderr, /dev/fd/1 or /dev/fd/2, since it
+  writes those as streams. Any other descriptor counts as the file that it leads to.
+- A bad roster is reported before an output that `pack` won't replace. An output that it can't read
+  isn't replaced.
 - A command is refused if its standard output has been redirected to its input's file.
 - The whole roster is held in memory. There's no limit on what a packed file stands for, which can
   be thousands of times its size, since planners pack their own files.

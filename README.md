@@ -40,8 +40,12 @@ days differ from what the officer's spells expect, it's a *posting*. No day of a
 swap, even if the other officer isn't on one. Each officer's differing days are then their own
 exceptions.
 
+`pack` only replaces a plain file if it's empty, or begins with the mark and a known version of a
+packed file, even one that's damaged further on. A link counts as the file that it leads to.
+
 The exit code is 1 for a bad roster, a damaged file, an unknown officer or a report that can't be
-made, and 2 for a wrong command line or a file that can't be read or written.
+made, and 2 for a wrong command line, a file that can't be read or written, or one that `pack` won't
+replace.
 
 ## Absences
 `pack` takes `--absence CODE` and `--rest CODE`, each as often as wanted, and the file remembers
@@ -181,6 +185,9 @@ absences and of rest days, and writing the report's lines.
 **Proved of saving:**
 - A file is only written by a library call that saves it whole, and only after the check that it
   isn't the input. That the check gives the right answer is only tested.
+- `pack` only saves if its last look at the output found nothing to replace, or the mark and a known
+  version. The look itself, which follows links and passes over streams and devices, is only tested.
+  Another program could still write the file between that look and the save.
 - `pack` parses all that it read, and only succeeds if it saved the audited file as its output.
 - The only roster that `unpack` writes as CSV is the one in the packed file.
 

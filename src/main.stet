@@ -121,7 +121,7 @@ Unpack is cli.Cli { out as "-o --out" }
 Invent is cli.Cli
 
 // The command won't go on with what it was given.
-type Refusal = bad_input(Text) | output_is_input
+type Refusal = bad_input(Text) | output_is_input | output_is_not_packed(Text)
 
 // A long tail of personal rotations would scroll the common ones off the screen.
 const rotations_in_summary = 10
@@ -157,6 +157,7 @@ fn pack(input: cli.FileOrDash, output: Path, options: Pack) {
   }
 
   var given = read_roster(input, output)
+  check_replaceable(output)
   aliases = Map.of_pairs(pairs_in(options.alias))
   unused = aliases.keys().filter(spelling => not given.labels.codes.has(spelling))
   spec typed = given
@@ -170,6 +171,7 @@ fn pack(input: cli.FileOrDash, output: Path, options: Pack) {
 
   file = packer.pack(given, options.max_cycle, named, spelled)
   contents = packed.decode(file) catch _ { panic("the audit has read this file") }
+  check_replaceable(output)  // Again, since packing may have taken minutes.
   io.save(output, file)
 
   // The output may be /dev/stdout, so the summary has to go elsewhere.
@@ -251,6 +253,13 @@ fn read(input: cli.FileOrDash, output: Path? = none) -> List<u8> {
   io.reader_or_stdin(input.path()).read_all()
 }
 
+fn check_replaceable(output: Path) {
+  start = start_of_replaced(output)
+  if not start.is_empty() and not packed.has_known_header(start) {
+    fail Refusal.output_is_not_packed(output.display())
+  }
+}
+
 // These are written to as streams, even if the shell has redirected them to a file.
 const output_streams: List<Text> = ["/dev/stdout", "/dev/fd/1", "/dev/stderr", "/dev/fd/2"]
 
@@ -283,6 +292,10 @@ fn main() -> u8 {
     return match e {
       Refusal(:bad_input(message)) => io.report(1, "rota: {system.unquoted_line(message)}")
       Refusal(:output_is_input) => io.report(2, "rota: the output would replace the input")
+      Refusal(:output_is_not_packed(name)) => {
+        shown = system.unquoted_line(name)
+        io.report(2, "rota: {shown}: it isn't a packed roster, so it won't be replaced")
+      }
       io.Error(reason) => io.report(2, "rota: {reason}")
     }
   }

@@ -18,6 +18,13 @@ pub fn Contents.restore(self) -> Roster {
   if @spelled is some(found) { found.restore(unified) } else { unified }
 }
 
+// Whether the file begins with the mark and a version that's known, whatever comes after them.
+pub fn has_known_header(file: [u8]) -> Bool {
+  file.starts_with(magic)
+    and file.size >= header_size
+    and plain_version <= file[header_size - 1] <= spelled_version
+}
+
 pub fn decode(file: [u8]) -> Contents fails Unreadable {
   claim never panics
   claim if succeeds { result.is_whole() and result.plan.labels.is_countable() }
@@ -29,8 +36,8 @@ pub fn decode(file: [u8]) -> Contents fails Unreadable {
 
   if not file.starts_with(magic) { fail :not_packed }
   if file.size < header_size + checksum_size { fail :damaged }
+  if not has_known_header(file) { fail :other_version }
   version = file[header_size - 1]
-  if not plain_version <= version <= spelled_version { fail :other_version }
   end = file.size - checksum_size
   if file.le32(end) != crc.crc32(0, file[..end]) { fail :damaged }
   read_contents(file[header_size..end], version) catch Malformed(_) { fail :damaged }
