@@ -560,3 +560,27 @@ test "a spelling is in no rotation and no swap, even if it's held like a shift" 
     expect run_command("unpack r.rota") == CommandResult { stdout: given }
   })
 }
+
+test "an option that takes one value can't be repeated, in any command" with scenarios {
+  with_tool(() => {
+    expect run_command("pack in.csv r.rota --absence AL --absence AL").exit_code == 0
+    for (arguments, option) in [
+      ("absences r.rota --officer Ann --officer 'Day, Bo'", "--officer"),
+      ("absences r.rota --from Tue --from Mon", "--from"),
+      ("absences r.rota --to Tue --totals --to=Tue", "--to"),
+      ("explain r.rota --officer Ann --officer Ann", "--officer"),
+      ("pack in.csv a --max-cycle 7 --max-cycle 14", "--max-cycle"),
+      ("unpack r.rota --out a --out b", "--out"),
+      ("unpack r.rota --out a -o b", "-o"),
+      ("invent --officers 1 --officers 2", "--officers"),
+      ("invent --days 1 --days 2", "--days"),
+      ("invent --seed 1 --seed 2", "--seed"),
+    ] {
+      outcome = run_command(arguments)
+      expect outcome.exit_code == 2 and outcome.stdout == ""
+      expect outcome.stderr.contains("{option} was given twice")
+    }
+
+    expect read_file("a") is none and read_file("b") is none
+  })
+}
