@@ -43,6 +43,8 @@ exceptions.
 `pack` only replaces a plain file if it's empty, or begins with the mark and a known version of a
 packed file, even one that's damaged further on. A link counts as the file that it leads to.
 
+Only `--absence`, `--rest` and `--alias` can be repeated.
+
 The exit code is 1 for a bad roster, a damaged file, an unknown officer or a report that can't be
 made, and 2 for a wrong command line, a file that can't be read or written, or one that `pack` won't
 replace.

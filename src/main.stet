@@ -287,7 +287,7 @@ fn decode(input: cli.FileOrDash, file: [u8]) -> packed.Contents {
 }
 
 fn main() -> u8 {
-  options = cli.read<Options>("rota") catch e { return cli.report(e) }
+  options = cli.read<Options>("rota", reject_repeats: true) catch e { return cli.report(e) }
   run(options.command) catch e {
     return match e {
       Refusal(:bad_input(message)) => io.report(1, "rota: {system.unquoted_line(message)}")

@@ -571,7 +571,7 @@ test "an option that takes one value can't be repeated, in any command" with sce
       ("explain r.rota --officer Ann --officer Ann", "--officer"),
       ("pack in.csv a --max-cycle 7 --max-cycle 14", "--max-cycle"),
       ("unpack r.rota --out a --out b", "--out"),
-      ("unpack r.rota --out a -o b", "-o"),
+      ("unpack r.rota -o a -o b", "--out"),
       ("invent --officers 1 --officers 2", "--officers"),
       ("invent --days 1 --days 2", "--days"),
       ("invent --seed 1 --seed 2", "--seed"),
