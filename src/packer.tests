@@ -401,3 +401,41 @@ test "naming the codes shrinks leave that skips rest days, and leaves other leav
   expect unpacked(file).rotations.size == 3 and unpacked(file).rows.all(row => row.spells.size == 1)
   expect 100 * pack(overwriting, named: named).size < 102 * pack(overwriting).size
 }
+
+// A cycle of early weeks and late weeks, which are written as e and l.
+fn weeks_of(weeks: Str) -> Cycle {
+  row_of(weeks.replace("e", "AAAAADD").replace("l", "BBBBBDD"))
+}
+
+// Each cycle has a team of `size`, whose lines are a week apart.
+fn teams_on(shared: [Cycle], size: Size, days: Size) -> Roster {
+  rows = List.filled_by(shared.size * size, officer => {
+    var row = List.filled(days, u32(0))
+    plan.repeat(shared[officer / size], 7 * (officer % size), edit row)
+    row
+  })
+
+  Roster { labels: labels_for(rows.size, days), rows }
+}
+
+fn has_no_events(row: Row) -> Bool { row == Row { spells: [row.spells[0]] } }
+
+fn check_teams_are_found(shared: [Cycle], size: Size, days: Size) {
+  found = unpacked(pack(teams_on(shared, size, days)))
+  expect Set.of(found.rotations) == Set.of(shared.map(cycle => cycles.standard_form(cycle).0))
+  expect found.rows.all(row => has_no_events(row))
+}
+
+test "a team is on its own rotation, even if a shorter one nearly fits" {
+  weeks = ["eelleelleellleee", "leeeelellllllele", "eelelllllllelele", "leelleelleleleel"]
+  check_teams_are_found(weeks.map(letters => weeks_of(letters)), 4, 896)
+}
+
+fn any_weeks(edit rng: random.Rng, count: Size) -> Text {
+  List.filled_by(count, _ => if rng.chance(0.5) { "e" } else { "l" }).join("")
+}
+
+test "a hundred teams on similar rotations are each on their own" {
+  var rng = random.new(1)
+  check_teams_are_found(List.filled_by(100, _ => weeks_of(any_weeks(edit rng, 12))), 2, 1826)
+}
