@@ -1,3 +1,4 @@
+import random
 import ./helpers { cycles_of, named_as, row_of }
 
 // The last is there to make too many tracks to try them all.
@@ -30,4 +31,16 @@ test "an absence is matched by its rest days, or else given the first track" {
     == [Track { rotation: 1, offset: 7 }]
   expect known.shortlist(row_of("F".repeat(90))) == [Track { rotation: 3, offset: 0 }]
   expect known.shortlist(row_of("FD".repeat(45))) == [Track { rotation: 0, offset: 0 }]
+}
+
+test "a track that's followed is on the shortlist, however many begin like it" (seed: Int) {
+  var rng = random.new(seed)
+  similar: List<Cycle> = List.filled_by(100, _ => {
+    List.filled_by(26, _ => row_of(if rng.chance(0.5) { "AAAAADD" } else { "BBBBBDD" })).join([])
+  })
+
+  track = Track { rotation: rng.below(100), offset: rng.below(182) }
+  var held = List.filled(364, u32(0))
+  track.fill(similar, 0, edit held)
+  expect Library.of(similar).shortlist(held).has(track)
 }

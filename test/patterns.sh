@@ -1,0 +1,28 @@
+#!/bin/sh
+# Checks the patterns that the built program, $PROGRAM, finds in large forces.
+set -eu
+
+# Prints $1 teams of $2, who each keep to their own $3 weeks of early and late shifts for five years.
+teams_roster() {
+  awk -v teams="$1" -v size="$2" -v weeks="$3" 'BEGIN {
+    for (day = 0; day < 1826; day++) printf ",%d", day
+    for (team = 0; team < teams; team++) {
+      for (week = 0; week < weeks; week++) shift[week] = rand() < 0.5 ? "E" : "L"
+      for (line = 0; line < size; line++) {
+        printf "\nT%d-%d", team, line
+        for (day = 0; day < 1826; day++) {
+          printf ",%s", day % 7 < 5 ? shift[(int(day / 7) + line) % weeks] : "R"
+        }
+      }
+    }
+
+    printf "\n"
+  }'
+}
+
+for shape in '100 12 12' '25 10 26' '500 3 52'; do
+  teams_roster $shape > teams.csv
+  timeout 60 "$PROGRAM" pack teams.csv teams.rota 2> summary
+  grep -q '^0 changes of rotation, and 0 swaps$' summary
+  test "$(grep -c -e '^exception' -e 'listed' summary)" = 0
+done
