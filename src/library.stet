@@ -2,8 +2,8 @@
 //
 // A force with many personal rotations has thousands of tracks, which is too many to try on every
 // day of every row. So a row is only tried on the tracks that it follows exactly for a fortnight,
-// either as it is or with its odd days outvoted. During an absence, only its rest days have to
-// match.
+// either as it is or with its odd days outvoted, and those that it voted for. During an absence,
+// only its rest days have to match.
 import ./absences
 import ./cycles { Stretch }
 import ./naming { Named }
@@ -12,8 +12,9 @@ import ./roster { Code }
 
 const fortnight = 14
 
-// This many tracks are kept for one fortnight's codes. They're those of the earliest rotations.
-const max_tracks_per_fortnight = 64
+// This many tracks are filed under one fortnight's codes. They're those of the earliest rotations.
+// The rest are filed under their codes for twice as many days, and so on.
+const max_tracks_per_key = 64
 
 // Up to this many pairs of a track and a day, it's quick to try them all. That helps a short row,
 // which may not have a fortnight without an exception.
@@ -21,14 +22,15 @@ const few_enough_to_try = 20_000
 
 pub type Library {
   pub readonly rotations: List<Cycle> = [],
+  numbers: Map<List<Code>, Size> = Map(),  // each rotation's place
   tracks: List<Track> = [],
   named: Named,
   by_codes: Index = Index {},
   by_rest_days: Index = Index {},  // with the shifts blurred, unless no codes are named
 }
 
-// `by_fortnight` has the cycles' tracks, by a hash of each one's first fortnight.
-type Index { cycles: List<Cycle> = [], by_fortnight: Map<u64, List<Track>> = Map() }
+// `by_start` has the cycles' tracks, by a hash of each one's first days.
+type Index { cycles: List<Cycle> = [], by_start: Map<u64, List<Track>> = Map() }
 
 pub fn Library.of(rotations: [Cycle], named: Named = Named {}) -> Library {
   var library = Library { named }
@@ -38,6 +40,7 @@ pub fn Library.of(rotations: [Cycle], named: Named = Named {}) -> Library {
 
 pub fn Library.add(edit self, cycle: Cycle) {
   for offset in 0..cycle.size { @tracks.push(Track { rotation: @rotations.size, offset }) }
+  @numbers[cycle] = @rotations.size
   @rotations.push(cycle)
   @by_codes.add(cycle)
   if @named.is_empty() { return }
@@ -47,12 +50,20 @@ pub fn Library.add(edit self, cycle: Cycle) {
 }
 
 fn Index.add(edit self, cycle: Cycle) {
-  var codes = [u32(0); fortnight]
+  // Longer keys would be no use for telling apart cycles that are the same once they're blurred.
+  longest_key = max(2 * cycle.size, fortnight)
+  var codes = List.filled(cycle.size + longest_key, u32(0))
+  plan.repeat(cycle, 0, edit codes)
   for offset in 0..cycle.size {
-    plan.repeat(cycle, offset, edit codes)
-    edit known = @by_fortnight.get_or_insert(hash(codes), [])
-    if known.size < max_tracks_per_fortnight {
-      known.push(Track { rotation: @cycles.size, offset })
+    var days = fortnight
+    while days <= longest_key {
+      edit known = @by_start.get_or_insert(hash(codes[offset..offset + days]), [])
+      if known.size < max_tracks_per_key {
+        known.push(Track { rotation: @cycles.size, offset })
+        break
+      }
+
+      days *= 2
     }
   }
 
@@ -60,7 +71,7 @@ fn Index.add(edit self, cycle: Cycle) {
 }
 
 fn hash(codes: [Code]) -> u64 {
-  var state = u64(0)
+  var state = u64(codes.size)
   for code in codes { state = (state +% u64(code)) *% 0x9e37_79b9_7f4a_7c15 }
   state
 }
@@ -72,6 +83,9 @@ pub fn Library.shortlist(self, held: [Code], stretches: [Stretch] = []) -> List<
   var found = Set<Track>(), voted = copy held
   for Stretch { start, end, cycle, offset } in stretches {
     plan.repeat(cycle, offset, edit voted[start..end])
+    if @numbers.get(cycle) is some(rotation) {
+      found.add(Track { rotation, offset: (offset - start).floor_mod(cycle.size) })
+    }
   }
 
   @by_codes.add_matches(held, 0, edit found)
@@ -108,19 +122,26 @@ fn Index.add_matches(self, held: [Code], start: Size, edit found: Set<Track>) {
 // Returns the track that's followed for longest from `start`, and the day on which that stops, if
 // it's for at least a fortnight.
 fn Index.longest_match(self, held: [Code], start: Size) -> (Track, Size)? {
-  var best: (Track, Size)? = none, end_to_beat = start + fortnight - 1
-  for candidate in try @by_fortnight.get(hash(held[start..start + fortnight])) {
-    cycle = @cycles[candidate.rotation]
-    var end = start, position = candidate.offset
-    while end < held.size and held[end] == cycle[position] {
-      end += 1
-      position = if position + 1 == cycle.size { 0 } else { position + 1 }
+  var best: (Track, Size)? = none, end_to_beat = start + fortnight - 1, days = fortnight
+  while start + days <= held.size {
+    candidates = @by_start.get(hash(held[start..start + days])) else break
+    for candidate in candidates {
+      cycle = @cycles[candidate.rotation]
+      var end = start, position = candidate.offset
+      while end < held.size and held[end] == cycle[position] {
+        end += 1
+        position = if position + 1 == cycle.size { 0 } else { position + 1 }
+      }
+
+      if end > end_to_beat {
+        offset = (candidate.offset - start).floor_mod(cycle.size)
+        best = (Track { ..candidate, offset }, end)
+        end_to_beat = end
+      }
     }
 
-    if end > end_to_beat {
-      best = (Track { ..candidate, offset: (candidate.offset - start).floor_mod(cycle.size) }, end)
-      end_to_beat = end
-    }
+    if candidates.size < max_tracks_per_key { break }
+    days *= 2
   }
 
   best
