@@ -22,6 +22,8 @@ None.
     its options.
 11. `pack` never replaces a roster, or any other file with something in it, unless it's a packed
     file.
+12. Officers who follow a rotation exactly are shown on it, with no changes, swaps or exceptions,
+    whenever it pays for itself, however many similar rotations the force has.
 
 ## Other rules
 - A roster is a UTF-8 CSV file. If its heading row is read as a single cell that has a semicolon or
@@ -65,6 +67,10 @@ None.
 - A spelling may start with a dash, as in `--alias -=AL`.
 - A rotation is only found if some officer follows it at least twice round. Rotations are numbered
   from the most followed.
+- To follow a rotation exactly is to hold its code on every day of the roster, at least twice round.
+  It pays for itself if those officers would otherwise spend more bits than its cycle takes, on
+  changes, listed days, unpaired exceptions and rotations that nobody else follows. The file's field
+  widths are taken as given. Its length is still limited by `--max-cycle`.
 - In all but a small roster, a move of under a fortnight is usually stored as exceptions or swaps.
 - `pack` prints its summary on standard error, with the ten most followed rotations. `explain`
   prints them all, on standard output.

@@ -94,10 +94,11 @@ code's commonest spelling, and about two bytes for each streak of another.
 1. Each row is compared with shifted copies of itself to find likely cycle lengths, and its days
    vote on the cycle's contents (src/cycles.stet). Cycles of up to 53 weeks are looked for, or as
    many days as `--max-cycle` says. Rows don't vote together at this stage, so a long cycle that
-   only pays when it's shared can be missed, such as term-time working. Those rows are still
-   restored exactly, but take more room. Days that hold an absence code don't vote.
+   only pays when it's shared can be missed, unless enough officers follow it exactly. Those rows
+   are still restored exactly, but take more room. Days that hold an absence code don't vote.
 2. A cycle is kept if it saves more bits than it takes, and then everyone who follows it votes on it
-   again (src/rotations.stet). One that no longer pays once the rows are divided is given up.
+   again (src/rotations.stet). One that no longer pays once the rows are divided is given up. One
+   that was missed is added, if it pays for the officers who follow it exactly (src/teams.stet).
 3. Dynamic programming divides each row into spells, at the file's exact prices (src/spells.stet).
    Someone who follows no rotation has their days listed. A short spell that's only one half of an
    exchange of lines is taken back, so that its days can be paired (src/exchanges.stet).
@@ -197,6 +198,8 @@ absences and of rest days, and writing the report's lines.
 - Writing CSV, and refusing semicolons or tabs for commas.
 - That the real rotations are found, and that dynamic programming finds the cheapest division of a
   row over the tracks that it's given, against a search of them all.
+- That officers who follow a rotation exactly are shown on it, with no changes, swaps or exceptions,
+  whenever it pays for itself.
 - That every rotation in a file saves more bits than its cycle takes.
 - That a change saves its bits twice over, that an exchange of lines is swaps or a spell each
   outside postings, and that a spell isn't taken back where postings leave nothing to pair.

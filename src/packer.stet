@@ -17,6 +17,7 @@ import ./rules
 import ./spellings { Spellings }
 import ./spells
 import ./swaps
+import ./teams
 
 // 53 weeks, so that a yearly pattern is found.
 pub const default_max_cycle = 371
@@ -71,25 +72,35 @@ fn analyze(given: Roster, max_cycle: Int, named: Named) -> Contents {
     flag: Int(named.roles.has(:rest)),
   }
 
-  stretches = parallel.map(given.rows, row => cycles.find(row, max_cycle, typical, named))
+  var stretches = parallel.map(given.rows, row => cycles.find(row, max_cycle, typical, named))
   proposed = rotations.discover(given.rows, stretches, typical, named)
+  var waiting = teams.find(given, max_cycle, named)
+  for team in waiting { team.add_stretches(edit stretches) }
   draft = divide_rows(given.rows, stretches, proposed, named, typical)
 
   voted = rotations.revote(given.rows, draft, proposed.rotations, named)
-  events = count_events(given.rows, draft, proposed.rotations, named, typical)
-  widths = Widths {
-    block: prices.block_width(events, draft.size, given.labels.days.size),
-    code: typical.code,
+  var widths = Widths {
+    ..typical,
+    block: best_block_width(given, draft, proposed.rotations, named, typical),
     source: prices.source_width(voted),
-    flag: typical.flag,
   }
 
-  // A cycle that paid when it was proposed may not in the end, and then the rows do without it.
+  // A team's cycle may pay though the search missed it, and then it's added. One that paid when it
+  // was proposed may not in the end, and then the rows do without it.
   var allowed = voted
   loop {
     var rows = divide_rows(given.rows, stretches, Library.of(allowed, named), named, widths)
     exchanges.rejoin(given.rows, allowed, given.labels.days.size, widths, edit rows, named)
-    followed = rotations.keep_followed(edit rows, allowed)
+    var followed = rotations.keep_followed(edit rows, allowed)
+    missed = teams.take_paying(edit waiting, given.rows, rows, followed, named, widths)
+    if not missed.is_empty() {
+      for team in missed { team.seat(edit rows, edit followed) }
+      allowed = rotations.keep_followed(edit rows, followed)
+      widths.block = best_block_width(given, rows, allowed, named, widths)
+      widths.source = prices.source_width(allowed)
+      continue
+    }
+
     allowed = rotations.paying(given.rows, rows, followed, named, widths)
     if allowed.size == followed.size {
       add_departures(given, followed, named, widths, edit rows)
@@ -149,18 +160,18 @@ fn add_departures(given: Roster, cycles: [Cycle], named: Named, widths: Widths, 
   proof gives_every_code(given, stored, swapped, by_spells, expected)
 }
 
-fn count_events(
-  held: [List<Code>],
+fn best_block_width(
+  given: Roster,
   rows: [Row],
   cycles: [Cycle],
   named: Named,
   widths: Widths,
-) -> Int {
+) -> prices.BlockWidth {
   counts = parallel.filled_by(rows.size, officer => {
     var row = copy rows[officer]
-    departures.record(held[officer], row.expected(cycles), named, widths, edit row)
+    departures.record(given.rows[officer], row.expected(cycles), named, widths, edit row)
     max(row.spells.size - 1, 0) + row.absences.size + row.exceptions.size
   })
 
-  counts.sum()
+  prices.block_width(counts.sum(), rows.size, given.labels.days.size)
 }

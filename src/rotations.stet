@@ -213,7 +213,8 @@ fn avoiding(rotation: Size, row: [Spell]) -> List<Spell> {
   joined
 }
 
-fn row_bits(
+// The bits of a row that's divided like this, if none of its exceptions are paired.
+pub fn row_bits(
   held: [Code],
   division: [Spell],
   rotations: [Cycle],
