@@ -584,3 +584,11 @@ test "an option that takes one value can't be repeated, in any command" with sce
     expect read_file("a") is none and read_file("b") is none
   })
 }
+
+test "a day of a cycle shows its commonest code, even without a majority" with scenarios {
+  weeks = "ELEELLEEEELELNNNEENLELNNEE".bytes.map(friday => "DDDD{Char(friday)}RR")
+  with_tool(() => {
+    expect run_command("pack - r.rota", input: dated_csv([weeks.join("")])).stderr
+      .contains("  D×4 E R×2\n")
+  })
+}
