@@ -21,18 +21,23 @@ test "matches are counted as a plain loop would, across batches too" {
   }
 }
 
-test "a code with a majority wins its position" (votes: List<FewCodes>, first: u8) {
+// With several codes and few positions, there's seldom a majority.
+type Vote = u8 where it < 5
+
+test "no code wins a position against one with more votes" (votes: List<Vote>, first: u8) {
+  spacing = each(u32(1), 8, 100_000)
+  codes = votes.map(vote => u32(vote) * spacing)
   var ballot = Ballot.new(row_of("FF"))
-  ballot.cast(first, votes.map(vote => u32(vote)))
+  for day in 0..codes.size by 3 { ballot.cast(first + day, codes[day..].first_items(3)) }
   for position, winner in ballot.winner() {
     var cast = List<Code>()
-    for day, vote in votes {
-      if (first + day) % 2 == position { cast.push(vote) }
+    for day, code in codes {
+      if (first + day) % 2 == position { cast.push(code) }
     }
 
     if cast.is_empty() { expect winner == 5 }
     for code in cast {
-      if 2 * cast.count(other => other == code) > cast.size { expect winner == code }
+      expect cast.count(other => other == code) <= cast.count(other => other == winner)
     }
   }
 }

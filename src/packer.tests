@@ -482,3 +482,16 @@ test "officers who follow a rotation exactly are on it, unless it wouldn't pay" 
     }
   }
 }
+
+test "a relief week shows the shift that's handed out most" (seed: Int) {
+  var rng = random.new(seed)
+  var given = teams_on(cycles_of(["AAAAADDBBBBBDDCCCCCDDFFFFFDD"]), 40, 1826)
+  handed_out = row_of("E".repeat(45) + "A".repeat(20) + "B".repeat(20) + "C".repeat(14) + "F")
+  for edit row in given.rows {
+    for edit code in row {
+      if code == 5 { code = handed_out[rng.below(100)] }
+    }
+  }
+
+  expect unpacked(pack(given)).rotations[0] == row_of("AAAAADDBBBBBDDCCCCCDDEEEEEDD")
+}
