@@ -24,6 +24,7 @@ None.
     file.
 12. Officers who follow a rotation exactly are shown on it, with no changes, swaps or exceptions,
     whenever it pays for itself, however many similar rotations the force has.
+13. No code wins a day of a cycle against one that has more votes.
 
 ## Other rules
 - A roster is a UTF-8 CSV file. If its heading row is read as a single cell that has a semicolon or
@@ -67,6 +68,9 @@ None.
 - A spelling may start with a dash, as in `--alias -=AL`.
 - A rotation is only found if some officer follows it at least twice round. Rotations are numbered
   from the most followed.
+- Of codes that tie for a day of a cycle, the first to reach that many votes wins. The votes are
+  those of a rotation's followers in a first draft, and some may end up on another rotation. A
+  streak that outlasts the cycle has no votes then, unless its code is all that the cycle has.
 - To follow a rotation exactly is to hold its code on every day of the roster, at least twice round.
   It pays for itself if those officers would otherwise spend more bits than its cycle takes, on
   changes, listed days, unpaired exceptions and rotations that nobody else follows. The file's field

@@ -95,7 +95,8 @@ code's commonest spelling, and about two bytes for each streak of another.
    vote on the cycle's contents (src/cycles.stet). Cycles of up to 53 weeks are looked for, or as
    many days as `--max-cycle` says. Rows don't vote together at this stage, so a long cycle that
    only pays when it's shared can be missed, unless enough officers follow it exactly. Those rows
-   are still restored exactly, but take more room. Days that hold an absence code don't vote.
+   are still restored exactly, but take more room. The commonest code wins each day of a cycle, even
+   without a majority (src/ballots.stet). Days that hold an absence code don't vote.
 2. A cycle is kept if it saves more bits than it takes, and then everyone who follows it votes on it
    again (src/rotations.stet). One that no longer pays once the rows are divided is given up. One
    that was missed is added, if it pays for the officers who follow it exactly (src/teams.stet).
@@ -168,6 +169,9 @@ bits, and no rotation or swap has an absence code. That the audit never fails is
 The audit counts a saving with its own code, and is proved to use the prices in src/rules.stet. The
 packer's exceptions are proved to cost the same. It's only tested that those prices are the sizes in
 a real file, and that each absence is stored in its cheaper form.
+
+**Proved of voting:** each day that's cast is counted once, for its own code and day of the cycle,
+and no code wins against one that has more votes. Picking the days that vote is only tested.
 
 **Proved of finding absences** in any stretch of an officer's days:
 - Each one that's found meets the definition above, and has the right number of days.

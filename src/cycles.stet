@@ -5,6 +5,7 @@
 // done for each half of the stretch, and whichever is cheaper to store is kept.
 //
 // A day that holds an absence code hides the shift that was expected, so it doesn't vote.
+import ./ballots { Ballot }
 import ./exceptions
 import ./naming { Named }
 import ./plan { Cycle }
@@ -13,38 +14,6 @@ import ./roster { Code }
 
 // Eight weeks is about the least that shows a cycle through the leave that interrupts it.
 const shortest_stretch = 56
-
-// A vote on each position of a cycle. It finds the code that has a majority, if one does, without
-// a count for each code (Boyer and Moore's method).
-pub type Ballot { leaders: Cycle, leads: List<Int> } where leads.size == leaders.size
-
-// A position that nobody votes on keeps its code from `incumbent`.
-pub fn Ballot.new(take incumbent: Cycle) -> Ballot {
-  leads = List.filled(incumbent.size, 0)
-  Ballot { leaders: incumbent, leads }
-}
-
-// Casts a vote for each of these days, the first of which is at `position` of the cycle.
-pub fn Ballot.cast(edit self, position: Size, days: [Code]) {
-  var at = position % @leaders.size, done = 0
-  while done < days.size {
-    count = min(@leaders.size - at, days.size - done)
-    tally(days[done..done + count], edit @leaders[at..at + count], edit @leads[at..at + count])
-    done += count
-    at = 0
-  }
-}
-
-fn tally(votes: [Code], edit leaders: [Code], edit leads: [Int]) {
-  require leaders.size == votes.size, leads.size == votes.size
-
-  for at, vote in votes {
-    leaders[at] = if leads[at] == 0 { vote } else { leaders[at] }
-    leads[at] += 2 * Int(leaders[at] == vote) - 1
-  }
-}
-
-pub fn Ballot.winner(self) -> Cycle { @leaders }
 
 // Returns the one spelling that all of a cycle's shifted and repeated forms share, and the position
 // in it at which `cycle` starts.

@@ -1,6 +1,7 @@
 // Settles on the rotations that the whole roster shares.
 import parallel
-import ./cycles { Ballot, Stretch }
+import ./ballots { Ballot }
+import ./cycles { Stretch }
 import ./departures
 import ./exceptions
 import ./library { Library }
