@@ -495,3 +495,38 @@ test "a relief week shows the shift that's handed out most" (seed: Int) {
 
   expect unpacked(pack(given)).rotations[0] == row_of("AAAAADDBBBBBDDCCCCCDDEEEEEDD")
 }
+
+// Officers who pick their own blocks of shifts, with two or three rest days after each.
+fn picking_their_own(officers: Size, days: Size, edit rng: random.Rng) -> Roster {
+  rows = List.filled_by(officers, _ => {
+    var row = List<Code>()
+    while row.size < days {
+      row.grow_by(rng.between(2, 5), row_of("ABCE")[rng.below(4)])
+      row.grow_by(rng.between(2, 3), 3)
+    }
+
+    copy row[..days]
+  })
+
+  days_labels = invent.force(0, days, 1).labels.days
+  Roster { labels: roster.Labels { ..labels_for(officers, 0), days: days_labels }, rows }
+}
+
+fn check_has_no_pattern(given: Roster) {
+  file = pack(given)
+  found = unpacked(file)
+  expect found.rotations.all(cycle => cycle.size == 1)
+  expect found.rows.all(row => row.spells.size == 1 and row.swaps.is_empty())
+  expect 100 * file.size <= 101 * pack(given, max_cycle: 1).size
+}
+
+// A year of 40 such officers.
+const free_year: Str = embed "samples/free.txt"
+
+test "officers who pick their own shifts get no rotation, changes or swaps" {
+  check_has_no_pattern(roster_of(free_year.lines().map(line => copy line)))
+  var rng = random.new(1)
+  for (officers, days) in [(100, 56), (300, 90), (1000, 120)] {
+    check_has_no_pattern(picking_their_own(officers, days, edit rng))
+  }
+}
