@@ -530,3 +530,25 @@ test "officers who pick their own shifts get no rotation, changes or swaps" {
     check_has_no_pattern(picking_their_own(officers, days, edit rng))
   }
 }
+
+test "no force of such officers has a pattern" (seed: Int) {
+  var rng = random.new(seed)
+  check_has_no_pattern(picking_their_own(rng.between(1, 100), rng.between(90, 400), edit rng))
+}
+
+test "among such officers, just the others' rotations are found" (seed: Int) {
+  var rng = random.new(seed)
+  shared = cycles_of(["AABBCCDDDD", "EEEEEDD", "AAABBDDDCCCCDDDAAAABBDDDBBBCCCDDDDD"])
+  days = rng.between(180, 730)
+  var given = picking_their_own(rng.between(30, 100), days, edit rng)
+  for officer, row in teams_on(shared, 5, days).rows {
+    given.rows[officer] = row
+    start = rng.below(days - 14)
+    given.rows[officer][start..start + 14].fill(5)
+  }
+
+  found = unpacked(pack(given))
+  expect Set.of(found.rotations.filter(cycle => cycle.size > 1))
+    == Set.of(shared.map(cycle => cycles.standard_form(cycle).0))
+  expect found.rows[..15].all(row => row.spells.size == 1 and row.listed.is_empty())
+}

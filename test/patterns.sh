@@ -26,3 +26,27 @@ for shape in '100 12 12' '25 10 26' '500 3 52'; do
   grep -q '^0 changes of rotation, and 0 swaps$' summary
   test "$(grep -c -e '^exception' -e 'listed' summary)" = 0
 done
+
+# Officers who pick their own blocks of shifts for twenty years have no pattern, and pack quickly.
+awk 'BEGIN {
+  for (day = 0; day < 7305; day++) printf ",%d", day
+  for (officer = 0; officer < 2000; officer++) {
+    printf "\n%d", officer
+    left = 0
+    for (day = 0; day < 7305; day++) {
+      if (left == 0) {
+        code = day > 0 && code != "R" ? "R" : substr("ELND", 1 + int(rand() * 4), 1)
+        left = 2 + int(rand() * (code == "R" ? 2 : 4))
+      }
+
+      printf ",%s", code
+      left--
+    }
+  }
+
+  printf "\n"
+}' > free.csv
+timeout 60 "$PROGRAM" pack free.csv free.rota 2> summary
+grep -q '^0 changes of rotation, and 0 swaps$' summary
+"$PROGRAM" pack free.csv plain.rota --max-cycle 1 2> summary
+test "$(wc -c < free.rota)" -le $(($(wc -c < plain.rota) * 101 / 100))
