@@ -68,6 +68,8 @@ None.
 - A spelling may start with a dash, as in `--alias -=AL`.
 - A rotation is only found if some officer follows it at least twice round. Rotations are numbered
   from the most followed.
+- An officer who repeats no pattern is shown on a one-day rotation of their commonest code, or on
+  none, whichever takes less room.
 - Of codes that tie for a day of a cycle, the first to reach that many votes wins. The votes are
   those of a rotation's followers in a first draft, and some may end up on another rotation. A
   streak that outlasts the cycle has no votes then, unless its code is all that the cycle has.

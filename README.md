@@ -96,7 +96,8 @@ code's commonest spelling, and about two bytes for each streak of another.
    many days as `--max-cycle` says. Rows don't vote together at this stage, so a long cycle that
    only pays when it's shared can be missed, unless enough officers follow it exactly. Those rows
    are still restored exactly, but take more room. The commonest code wins each day of a cycle, even
-   without a majority (src/ballots.stet). Days that hold an absence code don't vote.
+   without a majority (src/ballots.stet). Days that hold an absence code don't vote. A cycle has to
+   do better than chance would, or else those days are taken to have just their commonest code.
 2. A cycle is kept if it saves more bits than it takes, and then everyone who follows it votes on it
    again (src/rotations.stet). One that no longer pays once the rows are divided is given up. One
    that was missed is added, if it pays for the officers who follow it exactly (src/teams.stet).
@@ -204,6 +205,7 @@ absences and of rest days, and writing the report's lines.
   row over the tracks that it's given, against a search of them all.
 - That officers who follow a rotation exactly are shown on it, with no changes, swaps or exceptions,
   whenever it pays for itself.
+- That officers who pick their own shifts get no made-up rotation, and that others' are still found.
 - That every rotation in a file saves more bits than its cycle takes.
 - That a change saves its bits twice over, that an exchange of lines is swaps or a spell each
   outside postings, and that a spell isn't taken back where postings leave nothing to pair.

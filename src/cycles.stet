@@ -4,6 +4,9 @@
 // and then its days vote on the cycle's contents. People move between rotations, so the same is
 // done for each half of the stretch, and whichever is cheaper to store is kept.
 //
+// Some shift always matches best, even if nothing repeats. So a cycle has to do better than chance
+// would, or else the stretch is taken to have just its commonest code.
+//
 // A day that holds an absence code hides the shift that was expected, so it doesn't vote.
 import ./ballots { Ballot }
 import ./exceptions
@@ -14,6 +17,9 @@ import ./roster { Code }
 
 // Eight weeks is about the least that shows a cycle through the leave that interrupts it.
 const shortest_stretch = 56
+
+// Chance doesn't make a cycle save this many exceptions, on top of its own bits.
+const beyond_chance = 10
 
 // Returns the one spelling that all of a cycle's shifted and repeated forms share, and the position
 // in it at which `cycle` starts.
@@ -32,19 +38,36 @@ pub fn standard_form(cycle: Cycle) -> (Cycle, Size) {
 // The days from `start` to `end` mostly follow `cycle`, from its position `offset`.
 pub data Stretch { start: Size, end: Size, cycle: Cycle, offset: Size }
 
+// What a cycle has to show, for a stretch to count as following it.
+pub type Evidence =
+  | close_fit   // it predicts most of the days after its first round, or makes a big saving
+  | big_saving  // it saves more than chance would, however many stretches are tried
+
 // Returns stretches in order of day. Days that follow no cycle are left out.
 pub fn find(
   held: [Code],
   max_length: Int,
   widths: Widths,
   named: Named = Named {},
+  needed: Evidence = :close_fit,
 ) -> List<Stretch> {
   var found = List<Stretch>()
   if held.is_empty() { return found }
   stand_in = stand_in_for(held, named) else return found
-  search = Search { held, turns: Turns.of(held), max_length, widths, named, stand_in }
+  search = Search { held, turns: Turns.of(held), max_length, widths, named, stand_in, needed }
   _ = search.cover(0, held.size, edit found)
+
+  // Of all the short stretches in a large force, a few fit a cycle closely by luck.
+  if needed is :close_fit and 0 < 3 * days_repeating(found) <= held.size {
+    return find(held, max_length, widths, named, :big_saving)
+  }
+
   found
+}
+
+// Counts the days that follow a cycle of more than one code.
+fn days_repeating(stretches: [Stretch]) -> Int {
+  stretches.sum(stretch => if stretch.cycle.size > 1 { stretch.end - stretch.start } else { 0 })
 }
 
 // Returns the code for a position of a cycle at which the officer is always absent. It's a shift
@@ -88,6 +111,11 @@ fn Turns.of(held: [Code]) -> Turns {
 
   behind = ahead.map(turn => if turn == 0 { u8(255) } else { turn })
   Turns { ahead, behind }
+}
+
+// Counts the turns between these days.
+fn Turns.count(self, start: Size, end: Size) -> Int {
+  @ahead[start + 1..end].count(turn => turn != 0)
 }
 
 // Returns the likely lengths of a cycle in these days, shortest first. Every multiple of the true
@@ -148,6 +176,7 @@ type Search {
   widths: Widths,
   named: read Named,
   stand_in: Code,
+  needed: Evidence,
 }
 
 // A cycle, and an estimate of the bits for the days that don't follow it.
@@ -191,11 +220,32 @@ fn Search.best_fit(self, start: Size, end: Size) -> Fit {
     best = fit
   }
 
-  // One code on every day has no turns to match, so a few odd days can pass for a long cycle.
   found = best else panic("there's always a likely length")
-  if not is_nearly_one_code(found.cycle) { return found }
+  if found.cycle.size == 1 { return found }
+
+  // A single code leaves an exception for every other turn at least, so it seldom needs a vote.
+  least_bits = @turns.count(start, end) / 2 * @widths.single_bits()
+  is_doubted = not @is_convinced(found, days.size, least_bits)
+  if not is_doubted and not is_nearly_one_code(found.cycle) { return found }
   steady = @vote(days, absent, 1, edit expected)
-  if steady.bits(@widths) < found.bits(@widths) { steady } else { found }
+  if is_doubted and not @is_convinced(found, days.size, steady.exception_bits) { return steady }
+
+  // One code on every day has no turns to match, so a few odd days can pass for a long cycle.
+  is_cheaper = steady.bits(@widths) < found.bits(@widths)
+  if is_cheaper and is_nearly_one_code(found.cycle) { steady } else { found }
+}
+
+// `steady_bits` are those of the days' exceptions from a single code.
+fn Search.is_convinced(self, fit: Fit, days: Size, steady_bits: Int) -> Bool {
+  plain_bits = min(steady_bits, days * @widths.code)
+  is_big_saving = plain_bits - fit.bits(@widths) >= beyond_chance * @widths.single_bits()
+
+  // Any cycle can match its first round. It has to save two thirds of the bits of the others.
+  is_close = 3 * fit.exception_bits * days < plain_bits * (days - fit.cycle.size)
+  match @needed {
+    :close_fit => is_close or is_big_saving
+    :big_saving => is_big_saving
+  }
 }
 
 // `expected` is room for a code for each day.

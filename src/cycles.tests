@@ -68,3 +68,16 @@ test "a day that's always an absence gets a shift, if the roster has any" {
 
   expect cycles_in == [[row_of("BBBBBDD")], [row_of("AAAAADD")], []]
 }
+
+test "a short stretch that repeats is only believed if it's much of the row" {
+  var rng = random.new(1), blocks = List<Code>()
+  while blocks.size < 448 {
+    blocks.grow_by(rng.between(2, 5), u32(rng.below(3)))
+    blocks.grow_by(rng.between(2, 3), 3)
+  }
+
+  weekly = row_of("AAAAADD".repeat(8))
+  expect days_repeating(find(weekly, 371, widths)) == 56
+  expect days_repeating(find(weekly + blocks[56..448], 371, widths)) == 0
+  expect days_repeating(find(weekly + weekly + blocks[112..448], 371, widths)) == 112
+}
