@@ -40,6 +40,7 @@ pub data Stretch { start: Size, end: Size, cycle: Cycle, offset: Size }
 
 // What a cycle has to show, for a stretch to count as following it.
 pub type Evidence =
+  | any_fit
   | close_fit   // it predicts most of the days after its first round, or makes a big saving
   | big_saving  // it saves more than chance would, however many stretches are tried
 
@@ -66,7 +67,7 @@ pub fn find(
 }
 
 // Counts the days that follow a cycle of more than one code.
-fn days_repeating(stretches: [Stretch]) -> Int {
+pub fn days_repeating(stretches: [Stretch]) -> Int {
   stretches.sum(stretch => if stretch.cycle.size > 1 { stretch.end - stretch.start } else { 0 })
 }
 
@@ -243,6 +244,7 @@ fn Search.is_convinced(self, fit: Fit, days: Size, steady_bits: Int) -> Bool {
   // Any cycle can match its first round. It has to save two thirds of the bits of the others.
   is_close = 3 * fit.exception_bits * days < plain_bits * (days - fit.cycle.size)
   match @needed {
+    :any_fit => true
     :close_fit => is_close or is_big_saving
     :big_saving => is_big_saving
   }

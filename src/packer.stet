@@ -9,7 +9,7 @@ import ./exchanges
 import ./library { Library }
 import ./naming { Named }
 import ./packed { Contents }
-import ./plan { Cycle, Plan, Row }
+import ./plan { Cycle, Plan, Row, Track }
 import ./prices { Widths }
 import ./roster { Code, Roster }
 import ./rotations
@@ -57,12 +57,14 @@ spec fn is_faithful(given: Roster, stored: Plan) -> Bool {
     and plan.swaps_are_apart(stored.rows)
 }
 
-// The rows are divided at least twice. The first draft, at typical prices, shows who should vote on
-// each rotation and how wide the file's fields should be. The second is at the file's real prices.
+// A roster with fewer days or duties than these may have rotations that it's too short to show
+// clearly, and is quick to arrange twice.
+const ten_weeks = 70
+const few_duties = 100_000
+
 fn analyze(given: Roster, max_cycle: Int, named: Named) -> Contents {
   proved require given.is_rectangular()
 
-  // Whatever the search finds, its spells, swaps, absences and exceptions give back every code.
   claim is_faithful(given, result.plan)
 
   typical = Widths {
@@ -72,7 +74,36 @@ fn analyze(given: Roster, max_cycle: Int, named: Named) -> Contents {
     flag: Int(named.roles.has(:rest)),
   }
 
-  var stretches = parallel.map(given.rows, row => cycles.find(row, max_cycle, typical, named))
+  clear = parallel.map(given.rows, row => cycles.find(row, max_cycle, typical, named))
+  has_rotations = 10 * clear.count(stretches => cycles.days_repeating(stretches) > 0) > clear.size
+  contents = arrange(given, clear, max_cycle, named, typical)
+  days = given.labels.days.size
+  if not has_rotations or (days >= ten_weeks and days * given.rows.size >= few_duties) {
+    return contents
+  }
+
+  // Some of this force clearly work rotations, so the others' unclear cycles may be real too.
+  unclear = parallel.map(given.rows, row => cycles.find(row, max_cycle, typical, named, :any_fit))
+  other = arrange(given, unclear, max_cycle, named, typical)
+  size = packed.encode(contents.plan, contents.widths).size
+  if packed.encode(other.plan, other.widths).size < size { other } else { contents }
+}
+
+// The rows are divided at least twice. The first draft, at typical prices, shows who should vote on
+// each rotation and how wide the file's fields should be. The second is at the file's real prices.
+fn arrange(
+  given: Roster,
+  take found: List<List<Stretch>>,
+  max_cycle: Int,
+  named: Named,
+  typical: Widths,
+) -> Contents {
+  proved require given.is_rectangular()
+
+  // Whatever the search finds, its spells, swaps, absences and exceptions give back every code.
+  claim is_faithful(given, result.plan)
+
+  var stretches = found
   proposed = rotations.discover(given.rows, stretches, typical, named)
   var waiting = teams.find(given, max_cycle, named)
   for team in waiting { team.add_stretches(edit stretches) }
@@ -122,7 +153,14 @@ fn divide_rows(
 
   parallel.filled_by(held.size, officer => {
     codes = held[officer]
-    tracks = known.shortlist(codes, stretches[officer])
+    var tracks = known.shortlist(codes, stretches[officer])
+
+    // A row that has mostly one code is a few runs on any track, if that code has no rotation.
+    is_steady = stretches[officer].any(stretch => stretch.cycle.size == 1)
+    if tracks.is_empty() and is_steady and not known.rotations.is_empty() {
+      tracks.push(Track { rotation: 0, offset: 0 })
+    }
+
     Row.of_spells(spells.divide(codes, known.rotations, tracks, widths, named).spells, codes)
   })
 }

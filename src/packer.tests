@@ -2,7 +2,7 @@ import random
 import ./cycles
 import ./exceptions
 import ./helpers {
-  FewCodes, add_absences, cycles_of, labels_for, named_as, on_rotation, roster_of, row_of,
+  FewCodes, add_absences, cycles_of, labels_for, named_as, on_rotation, roster_of, row_of, to_csv,
 }
 import ./invent
 import ./naming { Role }
@@ -551,4 +551,13 @@ test "among such officers, just the others' rotations are found" (seed: Int) {
   expect Set.of(found.rotations.filter(cycle => cycle.size > 1))
     == Set.of(shared.map(cycle => cycles.standard_form(cycle).0))
   expect found.rows[..15].all(row => row.spells.size == 1 and row.listed.is_empty())
+}
+
+// Each has a rotation that's unclear, or officers who aren't in post. The sizes are those from
+// before a cycle had to do better than chance.
+test "a small or short force takes no more room for doubting its cycles" {
+  (officers, days, seed, size) =
+    each((5, 120, 2, 122), (200, 60, 1, 1790), (200, 180, 21, 2505), (40, 180, 39, 548))
+  given = roster.from_csv(to_csv(invent.force(officers, days, seed)))
+  expect 100 * pack(given).size <= 101 * size
 }
