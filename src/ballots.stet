@@ -34,7 +34,8 @@ pub fn Ballot.cast(edit self, position: Size, days: [Code]) {
     }
 
     @tally.add(at, code)
-    if @tally.votes(at, code) > @tally.votes(at, @leaders[at]) { @leaders[at] = code }
+    leader = @leaders[at]
+    if code != leader and @tally.votes(at, code) > @tally.votes(at, leader) { @leaders[at] = code }
     at = if at + 1 == @leaders.size { 0 } else { at + 1 }
   }
 }

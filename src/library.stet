@@ -70,7 +70,7 @@ fn Index.add(edit self, cycle: Cycle) {
   @cycles.push(cycle)
 }
 
-fn hash(codes: [Code]) -> u64 {
+inline fn hash(codes: [Code]) -> u64 {
   var state = u64(codes.size)
   for code in codes { state = (state +% u64(code)) *% 0x9e37_79b9_7f4a_7c15 }
   state
@@ -123,8 +123,8 @@ fn Index.add_matches(self, held: [Code], start: Size, edit found: Set<Track>) {
 // it's for at least a fortnight.
 fn Index.longest_match(self, held: [Code], start: Size) -> (Track, Size)? {
   var best: (Track, Size)? = none, end_to_beat = start + fortnight - 1, days = fortnight
-  while start + days <= held.size {
-    candidates = @by_start.get(hash(held[start..start + days])) else break
+  var key = hash(held[start..start + fortnight])
+  while @by_start.get(key) is some(candidates) {
     for candidate in candidates {
       cycle = @cycles[candidate.rotation]
       var end = start, position = candidate.offset
@@ -140,8 +140,9 @@ fn Index.longest_match(self, held: [Code], start: Size) -> (Track, Size)? {
       }
     }
 
-    if candidates.size < max_tracks_per_key { break }
     days *= 2
+    if candidates.size < max_tracks_per_key or start + days > held.size { break }
+    key = hash(held[start..start + days])
   }
 
   best
