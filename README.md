@@ -108,8 +108,8 @@ code's commonest spelling, and about two bytes for each streak of another.
    becomes absences (src/departures.stet), runs and single days (src/exceptions.stet). The file's
    format is described at the top of src/packed.stet.
 
-A small or short roster may not show its rotations clearly. If over a tenth of its officers do
-repeat a pattern, it's packed again with the unclear cycles too, and the smaller file is kept.
+A small or short roster may not show its rotations clearly. It's packed again with the unclear
+cycles too, which are kept if they make the file smaller by more than luck would.
 
 These are invented rosters, on four cores. `xz -9` takes the first to 1.39 MB.
 

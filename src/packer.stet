@@ -75,18 +75,18 @@ fn analyze(given: Roster, max_cycle: Int, named: Named) -> Contents {
   }
 
   clear = parallel.map(given.rows, row => cycles.find(row, max_cycle, typical, named))
-  has_rotations = 10 * clear.count(stretches => cycles.days_repeating(stretches) > 0) > clear.size
+  repeating = clear.count(stretches => cycles.days_repeating(stretches) > 0)
   contents = arrange(given, clear, max_cycle, named, typical)
   days = given.labels.days.size
-  if not has_rotations or (days >= ten_weeks and days * given.rows.size >= few_duties) {
-    return contents
-  }
+  if days >= ten_weeks and days * given.rows.size >= few_duties { return contents }
 
-  // Some of this force clearly work rotations, so the others' unclear cycles may be real too.
+  // Luck can save a little, so unclear cycles have to save a tenth, unless over a tenth of the
+  // force clearly work rotations.
   unclear = parallel.map(given.rows, row => cycles.find(row, max_cycle, typical, named, :any_fit))
   other = arrange(given, unclear, max_cycle, named, typical)
   size = packed.encode(contents.plan, contents.widths).size
-  if packed.encode(other.plan, other.widths).size < size { other } else { contents }
+  to_beat = if 10 * repeating > given.rows.size { size } else { size - size / 10 }
+  if packed.encode(other.plan, other.widths).size < to_beat { other } else { contents }
 }
 
 // The rows are divided at least twice. The first draft, at typical prices, shows who should vote on

@@ -561,3 +561,8 @@ test "a small or short force takes no more room for doubting its cycles" {
   given = roster.from_csv(to_csv(invent.force(officers, days, seed)))
   expect 100 * pack(given).size <= 101 * size
 }
+
+test "a force that's under twice round its rotation still isn't listed day by day" {
+  given = teams_on(cycles_of(["AAABBDDDCCCCDDDAAAABBDDDBBBCCCDDDDD"]), 100, 56)
+  expect unpacked(pack(given)).rows.all(row => row.listed.is_empty())
+}
