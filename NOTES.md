@@ -1,7 +1,10 @@
 # Notes
 
 ## Open questions
-None.
+- Should `pack ROSTER /dev/stdout 1<> FILE` be refused? The shell has then opened FILE to be written
+  over, and `pack` does so, since standard output is to work as before.
+- Term-time working that's followed exactly is now found from two years, as rule 12 requires, though
+  the reviews' question 9 was to stay as it is. With leave, it can still be missed.
 
 ## Rules that must always hold
 1. Every person's code on every day is restored exactly, as it was spelled, whichever codes and
@@ -68,8 +71,8 @@ None.
 - A spelling may start with a dash, as in `--alias -=AL`.
 - A rotation is only found if some officer follows it at least twice round. Rotations are numbered
   from the most followed.
-- An officer who repeats no pattern is shown on a one-day rotation of their commonest code, or on
-  none, whichever takes less room.
+- An officer who repeats no pattern is usually shown on a one-day rotation of their commonest code,
+  or on none. Others' rotations are used for them only where that saves bits.
 - Of codes that tie for a day of a cycle, the first to reach that many votes wins. The votes are
   those of a rotation's followers in a first draft, and some may end up on another rotation. A
   streak that outlasts the cycle has no votes then, unless its code is all that the cycle has.

@@ -87,6 +87,24 @@ A day that holds SPELLING counts as a day of CODE, so `AL R A/L` is one absence.
 - A spelling that the roster lacks gets a warning. CODE only gets one if none of its spellings is
   there either.
 
+## Limits
+- Swaps are inferred, and can be coincidences. Any two officers who hold each other's expected
+  shifts on a day are shown as having swapped.
+- A rotation has a fixed shift on every day. So relief days can turn one rotation into several, with
+  moves and swaps that nobody made. So can fixed rest days with shifts that are picked week by week.
+- A roster that's under two cycles long gets a false rotation, with no warning. In one of a few
+  months, officers who pick their own shifts can also repeat by chance, and be given a rotation.
+- An officer who is absent throughout can get a rotation that nobody works.
+- If two large groups exchange lines for about a fortnight, the time to pack grows with the square
+  of the officers. It's minutes for 32,000 of them over ten years.
+- A semicolon export still packs, as a roster of 0 or 1 days, if it has a title line or a comma in
+  each line. Its text is restored, but it has no absences.
+- A CSV that's cut short in a row's last cell is accepted.
+- A spelling that `--alias` doesn't name is another code. It's left out of the report, with no
+  warning.
+- The checksum only catches accidents. A file can be altered and given a right one.
+- A new packed file has the usual permissions, even if the roster was private.
+
 ## How it works
 Any other spellings are first replaced by their code (src/spellings.stet). The file keeps each
 code's commonest spelling, and about two bytes for each streak of another.
@@ -94,10 +112,10 @@ code's commonest spelling, and about two bytes for each streak of another.
 1. Each row is compared with shifted copies of itself to find likely cycle lengths, and its days
    vote on the cycle's contents (src/cycles.stet). Cycles of up to 53 weeks are looked for, or as
    many days as `--max-cycle` says. Rows don't vote together at this stage, so a long cycle that
-   only pays when it's shared can be missed, unless enough officers follow it exactly. Those rows
-   are still restored exactly, but take more room. The commonest code wins each day of a cycle, even
+   only pays when it's shared can be missed, such as term-time working with leave. Those rows are
+   still restored exactly, but take more room. The commonest code wins each day of a cycle, even
    without a majority (src/ballots.stet). Days that hold an absence code don't vote. A cycle has to
-   do better than chance would, or else those days are taken to have just their commonest code.
+   do better than chance would, or else its stretch is taken to have just its commonest code.
 2. A cycle is kept if it saves more bits than it takes, and then everyone who follows it votes on it
    again (src/rotations.stet). One that no longer pays once the rows are divided is given up. One
    that was missed is added, if it pays for the officers who follow it exactly (src/teams.stet).
@@ -111,12 +129,13 @@ code's commonest spelling, and about two bytes for each streak of another.
 A small or short roster may not show its rotations clearly. It's packed again with the unclear
 cycles too, which are kept if they make the file smaller by more than luck would.
 
-These are invented rosters, on four cores. `xz -9` takes the first to 1.39 MB.
+These rosters are made up, and were packed on four cores. `xz -9` takes the first to 1.39 MB.
 
 | Roster | CSV | Packed | Time to pack | Memory |
 |-|-:|-:|-:|-:|
 | 5,000 officers, 10 years | 37.5 MB | 0.85 MB | 2 s | 0.2 GB |
 | 35,000 officers, 20 years | 524 MB | 11.7 MB | 50 s | 3 GB |
+| 10,000 who pick their own shifts, 20 years | 146 MB | 19.1 MB | 9 s | 1 GB |
 
 ## What's proved, checked and tested
 The claims are written in terms of src/meaning.stet, which says what a plan means for each day, and
@@ -175,7 +194,8 @@ packer's exceptions are proved to cost the same. It's only tested that those pri
 a real file, and that each absence is stored in its cheaper form.
 
 **Proved of voting:** each day that's cast is counted once, for its own code and day of the cycle,
-and no code wins against one that has more votes. Picking the days that vote is only tested.
+and no code wins against one that has more votes. Picking the days that vote is only tested, and so
+is storing the winners as the rotation.
 
 **Proved of finding absences** in any stretch of an officer's days:
 - Each one that's found meets the definition above, and has the right number of days.
