@@ -50,7 +50,7 @@ pub fn Library.add(edit self, cycle: Cycle) {
 }
 
 fn Index.add(edit self, cycle: Cycle) {
-  // Longer keys would be no use for telling apart cycles that are the same once they're blurred.
+  // Blurred cycles can be the same for ever, so the keys have to stop somewhere.
   longest_key = max(2 * cycle.size, fortnight)
   var codes = List.filled(cycle.size + longest_key, u32(0))
   plan.repeat(cycle, 0, edit codes)

@@ -93,7 +93,7 @@ fn analyze(given: Roster, max_cycle: Int, named: Named) -> Contents {
 // each rotation and how wide the file's fields should be. The second is at the file's real prices.
 fn arrange(
   given: Roster,
-  take found: List<List<Stretch>>,
+  take stretches: List<List<Stretch>>,
   max_cycle: Int,
   named: Named,
   typical: Widths,
@@ -103,7 +103,6 @@ fn arrange(
   // Whatever the search finds, its spells, swaps, absences and exceptions give back every code.
   claim is_faithful(given, result.plan)
 
-  var stretches = found
   proposed = rotations.discover(given.rows, stretches, typical, named)
   var waiting = teams.find(given, max_cycle, named)
   for team in waiting { team.add_stretches(edit stretches) }
