@@ -25,6 +25,7 @@ pub fn Ballot.cast(edit self, position: Size, days: [Code]) {
 
   var at = position % @leaders.size
   for done, code in days {
+    // The days so far have been counted, and each position's leader has the most votes.
     invariant has_counted(old self, self, position, days[..done])
     invariant at == (position + done) % @leaders.size
     invariant every other_at, leader in @leaders {
