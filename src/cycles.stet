@@ -3,12 +3,11 @@
 // A stretch of the row is compared with shifted copies of itself, which suggests a cycle's length,
 // and then its days vote on the cycle's contents. People move between rotations, so the same is
 // done for each half of the stretch, and whichever is cheaper to store is kept.
-//
-// Some shift always matches best, even if nothing repeats. So a cycle has to do better than chance
-// would, or else the stretch is taken to have just its commonest code.
+// evidence.stet says whether a cycle is believed.
 //
 // A day that holds an absence code hides the shift that was expected, so it doesn't vote.
 import ./ballots { Ballot }
+import ./evidence { Evidence, Fit, Trial }
 import ./exceptions
 import ./naming { Named }
 import ./plan { Cycle }
@@ -17,9 +16,6 @@ import ./roster { Code }
 
 // Eight weeks is about the least that shows a cycle through the leave that interrupts it.
 const shortest_stretch = 56
-
-// Chance doesn't make a cycle save this many exceptions, on top of its own bits.
-const beyond_chance = 10
 
 // Returns the one spelling that all of a cycle's shifted and repeated forms share, and the position
 // in it at which `cycle` starts.
@@ -38,12 +34,6 @@ pub fn standard_form(cycle: Cycle) -> (Cycle, Size) {
 // The days from `start` to `end` mostly follow `cycle`, from its position `offset`.
 pub data Stretch { start: Size, end: Size, cycle: Cycle, offset: Size }
 
-// What a cycle has to show, for a stretch to count as following it.
-pub type Evidence =
-  | any_fit
-  | close_fit   // it predicts most of the days after its first round, or makes a big saving
-  | big_saving  // it saves more than chance would, however many stretches are tried
-
 // Returns stretches in order of day. Days that follow no cycle are left out.
 pub fn find(
   held: [Code],
@@ -52,18 +42,12 @@ pub fn find(
   named: Named = Named {},
   needed: Evidence = :close_fit,
 ) -> List<Stretch> {
-  var found = List<Stretch>()
-  if held.is_empty() { return found }
-  stand_in = stand_in_for(held, named) else return found
-  search = Search { held, turns: Turns.of(held), max_length, widths, named, stand_in, needed }
-  _ = search.cover(0, held.size, edit found)
-
-  // Of all the short stretches in a large force, a few fit a cycle closely by luck.
-  if needed is :close_fit and 0 < 3 * days_repeating(found) <= held.size {
-    return find(held, max_length, widths, named, :big_saving)
-  }
-
-  found
+  if held.is_empty() { return [] }
+  stand_in = stand_in_for(held, named) else return []
+  var search = Search { held, turns: Turns.of(held), max_length, widths, named, stand_in, needed }
+  found = search.cover_row()
+  search.needed = needed.raised_for_row(days_repeating(found), held.size) else return found
+  search.cover_row()
 }
 
 // Counts the days that follow a cycle of more than one code.
@@ -129,13 +113,16 @@ fn Turns.likely_lengths(self, start: Size, end: Size, max_length: Int) -> List<S
   best = 1 + (scores.find_max_by(score => score) else panic("a shift of 1 is always tried"))
   var lengths = List<Size>()
   for length in 1..=best {
-    if 3.0 * scores[length - 1] >= 2.0 * scores[best - 1] and best % length == 0 {
+    if is_nearly_as_good(scores[length - 1], scores[best - 1]) and best % length == 0 {
       lengths.push(length)
     }
   }
 
   lengths
 }
+
+// Leave and odd days blur the scores, so a shift needs only two thirds of the best one's.
+fn is_nearly_as_good(score: F64, best: F64) -> Bool { 3.0 * score >= 2.0 * best }
 
 const lanes = 32
 
@@ -180,10 +167,11 @@ type Search {
   needed: Evidence,
 }
 
-// A cycle, and an estimate of the bits for the days that don't follow it.
-type Fit { cycle: Cycle, exception_bits: Int }
-
-fn Fit.bits(self, widths: Widths) -> Int { @cycle.size * widths.code + @exception_bits }
+fn Search.cover_row(self) -> List<Stretch> {
+  var found = List<Stretch>()
+  _ = @cover(0, @held.size, edit found)
+  found
+}
 
 // Adds the best stretches for these days to `found`, and returns an estimate of their bits.
 fn Search.cover(self, start: Size, end: Size, edit found: List<Stretch>) -> Int {
@@ -210,6 +198,7 @@ fn Search.cover(self, start: Size, end: Size, edit found: List<Stretch>) -> Int 
   whole_bits
 }
 
+// Returns the cheapest cycle of a likely length if it's believed, or else the commonest code.
 fn Search.best_fit(self, start: Size, end: Size) -> Fit {
   days = @held[start..end]
   absent = absent_streaks(days, @named)
@@ -221,33 +210,15 @@ fn Search.best_fit(self, start: Size, end: Size) -> Fit {
     best = fit
   }
 
-  found = best else panic("there's always a likely length")
-  if found.cycle.size == 1 { return found }
-
-  // A single code leaves an exception for every other turn at least, so it seldom needs a vote.
-  least_bits = @turns.count(start, end) / 2 * @widths.single_bits()
-  is_doubted = not @is_convinced(found, days.size, least_bits)
-  if not is_doubted and not is_nearly_one_code(found.cycle) { return found }
-  steady = @vote(days, absent, 1, edit expected)
-  if is_doubted and not @is_convinced(found, days.size, steady.exception_bits) { return steady }
-
-  // One code on every day has no turns to match, so a few odd days can pass for a long cycle.
-  is_cheaper = steady.bits(@widths) < found.bits(@widths)
-  if is_cheaper and is_nearly_one_code(found.cycle) { steady } else { found }
-}
-
-// `steady_bits` are those of the days' exceptions from a single code.
-fn Search.is_convinced(self, fit: Fit, days: Size, steady_bits: Int) -> Bool {
-  plain_bits = min(steady_bits, days * @widths.code)
-  is_big_saving = plain_bits - fit.bits(@widths) >= beyond_chance * @widths.single_bits()
-
-  // Any cycle can match its first round. It has to save two thirds of the bits of the others.
-  is_close = 3 * fit.exception_bits * days < plain_bits * (days - fit.cycle.size)
-  match @needed {
-    :any_fit => true
-    :close_fit => is_close or is_big_saving
-    :big_saving => is_big_saving
+  cheapest = best else panic("there's always a likely length")
+  trial = Trial {
+    needed: @needed,
+    days: days.size,
+    turns: @turns.count(start, end),
+    widths: @widths,
   }
+
+  trial.judge(cheapest, () => @vote(days, absent, 1, edit expected))
 }
 
 // `expected` is room for a code for each day.
@@ -276,14 +247,6 @@ fn Search.vote(
   }
 
   Fit { cycle, exception_bits: count_departures(days, expected) * @widths.single_bits() }
-}
-
-// Whether more than nine days in ten have the same code.
-fn is_nearly_one_code(cycle: Cycle) -> Bool {
-  var ballot = Ballot.new([cycle[0]])
-  ballot.cast(0, cycle)
-  commonest = ballot.winner()[0]
-  10 * cycle.count(code => code == commonest) > 9 * cycle.size
 }
 
 // Counts the days that weren't expected, apart from those that carry on the day before's run.

@@ -5,6 +5,7 @@ import parallel
 import ./audit
 import ./cycles { Stretch }
 import ./departures
+import ./evidence
 import ./exchanges
 import ./library { Library }
 import ./naming { Named }
@@ -57,11 +58,6 @@ spec fn is_faithful(given: Roster, stored: Plan) -> Bool {
     and plan.swaps_are_apart(stored.rows)
 }
 
-// A roster with fewer days or duties than these may have rotations that it's too short to show
-// clearly, and is quick to arrange twice.
-const ten_weeks = 70
-const few_duties = 100_000
-
 fn analyze(given: Roster, max_cycle: Int, named: Named) -> Contents {
   proved require given.is_rectangular()
 
@@ -74,19 +70,21 @@ fn analyze(given: Roster, max_cycle: Int, named: Named) -> Contents {
     flag: Int(named.roles.has(:rest)),
   }
 
-  clear = parallel.map(given.rows, row => cycles.find(row, max_cycle, typical, named))
-  repeating = clear.count(stretches => cycles.days_repeating(stretches) > 0)
-  contents = arrange(given, clear, max_cycle, named, typical)
-  days = given.labels.days.size
-  if days >= ten_weeks and days * given.rows.size >= few_duties { return contents }
+  clear = parallel.map(given.rows, row => cycles.find(row, max_cycle, typical, named, :close_fit))
+  clear_officers = clear.count(stretches => cycles.days_repeating(stretches) > 0)
+  with_clear = arrange(given, clear, max_cycle, named, typical)
+  officers = given.rows.size
+  if not evidence.may_hide_rotations(officers, given.labels.days.size) { return with_clear }
 
-  // Luck can save a little, so unclear cycles have to save a tenth, unless over a tenth of the
-  // force clearly work rotations.
   unclear = parallel.map(given.rows, row => cycles.find(row, max_cycle, typical, named, :any_fit))
-  other = arrange(given, unclear, max_cycle, named, typical)
-  size = packed.encode(contents.plan, contents.widths).size
-  to_beat = if 10 * repeating > given.rows.size { size } else { size - size / 10 }
-  if packed.encode(other.plan, other.widths).size < to_beat { other } else { contents }
+  with_unclear = arrange(given, unclear, max_cycle, named, typical)
+  clear_size = packed.encode(with_clear.plan, with_clear.widths).size
+  unclear_size = packed.encode(with_unclear.plan, with_unclear.widths).size
+  if evidence.believes_unclear_cycles(clear_size, unclear_size, clear_officers, officers) {
+    with_unclear
+  } else {
+    with_clear
+  }
 }
 
 // The rows are divided at least twice. The first draft, at typical prices, shows who should vote on
