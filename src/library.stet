@@ -4,7 +4,7 @@
 // day of every row. So a row is only tried on the tracks that it follows exactly for a fortnight,
 // either as it is or with its odd days outvoted, and those that it voted for. During an absence,
 // only its rest days have to match.
-import ./absences
+import ./absences { Absence }
 import ./cycles { Stretch }
 import ./naming { Named }
 import ./plan { Cycle, Track }
@@ -76,9 +76,20 @@ inline fn hash(codes: [Code]) -> u64 {
   state
 }
 
-// Returns the tracks that are worth trying on these days, in the order of their rotations.
-// `stretches` has the cycles that the days voted for.
+// Returns the tracks that a row is worth dividing among, in the order of their rotations.
+// `stretches` has the cycles that its days voted for.
 pub fn Library.shortlist(self, held: [Code], stretches: [Stretch] = []) -> List<Track> {
+  @tracks_to_try(held, stretches, is_steady: stretches.any(stretch => stretch.cycle.size == 1))
+}
+
+// Returns the tracks that a proposed cycle has to beat, on the days that voted for it. Steady days
+// don't fall back on the first track here, since they're proposing a rotation of their own code.
+pub fn Library.rivals(self, held: [Code], proposed: Stretch) -> List<Track> {
+  @tracks_to_try(held, [proposed], is_steady: false)
+}
+
+// Days are *steady* if a stretch of them has mostly one code.
+fn Library.tracks_to_try(self, held: [Code], stretches: [Stretch], is_steady: Bool) -> List<Track> {
   if @tracks.size * held.size <= few_enough_to_try { return @tracks }
   var found = Set<Track>(), voted = copy held
   for Stretch { start, end, cycle, offset } in stretches {
@@ -90,21 +101,22 @@ pub fn Library.shortlist(self, held: [Code], stretches: [Stretch] = []) -> List<
 
   @by_codes.add_matches(held, 0, edit found)
   @by_codes.add_matches(voted, 0, edit found)
-  @add_matches_while_absent(held, edit found)
+  long = absences.find(held, @named).filter(absence => absence.end - absence.start >= fortnight)
+  @add_matches_while_absent(held, long, edit found)
+
+  // Steady days may match nothing, and nor does leave that's written over the rest days. But either
+  // is just a few runs on any track, so the first will do.
+  if found.is_empty() and (is_steady or not long.is_empty()) { return [@tracks[0]] }
   found.keys().sorted_by(track => (track.rotation, track.offset))
 }
 
-fn Library.add_matches_while_absent(self, held: [Code], edit found: Set<Track>) {
-  long = absences.find(held, @named).filter(absence => absence.end - absence.start >= fortnight)
+fn Library.add_matches_while_absent(self, held: [Code], long: [Absence], edit found: Set<Track>) {
   if long.is_empty() { return }
   var blurred = copy held
   @named.blur_shifts(edit blurred)
   for absence in long {
     @by_rest_days.add_matches(blurred[..absence.end], absence.start, edit found)
   }
-
-  // Leave that's written over the rest days matches nothing, but is one run on any track.
-  if found.is_empty() { found.add(@tracks[0]) }
 }
 
 fn Index.add_matches(self, held: [Code], start: Size, edit found: Set<Track>) {

@@ -33,6 +33,13 @@ test "an absence is matched by its rest days, or else given the first track" {
   expect known.shortlist(row_of("FD".repeat(45))) == [Track { rotation: 0, offset: 0 }]
 }
 
+test "a steady row is given the first track, but its own cycle needn't beat that" {
+  (held, steady) = (row_of("C".repeat(90)), Stretch { start: 0, end: 90, cycle: [2], offset: 0 })
+  expect sample().shortlist(held, [steady]) == [Track { rotation: 0, offset: 0 }]
+  expect sample().rivals(held, steady) == []
+  expect Library.of([]).shortlist(held, [steady]) == []
+}
+
 test "a track that's followed is on the shortlist, however many begin like it" (seed: Int) {
   var rng = random.new(seed)
   similar: List<Cycle> = List.filled_by(100, _ => {

@@ -10,7 +10,7 @@ import ./exchanges
 import ./library { Library }
 import ./naming { Named }
 import ./packed { Contents }
-import ./plan { Cycle, Plan, Row, Track }
+import ./plan { Cycle, Plan, Row }
 import ./prices { Widths }
 import ./roster { Code, Roster }
 import ./rotations
@@ -150,14 +150,7 @@ fn divide_rows(
 
   parallel.filled_by(held.size, officer => {
     codes = held[officer]
-    var tracks = known.shortlist(codes, stretches[officer])
-
-    // A row that has mostly one code is a few runs on any track, if that code has no rotation.
-    is_steady = stretches[officer].any(stretch => stretch.cycle.size == 1)
-    if tracks.is_empty() and is_steady and not known.rotations.is_empty() {
-      tracks.push(Track { rotation: 0, offset: 0 })
-    }
-
+    tracks = known.shortlist(codes, stretches[officer])
     Row.of_spells(spells.divide(codes, known.rotations, tracks, widths, named).spells, codes)
   })
 }

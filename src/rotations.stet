@@ -63,7 +63,7 @@ fn saving(
   widths: Widths,
 ) -> Int {
   proposed = Stretch { start: 0, end: days.size, cycle: on_trial[kept.rotations.size], offset }
-  var tracks = kept.shortlist(days, [proposed])
+  var tracks = kept.rivals(days, proposed)
   without = spells.divide(days, on_trial, tracks, widths, named)
   tracks.push(Track { rotation: kept.rotations.size, offset })
   saved = without.cost - spells.divide(days, on_trial, tracks, widths, named).cost
