@@ -1,4 +1,7 @@
 // Turns a roster into a packed file.
+//
+// It finds the cycles in each row (cycles.stet), settles on the force's rotations and divides the
+// rows among them (layout.stet), and records the days that they don't account for.
 part proofs/packer
 
 import parallel
@@ -6,19 +9,15 @@ import ./audit
 import ./cycles { Stretch }
 import ./departures
 import ./evidence
-import ./exchanges
-import ./library { Library }
+import ./layout
 import ./naming { Named }
 import ./packed { Contents }
 import ./plan { Cycle, Plan, Row }
 import ./prices { Widths }
 import ./roster { Code, Roster }
-import ./rotations
 import ./rules
 import ./spellings { Spellings }
-import ./spells
 import ./swaps
-import ./teams
 
 // 53 weeks, so that a yearly pattern is found.
 pub const default_max_cycle = 371
@@ -58,6 +57,7 @@ spec fn is_faithful(given: Roster, stored: Plan) -> Bool {
     and plan.swaps_are_apart(stored.rows)
 }
 
+// Plans with the clear cycles, or with the unclear ones too if evidence.stet believes them.
 fn analyze(given: Roster, max_cycle: Int, named: Named) -> Contents {
   proved require given.is_rectangular()
 
@@ -87,8 +87,7 @@ fn analyze(given: Roster, max_cycle: Int, named: Named) -> Contents {
   }
 }
 
-// The rows are divided at least twice. The first draft, at typical prices, shows who should vote on
-// each rotation and how wide the file's fields should be. The second is at the file's real prices.
+// Makes a plan from the cycles that were found in each row.
 fn arrange(
   given: Roster,
   take stretches: List<List<Stretch>>,
@@ -101,64 +100,15 @@ fn arrange(
   // Whatever the search finds, its spells, swaps, absences and exceptions give back every code.
   claim is_faithful(given, result.plan)
 
-  proposed = rotations.discover(given.rows, stretches, typical, named)
-  var waiting = teams.find(given, max_cycle, named)
-  for team in waiting { team.add_stretches(edit stretches) }
-  draft = divide_rows(given.rows, stretches, proposed, named, typical)
-
-  voted = rotations.revote(given.rows, draft, proposed.rotations, named)
-  var widths = Widths {
-    ..typical,
-    block: best_block_width(given, draft, proposed.rotations, named, typical),
-    source: prices.source_width(voted),
-  }
-
-  // A team's cycle may pay though the search missed it, and then it's added. One that paid when it
-  // was proposed may not in the end, and then the rows do without it.
-  var allowed = voted
-  loop {
-    var rows = divide_rows(given.rows, stretches, Library.of(allowed, named), named, widths)
-    exchanges.rejoin(given.rows, allowed, given.labels.days.size, widths, edit rows, named)
-    var followed = rotations.keep_followed(edit rows, allowed)
-    missed = teams.take_paying(edit waiting, given.rows, rows, followed, named, widths)
-    if not missed.is_empty() {
-      for team in missed { team.seat(edit rows, edit followed) }
-      allowed = rotations.keep_followed(edit rows, followed)
-      widths.block = best_block_width(given, rows, allowed, named, widths)
-      widths.source = prices.source_width(allowed)
-      continue
-    }
-
-    allowed = rotations.paying(given.rows, rows, followed, named, widths)
-    if allowed.size == followed.size {
-      add_departures(given, followed, named, widths, edit rows)
-      stored = Plan { labels: given.labels, rotations: followed, rows, named }
-      return Contents { plan: stored, widths }
-    }
-  }
-}
-
-fn divide_rows(
-  held: [List<Code>],
-  stretches: [List<Stretch>],
-  known: Library,
-  named: Named,
-  widths: Widths,
-) -> List<Row> {
-  claim result.size == held.size
-    and every officer, row in result { row.is_divided(held[officer].size) }
-
-  parallel.filled_by(held.size, officer => {
-    codes = held[officer]
-    tracks = known.shortlist(codes, stretches[officer])
-    Row.of_spells(spells.divide(codes, known.rotations, tracks, widths, named).spells, codes)
-  })
+  var settled = layout.settle(given, stretches, max_cycle, named, typical)
+  add_departures(given, settled.rotations, named, settled.widths, edit settled.rows)
+  stored = Plan { labels: given.labels, rotations: settled.rotations, rows: settled.rows, named }
+  Contents { plan: stored, widths: settled.widths }
 }
 
 // Records the days that the spells don't account for, as swaps where it can.
 fn add_departures(given: Roster, cycles: [Cycle], named: Named, widths: Widths, edit rows: [Row]) {
-  proved require given.is_rectangular() and rows.size == given.rows.size
-  proved require every row in rows { row.is_divided(given.labels.days.size) }
+  proved require given.is_rectangular() and layout.are_divided(rows, given)
 
   claim is_faithful(given, Plan {
     labels: given.labels,
@@ -186,20 +136,4 @@ fn add_departures(given: Roster, cycles: [Cycle], named: Named, widths: Widths, 
 
   proof misses_no_swap(given, stored, swapped, by_spells)
   proof gives_every_code(given, stored, swapped, by_spells, expected)
-}
-
-fn best_block_width(
-  given: Roster,
-  rows: [Row],
-  cycles: [Cycle],
-  named: Named,
-  widths: Widths,
-) -> prices.BlockWidth {
-  counts = parallel.filled_by(rows.size, officer => {
-    var row = copy rows[officer]
-    departures.record(given.rows[officer], row.expected(cycles), named, widths, edit row)
-    max(row.spells.size - 1, 0) + row.absences.size + row.exceptions.size
-  })
-
-  prices.block_width(counts.sum(), rows.size, given.labels.days.size)
 }

@@ -137,6 +137,7 @@ fn followed(rows: [Row], rotation_count: Size) -> List<Size> {
 
 // Returns the rotations that are followed, the most followed first, and renumbers the rows to suit.
 pub fn keep_followed(edit rows: [Row], rotations: [Cycle]) -> List<Cycle> {
+  claim result.size <= rotations.size
   claim every officer, row in rows {
     every days: Size {
       if (old rows)[officer].is_divided(days) { row.is_divided(days) }
@@ -163,6 +164,8 @@ pub fn paying(
   named: Named,
   widths: Widths,
 ) -> List<Cycle> {
+  claim result.size <= rotations.size
+
   savings_by_officer = parallel.filled_by(rows.size, officer => {
     savings_by_rotation(held[officer], rows[officer].spells, rotations, named, widths)
   })

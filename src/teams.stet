@@ -55,6 +55,8 @@ pub fn take_paying(
   named: Named,
   widths: Widths,
 ) -> List<Team> {
+  claim waiting.size + result.size == (old waiting).size
+
   spell_counts = count_spells(rows)
   savings = parallel.map(waiting, team => {
     var saved = -widths.cycle_bits(team.cycle)
