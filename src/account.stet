@@ -16,7 +16,7 @@ pub fn summary(stored: Plan, file_size: Size, max_rotations: Size) -> Text {
 
   labels = stored.labels
   var text = "{counted(labels.officers.size, "officer")} over {counted(labels.days.size, "day")}"
-  if not labels.days.is_empty() { text.add(", {span(labels, 0, labels.days.size)}") }
+  if not labels.days.is_empty() { text.add(", {days_text(labels, 0, labels.days.size)}") }
   text.add("\nPacked into {counted(file_size, "byte")}")
   duties = labels.officers.size * labels.days.size
   if duties == 0 { return text + "\n" + absence_table(stored) }
@@ -301,7 +301,7 @@ fn section(labels: Labels, officer: Size, entries: [Entry]) -> Text {
   claim never panics
 
   lines: List<List<Text>> =
-    entries.map(entry => ["  " + span(labels, entry.start, entry.end), entry.what])
+    entries.map(entry => ["  " + days_text(labels, entry.start, entry.end), entry.what])
   printf.replace_control_chars(labels.officers[officer]) + "\n" + unicode.format_table(lines, [])
 }
 
@@ -337,7 +337,7 @@ fn shown_code(text: Text) -> Text {
   if text.is_empty() { "(blank)" } else if text.has(' ') { "\"{text}\"" } else { text }
 }
 
-fn span(labels: Labels, start: Size, end: Size) -> Text {
+fn days_text(labels: Labels, start: Size, end: Size) -> Text {
   proved require start < end <= labels.days.size
 
   claim never panics

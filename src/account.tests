@@ -1,6 +1,6 @@
 import ./helpers { labels_for, named_as, on_rotation, row_of, sample_plan }
 import ./naming
-import ./plan { Exception, Spell }
+import ./plan { Span, Spell }
 import ./prices { Widths }
 
 fn sample() -> Contents {
@@ -66,7 +66,7 @@ fn with_absences() -> Contents {
   first = Row {
     spells: [on_rotation(0, 3, 0, 0), on_rotation(3, 10, 0, 0)],
     swaps: [Swap { day: 4, partner: 1 }],
-    exceptions: [(1, 2, 5), (2, 3, 3), (3, 4, 5), (5, 7, 5)].map(((start, end, code)) => Exception {
+    exceptions: [(1, 2, 5), (2, 3, 3), (3, 4, 5), (5, 7, 5)].map(((start, end, code)) => Span {
       start,
       end,
       code: u32(code),

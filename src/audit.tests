@@ -1,5 +1,5 @@
 import ./helpers { cycles_of, named_as, on_rotation, roster_of, row_of }
-import ./plan { Exception, Row, Spell }
+import ./plan { Span, Row, Spell }
 import ./prices { Widths }
 
 const widths = Widths { block: 5, code: 3, source: 3 }
@@ -33,7 +33,7 @@ test "a file that forgets the spellings, or has other ones, is caught" {
     strays: [[]],
   }
 
-  other = Spellings { ..spelled, strays: [[Exception { start: 0, end: 1, code: 5 }]] }
+  other = Spellings { ..spelled, strays: [[Span { start: 0, end: 1, code: 5 }]] }
   written: Spellings? = each(none, other, spelled)
   expect find_breach(given, packed.encode(stored, widths, written), named, spelled)
     == if written == spelled { none } else { :not_restored }
@@ -60,7 +60,7 @@ test "a swap that restores the roster, but didn't happen, is caught" {
   expect breach_in([swapper, steady(1)], ["BBAB", "AABA"]) is none
   expect breach_in([swapper, steady(0)], ["ABAB", "ABAB"]) == :false_swap
 
-  away = [Exception { start: 0, end: 1, code: 5 }]
+  away = [Span { start: 0, end: 1, code: 5 }]
   expect breach_in([swapper, Row { ..steady(1), exceptions: away }], ["BBAB", "FABA"])
     == :false_swap
   expect breach_in([Row { ..swapper, exceptions: away }, steady(1)], ["FBAB", "AABA"])
@@ -74,7 +74,7 @@ test "a swap in either officer's posting is caught" {
   days = 2 * differing
   posted = Row {
     spells: [on_rotation(0, days, 0, 0)],
-    exceptions: [Exception { start: 0, end: days, code: 1 }],
+    exceptions: [Span { start: 0, end: days, code: 1 }],
   }
 
   var rows = [posted, Row { spells: [on_rotation(0, days, 0, 1)] }]
@@ -92,7 +92,7 @@ test "a swap in either officer's posting is caught" {
 test "an officer who is in two swaps on one day is caught" {
   with_second = Row { ..steady(0), swaps: [Swap { day: 0, partner: 1 }] }
   with_third = Row { ..steady(0), swaps: [Swap { day: 0, partner: 2 }] }
-  mended = Row { ..with_third, exceptions: [Exception { start: 0, end: 1, code: 1 }] }
+  mended = Row { ..with_third, exceptions: [Span { start: 0, end: 1, code: 1 }] }
   expect breach_in([with_third, mended, steady(1)], ["BBAB", "BBAB", "AABA"]) == :double_swap
 
   between = Row { ..with_third, spells: steady(1).spells }

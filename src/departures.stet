@@ -5,18 +5,18 @@
 import ./absences { Absence }
 import ./exceptions
 import ./naming { Named }
-import ./plan { Exception, Row }
+import ./plan { Span, Row }
 import ./prices { Widths }
 import ./roster { Code }
 
 // The row's absences and exceptions turn the expected codes into the held ones.
 pub spec fn are_settled(held: [Code], expected: [Code], named: Named, row: Row) -> Bool {
   held.size == expected.size
-    and plan.exceptions_are_in_order(row.absences, held.size)
-    and plan.exceptions_are_in_order(row.exceptions, held.size)
-    and (every exception in row.exceptions { exceptions.is_true_of(exception, held) })
+    and plan.spans_are_in_order(row.absences, held.size)
+    and plan.spans_are_in_order(row.exceptions, held.size)
+    and (every exception in row.exceptions { exception.is_true_of(held) })
     and every day, code in held {
-      plan.is_excepted(row.exceptions, day)
+      plan.is_in_a_span(row.exceptions, day)
         or plan.is_laid(row.absences, named, day, expected[day], code)
     }
 }
@@ -29,7 +29,7 @@ pub fn record(held: [Code], expected: [Code], named: Named, widths: Widths, edit
 
   row.absences = absences.find(held, named)
     .filter(absence => is_worth_storing(absence, held, expected, named, widths))
-    .map(absence => Exception { start: absence.start, end: absence.end, code: absence.code })
+    .map(absence => Span { start: absence.start, end: absence.end, code: absence.code })
   var laid = copy expected
   plan.apply_absences(row.absences, named, edit laid)
   row.exceptions = exceptions.list(held, laid, widths)

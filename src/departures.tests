@@ -3,7 +3,7 @@ import ./helpers { named_as, row_of }
 const widths = Widths { block: 5, code: 3, source: 4, flag: 1 }
 const named = named_as("EF", "CD")
 
-fn spans(stored: [Exception]) -> List<(Int, Int)> { stored.map(days => (days.start, days.end)) }
+fn spans(stored: [Span]) -> List<(Int, Int)> { stored.map(days => (days.start, days.end)) }
 
 // Returns the absences and the exceptions of someone who works five days and rests for two.
 fn settled(held: Str) -> (List<(Int, Int)>, List<(Int, Int)>) {
@@ -36,6 +36,6 @@ test "the absences and exceptions give back the held codes" (days: List<(Letter,
   var codes = days.map(day => u32(day.1)), row = Row { spells: [] }
   record(held, codes, named_as("EF", "ABCD"), widths, edit row)
   plan.apply_absences(row.absences, named_as("EF", "ABCD"), edit codes)
-  plan.apply_exceptions(row.exceptions, edit codes)
+  plan.fill_spans(row.exceptions, edit codes)
   expect codes == held
 }

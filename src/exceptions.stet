@@ -2,7 +2,7 @@
 //
 // A *streak* is as many days in a row as hold the same code. Each streak is settled by itself, as
 // one run over all of it or as single days, whichever is cheaper. So leave becomes runs.
-import ./plan { Exception, is_excepted }
+import ./plan { Span, is_in_a_span }
 import ./prices { Widths, shortest_run }
 import ./roster { Code }
 import ./rules { bits_from }
@@ -29,39 +29,34 @@ pub fn streak_end(held: [Code], day: Size) -> Size {
   end
 }
 
-pub spec fn is_true_of(exception: Exception, held: [Code]) -> Bool {
-  exception.end <= held.size
-    and every day in exception.start..exception.end { held[day] == exception.code }
-}
-
-pub fn list(held: [Code], expected: [Code], widths: Widths) -> List<Exception> {
+pub fn list(held: [Code], expected: [Code], widths: Widths) -> List<Span> {
   require held.size == expected.size
 
   // No exception gives a day the wrong code, and no unexpected day is left out.
-  claim every exception in result { is_true_of(exception, held) }
-  claim every day in 0..held.size { held[day] == expected[day] or is_excepted(result, day) }
+  claim every exception in result { exception.is_true_of(held) }
+  claim every day in 0..held.size { held[day] == expected[day] or is_in_a_span(result, day) }
 
   // They're in order and never overlap, as the file's writer and reader need.
-  claim plan.exceptions_are_in_order(result, held.size)
+  claim plan.spans_are_in_order(result, held.size)
 
   // They cost just what a change of rotation is compared with.
   claim result.sum(exception => rules.exception_bits(exception, widths))
     == bits_from(0, held, expected, widths)
 
-  var found = List<Exception>(), day: Size = 0
+  var found = List<Span>(), day: Size = 0
   spec var settled = 0
   while day < held.size {
-    invariant every exception in found { is_true_of(exception, held) }
+    invariant every exception in found { exception.is_true_of(held) }
 
     // A streak that has an exception is settled whole, so the next run can't reach back into it.
-    invariant settled <= day and plan.exceptions_are_in_order(found, settled)
+    invariant settled <= day and plan.spans_are_in_order(found, settled)
     invariant settled == 0 or settled == held.size or held[settled - 1] != held[settled]
     invariant every done in settled..day { held[done] == expected[done] }
     invariant found.sum(exception => rules.exception_bits(exception, widths))
       == bits_from(0, held, expected, widths) - bits_from(settled, held, expected, widths)
 
     // Every day before `day` is settled.
-    invariant every done in 0..day { held[done] == expected[done] or is_excepted(found, done) }
+    invariant every done in 0..day { held[done] == expected[done] or is_in_a_span(found, done) }
 
     code = held[day]
     if code == expected[day] {
@@ -79,20 +74,18 @@ pub fn list(held: [Code], expected: [Code], widths: Widths) -> List<Exception> {
     prove rules.misses(held, expected, start, end) == rules.misses(held, expected, day, end)
     spec before = found.sum(exception => rules.exception_bits(exception, widths))
     if end - start >= shortest_run and widths.run_bits(end - start) <= as_singles {
-      found.push(Exception { start, end, code })
+      found.push(Span { start, end, code })
     } else {
       for single in day..end {
         invariant every done in 0..single {
-          held[done] == expected[done] or is_excepted(found, done)
+          held[done] == expected[done] or is_in_a_span(found, done)
         }
 
-        invariant plan.exceptions_are_in_order(found, single)
+        invariant plan.spans_are_in_order(found, single)
         invariant found.sum(exception => rules.exception_bits(exception, widths))
           == before + rules.misses(held, expected, day, single) * widths.single_bits()
 
-        if expected[single] != code {
-          found.push(Exception { start: single, end: single + 1, code })
-        }
+        if expected[single] != code { found.push(Span { start: single, end: single + 1, code }) }
       }
     }
 

@@ -23,6 +23,6 @@ test "the exceptions turn the expected codes into the held ones" (
 ) {
   held = days.map(day => u32(day.0))
   var codes = days.map(day => u32(day.1))
-  plan.apply_exceptions(list(held, codes, widths), edit codes)
+  plan.fill_spans(list(held, codes, widths), edit codes)
   expect codes == held
 }

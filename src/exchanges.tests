@@ -89,7 +89,7 @@ test "a spell isn't taken back for an officer who is on a posting" {
   (second, end) = (line("E".repeat(69) + "F", 0), 100 + each(15, 28))
   expect packed_rows(team(second, 100, 14))[0].swaps.size == 14
   rows = packed_rows(team(second, 100, end - 100))
-  expect rows[0].exceptions == [plan.Exception { start: 100, end, code: 4 }]
+  expect rows[0].exceptions == [plan.Span { start: 100, end, code: 4 }]
   expect rows[1].spells.map(spell => spell.end) == [100, end, days]
   expect rows[0].swaps.is_empty()
 }

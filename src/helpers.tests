@@ -2,7 +2,7 @@
 import crc
 import random
 import ./naming { Named }
-import ./plan { Cycle, Exception, Plan, Row, Source, Spell, Swap, Track }
+import ./plan { Cycle, Span, Plan, Row, Source, Spell, Swap, Track }
 import ./prices { Widths }
 import ./roster { Code, Labels, Roster }
 import ./spellings { Spellings }
@@ -47,13 +47,13 @@ pub fn sample_plan() -> Plan {
   first = Row {
     spells: [on_rotation(0, 6, 0, 1), on_rotation(6, 10, 1, 0)],
     swaps: [Swap { day: 1, partner: 1 }],
-    exceptions: [Exception { start: 3, end: 5, code: 5 }],
+    exceptions: [Span { start: 3, end: 5, code: 5 }],
   }
 
   second = Row {
     spells: [on_rotation(0, 7, 1, 1), Spell { start: 7, end: 10, source: :listed }],
     listed: row_of("CAB"),
-    exceptions: [Exception { start: 0, end: 1, code: 0 }],
+    exceptions: [Span { start: 0, end: 1, code: 0 }],
   }
 
   Plan { labels: labels_for(2, 10), rotations: cycles_of(["ABC", "DE"]), rows: [first, second] }
@@ -62,8 +62,8 @@ pub fn sample_plan() -> Plan {
 // The same with named codes, and an absence for each officer that's stored once.
 pub fn sample_with_absences() -> Plan {
   var stored = Plan { ..sample_plan(), named: named_as("F", "D") }
-  stored.rows[0].absences = [Exception { start: 0, end: 8, code: 5 }]
-  stored.rows[1].absences = [Exception { start: 0, end: 5, code: 5 }]
+  stored.rows[0].absences = [Span { start: 0, end: 8, code: 5 }]
+  stored.rows[1].absences = [Span { start: 0, end: 5, code: 5 }]
   stored
 }
 
@@ -73,8 +73,8 @@ pub fn sample_spellings() -> Spellings {
     typed: ["A", "B", "C", "D", "E", "f", "F", ""],
     usual: row_of("ABCDEF"),
     strays: [
-      [Exception { start: 0, end: 1, code: 6 }, Exception { start: 3, end: 6, code: 7 }],
-      [Exception { start: 4, end: 5, code: 6 }],
+      [Span { start: 0, end: 1, code: 6 }, Span { start: 3, end: 6, code: 7 }],
+      [Span { start: 4, end: 5, code: 6 }],
     ],
   }
 }
@@ -118,12 +118,12 @@ pub fn any_plan(edit rng: random.Rng) -> Plan {
       is_free = (row.absences.last()?.end else 0) <= day and day + 2 <= days
       if is_free and not named.is_empty() and rng.chance(0.1) {
         end = rng.between(day + 2, days)
-        row.absences.push(Exception { start: day, end, code: u32(rng.below(6)) })
+        row.absences.push(Span { start: day, end, code: u32(rng.below(6)) })
       }
 
       if day >= free_from and rng.chance(0.2) {
         free_from = if rng.chance(0.5) { day + 1 } else { rng.between(day + 1, days) }
-        row.exceptions.push(Exception { start: day, end: free_from, code: u32(rng.below(6)) })
+        row.exceptions.push(Span { start: day, end: free_from, code: u32(rng.below(6)) })
       }
     }
 

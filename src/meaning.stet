@@ -26,11 +26,10 @@ pub spec fn listed_days(spells: [Spell]) -> Int {
   spells.sum(spell => if spell.source is :listed { spell.end - spell.start } else { 0 })
 }
 
-pub spec fn exceptions_are_in_order(exceptions: [Exception], days: Int) -> Bool {
-  (every exception in exceptions { exception.end <= days })
-    and every later, exception in exceptions {
-      every earlier in 0..later { exceptions[earlier].end <= exception.start }
-    }
+pub spec fn spans_are_in_order(spans: [Span], days: Int) -> Bool {
+  (every span in spans { span.end <= days }) and every later, span in spans {
+    every earlier in 0..later { spans[earlier].end <= span.start }
+  }
 }
 
 // Each of this officer's swaps is on a later day than the one before, and with a later officer.
@@ -85,8 +84,8 @@ pub spec fn Row.code_in_spell(self, index: Int, rotations: [Cycle], day: Int) ->
 pub spec fn Row.is_in_order(self, officer: Int, officers: Int, days: Int) -> Bool {
   spells_cover(@spells, days)
     and swaps_are_in_order(@swaps, officer, officers, days)
-    and exceptions_are_in_order(@absences, days)
-    and exceptions_are_in_order(@exceptions, days)
+    and spans_are_in_order(@absences, days)
+    and spans_are_in_order(@exceptions, days)
 }
 
 pub spec fn Plan.is_in_order(self) -> Bool {
@@ -125,19 +124,17 @@ pub spec fn Plan.is_whole(self) -> Bool {
     }
 }
 
-pub spec fn is_excepted(exceptions: [Exception], day: Int) -> Bool {
-  any exception in exceptions { exception.start <= day < exception.end }
+pub spec fn is_in_a_span(spans: [Span], day: Int) -> Bool {
+  any span in spans { span.start <= day < span.end }
+}
+
+pub spec fn Span.is_true_of(self, held: [Code]) -> Bool {
+  @end <= held.size and every day in @start..@end { held[day] == @code }
 }
 
 // Whether the absences turn the code `under` into `code` on this day. They leave a rest code alone.
-pub spec fn is_laid(
-  absences: [Exception],
-  named: Named,
-  day: Int,
-  under: Code,
-  code: Code,
-) -> Bool {
-  if is_excepted(absences, day) and not named.is_rest(under) {
+pub spec fn is_laid(absences: [Span], named: Named, day: Int, under: Code, code: Code) -> Bool {
+  if is_in_a_span(absences, day) and not named.is_rest(under) {
     every absence in absences {
       if absence.start <= day < absence.end { code == absence.code }
     }
@@ -151,7 +148,7 @@ pub spec fn is_laid(
 // with, or else of their own.
 pub spec fn Plan.gives(self, officer: Int, day: Int, code: Code) -> Bool {
   own = @rows.get(officer) else return false
-  if is_excepted(own.exceptions, day) {
+  if is_in_a_span(own.exceptions, day) {
     every exception in own.exceptions {
       if exception.start <= day < exception.end { code == exception.code }
     }
@@ -201,7 +198,7 @@ proof fn gives_one_code(stored: Plan, officer: Int, day: Int, code: Code, other:
   claim code == other
 
   rows = stored.rows
-  prove if is_in_a_swap(rows, officer, day) and not is_excepted(rows[officer].exceptions, day) {
+  prove if is_in_a_swap(rows, officer, day) and not is_in_a_span(rows[officer].exceptions, day) {
     every first, row in rows {
       every swap in row.swaps {
         if swap.day == day and (first == officer or swap.partner == officer) {

@@ -35,7 +35,7 @@ import crc
 import time
 import ./fields { Malformed }
 import ./naming { Named }
-import ./plan { Cycle, Exception, Plan, Row, Source, Spell, Swap, Track }
+import ./plan { Cycle, Span, Plan, Row, Source, Spell, Swap, Track }
 import ./prices { BlockWidth, CodeWidth, Width, Widths, kind_width, run_low_bits, shortest_run }
 import ./roster { Code, Labels, Roster, max_duties }
 import ./spellings { Spellings }
@@ -51,7 +51,8 @@ const width_width = 6
 // Dates are stored as days since 0000-01-01, and this is that date's day number.
 const earliest_date = -719_528
 
-type Kind = change | swap | single | run
+// An event's two bits. A flag after them tells a change from an absence.
+type Kind = change_or_absence | swap | single | run
 
 pub table Unreadable | message: Str {
   not_packed         | "it isn't a packed roster"

@@ -39,7 +39,7 @@ test "shifts that are swapped for a few days running are swaps, and leave is a r
   expect found.rows.all(row => row.spells.size == 1)
   expect found.rows[0].swaps == List.filled_by(length, i => plan.Swap { day: 50 + i, partner: 2 })
   expect found.rows.map(row => row.exceptions)
-    == [[], [plan.Exception { start: 70, end: 84, code: 5 }], []]
+    == [[], [plan.Span { start: 70, end: 84, code: 5 }], []]
 }
 
 test "an invented force's rotations are found, and its file is small" {
@@ -107,7 +107,7 @@ test "with exchanges of lines as well, each change saves its bits twice over" (s
 test "a day's leave doesn't become the rotation of someone who always has one code" {
   found = unpacked(pack(roster_of(["D".repeat(100) + "F" + "D".repeat(264)])))
   expect found.rotations == cycles_of(["D"])
-  expect found.rows[0].exceptions == [plan.Exception { start: 100, end: 101, code: 5 }]
+  expect found.rows[0].exceptions == [plan.Span { start: 100, end: 101, code: 5 }]
 }
 
 // Three officers who keep to `cycle` for eight years. Each has an odd day now and then, which comes
@@ -358,7 +358,7 @@ test "a rest day inside an absence can be swapped, and the absence is still stor
   (given.rows[0][64], given.rows[1][64]) = (3, 2)
   found = unpacked(pack(given, named: named_as("F", "D")))
   expect found.rows[0].swaps == [plan.Swap { day: 64, partner: 1 }]
-  expect found.rows[0].absences == [plan.Exception { start: 50, end: 76, code: 5 }]
+  expect found.rows[0].absences == [plan.Span { start: 50, end: 76, code: 5 }]
   expect found.rows.all(row => row.spells.size == 1 and row.exceptions.is_empty())
 }
 
@@ -368,7 +368,7 @@ test "an officer who is always absent follows a real rotation, with one absence"
   found = unpacked(pack(given, named: named_as("F", "D")))
   expect found.rotations == cycles_of(["AABBCCDDDD"]) and found.rows[2].spells.size == 1
   expect found.rows[2].absences + found.rows[2].exceptions
-    == [plan.Exception { start: 0, end: 2396, code: 5 }]
+    == [plan.Span { start: 0, end: 2396, code: 5 }]
 }
 
 // Officers who keep to one rotation each for three years, and have leave and sickness.

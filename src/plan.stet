@@ -16,8 +16,8 @@ pub type Source = rotation(Track) | listed
 // The days from `start` up to, but not including, `end`.
 pub data Spell { start: Size, end: Size, source: Source } where start < end
 
-// One code that's held on each day from `start` up to `end`, whatever was expected.
-pub data Exception { start: Size, end: Size, code: Code } where start < end
+// One code for the days from `start` up to `end`. The list that it's in says what that means.
+pub data Span { start: Size, end: Size, code: Code } where start < end
 
 // On `day`, this officer and a later one hold each other's expected shifts.
 pub data Swap { day: Size, partner: Size }
@@ -27,8 +27,8 @@ pub data Row {
   spells: List<Spell>,
   listed: List<Code> = [],  // the codes of all the listed spells
   swaps: List<Swap> = [],
-  absences: List<Exception> = [],  // those that are stored once, and skip the rest days in them
-  exceptions: List<Exception> = [],
+  absences: List<Span> = [],    // those that are stored once: the code skips any expected rest days
+  exceptions: List<Span> = [],  // the code is held on each day, whatever was expected
 }
 
 pub data Plan { labels: Labels, rotations: List<Cycle>, rows: List<Row>, named: Named = Named {} }
@@ -170,14 +170,14 @@ pub fn apply_swaps(rows: [Row], edit codes: [List<Code>]) {
   }
 }
 
-pub spec fn are_laid(absences: [Exception], named: Named, before: [Code], after: [Code]) -> Bool {
+pub spec fn are_laid(absences: [Span], named: Named, before: [Code], after: [Code]) -> Bool {
   after.size == before.size
     and every day, code in after { is_laid(absences, named, day, before[day], code) }
 }
 
 // Puts each absence's code on those of its days that don't have a rest code.
-pub fn apply_absences(absences: [Exception], named: Named, edit codes: [Code]) {
-  proved require exceptions_are_in_order(absences, codes.size)
+pub fn apply_absences(absences: [Span], named: Named, edit codes: [Code]) {
+  proved require spans_are_in_order(absences, codes.size)
 
   claim never panics
   claim are_laid(absences, named, old codes, codes)
@@ -195,22 +195,23 @@ pub fn apply_absences(absences: [Exception], named: Named, edit codes: [Code]) {
   }
 }
 
-pub spec fn are_applied(exceptions: [Exception], before: [Code], after: [Code]) -> Bool {
+pub spec fn are_filled(spans: [Span], before: [Code], after: [Code]) -> Bool {
   after.size == before.size
-    and exceptions_are_in_order(exceptions, after.size)
-    and (every day, code in after { is_excepted(exceptions, day) or code == before[day] })
-    and every exception in exceptions {
-      every day in exception.start..exception.end { after[day] == exception.code }
+    and spans_are_in_order(spans, after.size)
+    and (every day, code in after { is_in_a_span(spans, day) or code == before[day] })
+    and every span in spans {
+      every day in span.start..span.end { after[day] == span.code }
     }
 }
 
-pub fn apply_exceptions(exceptions: [Exception], edit codes: [Code]) {
-  proved require exceptions_are_in_order(exceptions, codes.size)
+// Puts each span's code on all of its days.
+pub fn fill_spans(spans: [Span], edit codes: [Code]) {
+  proved require spans_are_in_order(spans, codes.size)
 
   claim never panics
-  claim are_applied(exceptions, old codes, codes)
+  claim are_filled(spans, old codes, codes)
 
-  for exception in exceptions { codes[exception.start..exception.end].fill(exception.code) }
+  for span in spans { codes[span.start..span.end].fill(span.code) }
 }
 
 // Spells come first, then swaps, then absences, and exceptions have the last word.
@@ -241,10 +242,10 @@ pub fn Plan.restore(self) -> Roster {
   for officer, row in @rows {
     invariant every later in officer..codes.size { codes[later] == laid[later] }
     invariant every done in 0..officer {
-      are_applied(@rows[done].exceptions, laid[done], codes[done])
+      are_filled(@rows[done].exceptions, laid[done], codes[done])
     }
 
-    apply_exceptions(row.exceptions, edit codes[officer])
+    fill_spans(row.exceptions, edit codes[officer])
   }
 
   prove are_below(codes, @labels.codes.size)

@@ -2,7 +2,7 @@
 //
 // These are exact, and an event's price doesn't depend on the events around it. That's what lets
 // dynamic programming find the cheapest way to store a row.
-import ./plan { Cycle, Exception, Row }
+import ./plan { Cycle, Span, Row }
 import ./rules
 
 pub const max_block_width = 10
@@ -69,7 +69,7 @@ pub fn Widths.run_bits(self, length: Size) -> Int {
 
 pub fn Widths.absence_bits(self, length: Size) -> Int { @flag + @run_bits(length) }
 
-pub fn Widths.exception_bits(self, exceptions: [Exception]) -> Int {
+pub fn Widths.exception_bits(self, exceptions: [Span]) -> Int {
   exceptions.sum(exception => {
     length = exception.end - exception.start
     if length < shortest_run { @single_bits() } else { @run_bits(length) }

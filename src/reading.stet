@@ -120,13 +120,13 @@ fn read_spellings(edit input: fields.Reader, labels: Labels) -> Spellings {
   gap_width = Width.of(input.fixed(width_width)) else fail Malformed {}
   usual = labels.codes.map(_ => read_code(edit input, code_width, typed.size))
   strays = labels.officers.map(_ => {
-    var row = List<Exception>()
+    var row = List<Span>()
     while input.flag() {
       start = (row.last()?.end else 0) + input.number(gap_width)
       code = read_code(edit input, code_width, typed.size)
       end = start + 1 + input.number(0)
       if end > labels.days.size { fail Malformed {} }
-      row.push(Exception { start, end, code })
+      row.push(Span { start, end, code })
     }
 
     row
@@ -206,14 +206,14 @@ fn RowReader.row(edit self, officer: Size) -> Row {
       day = block_start + @input.fixed(@widths.block)
       if day >= @days { fail Malformed {} }
       match Kind.all[@input.fixed(kind_width)] {
-        :change => if @input.fixed(@widths.flag) == 0 {
+        :change_or_absence => if @input.fixed(@widths.flag) == 0 {
           @change(day, edit row.spells)
         } else {
-          @exception(day, true, edit row.absences)
+          @run(day, edit row.absences)
         }
         :swap => @swap(officer, day, edit row.swaps)
-        :single => @exception(day, false, edit row.exceptions)
-        :run => @exception(day, true, edit row.exceptions)
+        :single => @single(day, edit row.exceptions)
+        :run => @run(day, edit row.exceptions)
       }
     }
   }
@@ -254,12 +254,21 @@ fn RowReader.swap(edit self, officer: Size, day: Size, edit swaps: List<Swap>) {
   swaps.push(Swap { day, partner })
 }
 
-fn RowReader.exception(edit self, start: Size, is_run: Bool, edit exceptions: List<Exception>) {
-  if exceptions.last() is some(before) and start < before.end { fail Malformed {} }
+fn RowReader.single(edit self, day: Size, edit spans: List<Span>) {
+  add_span(Span { start: day, end: day + 1, code: @code() }, @days, edit spans)
+}
+
+// An absence is stored as a run is.
+fn RowReader.run(edit self, start: Size, edit spans: List<Span>) {
   code = @code()
-  end = start + if is_run { shortest_run + @input.number(run_low_bits) } else { 1 }
-  if end > @days { fail Malformed {} }
-  exceptions.push(Exception { start, end, code })
+  end = start + shortest_run + @input.number(run_low_bits)
+  add_span(Span { start, end, code }, @days, edit spans)
+}
+
+fn add_span(span: Span, days: Size, edit spans: List<Span>) {
+  if spans.last() is some(before) and span.start < before.end { fail Malformed {} }
+  if span.end > days { fail Malformed {} }
+  spans.push(span)
 }
 
 fn RowReader.source(edit self) -> Source {

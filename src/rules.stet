@@ -1,7 +1,7 @@
 // The rules of a packed roster, as claims state them. None of this is built, and it shares no
 // code with the packer or the audit, apart from looking up a code's role.
 import ./naming { Named }
-import ./plan { Cycle, Exception, Plan, Row, Source }
+import ./plan { Cycle, Span, Plan, Row, Source }
 import ./prices { Widths }
 import ./roster { Code, Labels, Roster }
 import ./spellings { Aliases }
@@ -276,7 +276,7 @@ pub spec fn streak_bits(days: Int, missed: Int, widths: Widths) -> Int {
   if days < 2 { missed * single } else { min(missed * single, single + length_bits(days)) }
 }
 
-pub spec fn exception_bits(exception: Exception, widths: Widths) -> Int {
+pub spec fn exception_bits(exception: Span, widths: Widths) -> Int {
   days = exception.end - exception.start
   event_bits(widths) + widths.code + if days < 2 { 0 } else { length_bits(days) }
 }

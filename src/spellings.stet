@@ -4,7 +4,7 @@
 // that comes between sees a *unified* roster, in which the code was typed every time.
 import parallel
 import ./exceptions
-import ./plan { Exception }
+import ./plan { Span }
 import ./roster { Code, Labels, Roster }
 import ./rules
 
@@ -13,9 +13,9 @@ pub type Aliases = Map<Text, Text>
 
 // What turns a unified roster back into the one that was typed. Its codes are positions in `typed`.
 pub data Spellings {
-  typed: List<Text>,              // the codes of the roster as it was typed
-  usual: List<Code>,              // the commonest spelling of each unified code
-  strays: List<List<Exception>>,  // each officer's streaks of any other spelling
+  typed: List<Text>,         // the codes of the roster as it was typed
+  usual: List<Code>,         // the commonest spelling of each unified code
+  strays: List<List<Span>>,  // each officer's streaks of any other spelling
 }
 
 // They're for a unified roster with these labels, and all is in order and in range.
@@ -24,7 +24,7 @@ pub spec fn Spellings.fit(self, labels: Labels) -> Bool {
     and (every code in @usual { code < @typed.size })
     and @strays.size == labels.officers.size
     and every row in @strays {
-      plan.exceptions_are_in_order(row, labels.days.size)
+      plan.spans_are_in_order(row, labels.days.size)
         and every stray in row { stray.code < @typed.size }
     }
 }
@@ -36,7 +36,7 @@ pub spec fn Spellings.describe(self, unified: Roster, given: Roster) -> Bool {
     and given.labels == Labels { ..unified.labels, codes: @typed }
     and given.is_rectangular()
     and every officer, row in given.rows {
-      plan.are_applied(@strays[officer], unified.rows[officer].map(code => @usual[code]), row)
+      plan.are_filled(@strays[officer], unified.rows[officer].map(code => @usual[code]), row)
     }
 }
 
@@ -108,19 +108,19 @@ fn commonest_spellings(held: [List<Code>], meanings: [Code], unified_codes: Size
   usual
 }
 
-fn list_strays(held: [Code], meanings: [Code], usual: [Code]) -> List<Exception> {
+fn list_strays(held: [Code], meanings: [Code], usual: [Code]) -> List<Span> {
   proved require every code in held { code < meanings.size and meanings[code] < usual.size }
 
-  claim plan.exceptions_are_in_order(result, held.size)
-  claim every stray in result { exceptions.is_true_of(stray, held) }
+  claim plan.spans_are_in_order(result, held.size)
+  claim every stray in result { stray.is_true_of(held) }
   claim every day, code in held {
-    plan.is_excepted(result, day) or usual[meanings[code]] == code
+    plan.is_in_a_span(result, day) or usual[meanings[code]] == code
   }
 
-  var strays = List<Exception>(), start: Size = 0
+  var strays = List<Span>(), start: Size = 0
   while start < held.size {
     (code, end) = (held[start], exceptions.streak_end(held, start))
-    if usual[meanings[code]] != code { strays.push(Exception { start, end, code }) }
+    if usual[meanings[code]] != code { strays.push(Span { start, end, code }) }
     start = end
   }
 
@@ -146,7 +146,7 @@ pub fn Spellings.restore(self, take unified: Roster) -> Roster {
   unified.labels.codes = @typed
   for officer, strays in @strays {
     renumber(edit unified.rows[officer], @usual)
-    plan.apply_exceptions(strays, edit unified.rows[officer])
+    plan.fill_spans(strays, edit unified.rows[officer])
   }
 
   unified

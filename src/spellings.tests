@@ -10,7 +10,7 @@ test "only the streaks that depart from a code's commonest spelling are listed" 
   expect given.rows == [row_of("BBDBABB"), row_of("BABBCDE")]
   expect found.usual == row_of("ABCDE")
   expect found.strays
-    == [[Exception { start: 5, end: 7, code: 5 }], [Exception { start: 0, end: 1, code: 5 }]]
+    == [[Span { start: 5, end: 7, code: 5 }], [Span { start: 0, end: 1, code: 5 }]]
 }
 
 test "a roster that has no spelling is left as it was" {

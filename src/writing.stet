@@ -101,7 +101,7 @@ fn write_spellings(spelled: Spellings, days: Size, edit out: fields.Writer) {
   }
 }
 
-fn gap_before(index: Size, strays: [Exception]) -> Size {
+fn gap_before(index: Size, strays: [Span]) -> Size {
   strays[index].start - (strays[..index].last()?.end else 0)
 }
 
@@ -121,7 +121,7 @@ fn RowWriter.row(edit self, officer: Size, row: Row, days: Size) {
   for block_start in 0..days by block_days {
     block_end = block_start + block_days
     while changes.first() is some(spell) and spell.start < block_end {
-      @event(spell.start - block_start, :change)
+      @event(spell.start - block_start, :change_or_absence)
       @out.fixed(0, @widths.flag)
       @source(spell.source)
       changes = changes[1..]
@@ -134,7 +134,7 @@ fn RowWriter.row(edit self, officer: Size, row: Row, days: Size) {
     }
 
     while absences.first() is some(absence) and absence.start < block_end {
-      @event(absence.start - block_start, :change)
+      @event(absence.start - block_start, :change_or_absence)
       @out.fixed(1, @widths.flag)
       @out.fixed(absence.code, @widths.code)
       @out.number(absence.end - absence.start - shortest_run, run_low_bits)
