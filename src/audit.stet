@@ -12,7 +12,7 @@ import ./spellings { Spellings }
 pub type Breach =
   | unreadable
   | not_restored
-  | false_swap
+  | false_swap  // it isn't real, or it's in either officer's posting
   | double_swap
   | wasteful_change
   | absence_as_shift
@@ -42,7 +42,7 @@ pub fn find_breach(
     return :not_restored
   }
 
-  if not has_only_real_swaps(given.rows, stored) { return :false_swap }
+  if has_false_swap(given.rows, stored) { return :false_swap }
   if has_double_swap(stored.rows) { return :double_swap }
   if has_absence_as_shift(given.rows, stored) { return :absence_as_shift }
   are_worthwhile = parallel.filled_by(stored.rows.size, officer => {
@@ -58,13 +58,14 @@ pub fn find_breach(
   if are_worthwhile.has(false) { :wasteful_change } else { none }
 }
 
-// Whether every swap is real, and outside both officers' postings.
-fn has_only_real_swaps(held: [List<Code>], stored: Plan) -> Bool {
+// Whether a swap isn't real, or is in either officer's posting.
+fn has_false_swap(held: [List<Code>], stored: Plan) -> Bool {
   proved require stored.is_whole() and held.size == stored.rows.size
   proved require every row in held { row.size == stored.labels.days.size }
 
   claim result
-    == (rules.has_only_real_swaps(held, stored) and rules.has_no_swap_in_a_posting(held, stored))
+    == not (rules.has_only_real_swaps(held, stored)
+      and rules.has_no_swap_in_a_posting(held, stored))
 
   expected = parallel.map(stored.rows, row => row.expected(stored.rotations))
   prove every officer, row in stored.rows {
@@ -76,13 +77,13 @@ fn has_only_real_swaps(held: [List<Code>], stored: Plan) -> Bool {
       is_real = held[officer][day] == expected[partner][day]
         and held[partner][day] == expected[officer][day]
         and held[officer][day] != held[partner][day]
-        and not postings.include(held[officer], expected[officer], day)
-        and not postings.include(held[partner], expected[partner], day)
-      if not is_real { return false }
+      is_posted = postings.include(held[officer], expected[officer], day)
+        or postings.include(held[partner], expected[partner], day)
+      if not is_real or is_posted { return true }
     }
   }
 
-  true
+  false
 }
 
 // Whether a rotation contains an absence code, or a swap gives or takes one.

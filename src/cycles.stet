@@ -17,8 +17,8 @@ import ./roster { Code }
 // Eight weeks is about the least that shows a cycle through the leave that interrupts it.
 const shortest_stretch = 56
 
-// Returns the one spelling that all of a cycle's shifted and repeated forms share, and the position
-// in it at which `cycle` starts.
+// Returns the one form that all of a cycle's shifts and repeats share, and the position in it at
+// which `cycle` starts.
 pub fn standard_form(cycle: Cycle) -> (Cycle, Size) {
   twice = cycle + cycle
   var length = 1

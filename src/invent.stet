@@ -49,7 +49,7 @@ pub fn force(officers: Size, days: DayCount, seed: Int) -> Roster {
   Roster { labels, rows }
 }
 
-// A series of postings, which last three years on average.
+// A series of spells, nearly all on a rotation, which last three years on average.
 fn career(edit rng: random.Rng, days: Size) -> List<Code> {
   var row = List<Code>()
   while row.size < days {

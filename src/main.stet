@@ -28,14 +28,14 @@ claim before io.save(_, bytes, _) {
 
 // That roster is read from all of the input.
 claim before roster.from_csv(text) {
-  any read(_, _) returned bytes { bytes == text }
+  any read_unless_output(_, _) returned bytes { bytes == text }
 }
 
-// A file is only written by a call that saves it whole, and only after `read` has been shown its
-// path, which refuses the input's own file.
+// A file is only written by a call that saves it whole, and only after the check that it isn't the
+// input's own file.
 claim never uses files except [files.read, io.save, io.save_or_print]
-claim before io.save(path, _, _) { read(output: some(path)) returned _ }
-claim before io.save_or_print(path, _) { read(output: path) returned _ }
+claim before io.save(path, _, _) { read_unless_output(output: some(path)) returned _ }
+claim before io.save_or_print(path, _) { read_unless_output(output: path) returned _ }
 
 // It never takes the place of a file that has something in it, unless that began as a packed file
 // does when it was last looked at.
@@ -183,17 +183,17 @@ fn unpack(input: cli.FileOrDash, output: Path?) {
 
   // The only roster that's written out is the one that the input restores, spellings and all.
   claim before roster.Roster.write_csv(written, _) {
-    any read(_, _) returned file { packed.decode(file).restore() == written }
+    any read_unless_output(_, _) returned file { packed.decode(file).restore() == written }
   }
 
-  restored = decode(input, read(input, output)).restore()
+  restored = decode(input, read_unless_output(input, output)).restore()
   io.save_or_print(output, add => restored.write_csv(add))
 }
 
 fn explain(input: cli.FileOrDash, options: Explain) {
   claim never panics
 
-  file = read(input)
+  file = read_unless_output(input)
   contents = decode(input, file)
   text = if options.officer is some(name) {
     account.diary(contents, name) else fail Refusal.bad_input("no officer is named \"{name}\"")
@@ -210,18 +210,18 @@ fn report_absences(input: cli.FileOrDash, options: Absences) {
 
   // Either report is of the roster that the input's plan restores, by the codes that it names.
   claim before report.write_absences(given, named, _, _) {
-    any read(_, _) returned file {
+    any read_unless_output(_, _) returned file {
       packed.decode(file).plan.restore() == given and packed.decode(file).plan.named == named
     }
   }
 
   claim before report.write_totals(given, named, _, _) {
-    any read(_, _) returned file {
+    any read_unless_output(_, _) returned file {
       packed.decode(file).plan.restore() == given and packed.decode(file).plan.named == named
     }
   }
 
-  stored = decode(input, read(input)).plan
+  stored = decode(input, read_unless_output(input)).plan
   if stored.named.is_empty() {
     fail Refusal.bad_input("{input.text()}: it was packed without --absence")
   }
@@ -242,7 +242,7 @@ fn report_absences(input: cli.FileOrDash, options: Absences) {
 
 // Reads all of the input, unless it's the file that the output goes to, which is standard output if
 // there's no path.
-fn read(input: cli.FileOrDash, output: Path? = none) -> List<u8> {
+fn read_unless_output(input: cli.FileOrDash, output: Path? = none) -> List<u8> {
   // A terminal or a socket can be both streams without harm, so only a plain file counts.
   source = if input.path() is some(path) { io.stat(path) } else { plain_file("/dev/stdin") }
   target = if output is some(path) { io.stat(path) } else { plain_file("/dev/stdout") }
@@ -278,7 +278,7 @@ fn plain_file(path: Path) -> io.Stat? {
 }
 
 fn read_roster(input: cli.FileOrDash, output: Path) -> roster.Roster {
-  text = read(input, output)
+  text = read_unless_output(input, output)
   roster.from_csv(text) catch e { fail Refusal.bad_input("{input.text()}: {e}") }
 }
 

@@ -24,7 +24,7 @@ spec fn are_apart(pairs: [Pair]) -> Bool {
 
 // The two officers hold each other's expected shifts on this day, and those aren't the same shift.
 // Neither is on a posting.
-pub spec fn is_real(
+pub spec fn can_be_paired(
   first: Int,
   second: Int,
   day: Int,
@@ -54,7 +54,7 @@ pub spec fn has_every_swap(
 ) -> Bool {
   every first in 0..held.size {
     every second in 0..held.size {
-      if is_real(first, second, day, held, expected) {
+      if can_be_paired(first, second, day, held, expected) {
         plan.is_in_a_swap(rows, first, day) or plan.is_in_a_swap(rows, second, day)
       }
     }
@@ -66,7 +66,9 @@ pub fn record(held: [List<Code>], expected: [List<Code>], days: Size, edit rows:
   require rows.size == held.size, rows.all(row => row.swaps.is_empty())
 
   claim every officer, row in rows {
-    every swap in row.swaps { is_real(officer, swap.partner, swap.day, held, expected) }
+    every swap in row.swaps {
+      can_be_paired(officer, swap.partner, swap.day, held, expected)
+    }
   }
 
   // Nobody is in two swaps on one day.
@@ -148,11 +150,11 @@ spec fn has_no_mirrors(misfits: [Misfit]) -> Bool {
 // A roster doesn't say who swapped with whom if several could have. Near rows are paired first,
 // since they're likelier to be colleagues, and a near partner takes fewer bits.
 fn pairs_on(day: Size, held: [List<Code>], expected: [List<Code>]) -> List<Pair> {
-  claim every pair in result { is_real(pair.first, pair.second, day, held, expected) }
+  claim every pair in result { can_be_paired(pair.first, pair.second, day, held, expected) }
   claim are_apart(result)
   claim every first in 0..held.size {
     every second in 0..held.size {
-      if is_real(first, second, day, held, expected) {
+      if can_be_paired(first, second, day, held, expected) {
         is_paired(result, first) or is_paired(result, second)
       }
     }
@@ -164,7 +166,7 @@ fn pairs_on(day: Size, held: [List<Code>], expected: [List<Code>]) -> List<Pair>
     invariant every misfit in unpaired { misfit.is_candidate(day, held, expected) }
 
     // Only real swaps are paired, however far the search reaches.
-    invariant every pair in pairs { is_real(pair.first, pair.second, day, held, expected) }
+    invariant every pair in pairs { can_be_paired(pair.first, pair.second, day, held, expected) }
     invariant are_sorted(unpaired) and are_apart(pairs)
     invariant every misfit in unpaired { not is_paired(pairs, misfit.officer) }
 
@@ -215,7 +217,7 @@ fn misfits_on(day: Size, held: [List<Code>], expected: [List<Code>]) -> List<Mis
   claim are_sorted(result)
   claim every first in 0..held.size {
     every second in 0..held.size {
-      if is_real(first, second, day, held, expected) {
+      if can_be_paired(first, second, day, held, expected) {
         is_among(result, first) and is_among(result, second)
       }
     }
