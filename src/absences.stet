@@ -105,14 +105,18 @@ fn starting_on(start: Size, held: [Code], named: Named) -> Absence {
 
 pub data Total { absences: Size = 0, days: Size = 0 }
 
-// Adds up the absences of each of these codes.
-pub fn totals(held: [Code], named: Named, codes: [Code]) -> List<Total> {
+// Adds up the absences of each of these codes. One that the roster lacks is none, and has no days.
+pub fn totals(held: [Code], named: Named, codes: [Code?]) -> List<Total> {
   claim never panics
   claim result.size == codes.size
 
   // Each total of days is the roster's own count, and there's an absence just if there's a day.
-  claim every index, code in codes {
-    if named.is_absence(code) { result[index].days == held.count(other => other == code) }
+  claim every index, wanted in codes {
+    if wanted is some(code) {
+      if named.is_absence(code) { result[index].days == held.count(other => other == code) }
+    } else {
+      result[index].days == 0
+    }
   }
 
   claim every total in result {
@@ -120,7 +124,7 @@ pub fn totals(held: [Code], named: Named, codes: [Code]) -> List<Total> {
   }
 
   found = find(held, named)
-  codes.map(code => total_of(found, code))
+  codes.map(wanted => if wanted is some(code) { total_of(found, code) } else { Total {} })
 }
 
 fn total_of(found: [Absence], code: Code) -> Total {

@@ -2,11 +2,11 @@
 import printf
 import unicode
 import ./absences { Absence }
-import ./exceptions
 import ./packed { Contents }
 import ./plan { Cycle, Plan, Row, Source, Swap }
 import ./roster { Code, Labels, Roster }
 import ./savings
+import ./streaks
 
 // Describes the whole roster, and its first `max_rotations` rotations.
 pub fn summary(stored: Plan, file_size: Size, max_rotations: Size) -> Text {
@@ -120,20 +120,18 @@ fn absence_table(stored: Plan) -> Text {
   claim never panics
 
   if stored.named.is_empty() { return "" }
-  codes = stored.named.absence.filter_map(text => stored.labels.code_for(text))
+  codes = stored.named.absence_codes(stored.labels)
   by_officer = stored.restore().rows.map(held => absences.totals(held, stored.named, codes))
   var lines: List<List<Text>> = [["absence", "officers", "absences", "days"]]
-  for text in stored.named.absence {
+  for index, text in stored.named.absence {
     var officers = 0, count = 0, days = 0
-    if stored.labels.code_for(text) is some(code) and codes.find(code) is some(index) {
-      for done, totals in by_officer {
-        invariant 0 <= officers <= count <= days <= done * stored.labels.days.size
+    for done, totals in by_officer {
+      invariant 0 <= officers <= count <= days <= done * stored.labels.days.size
 
-        prove (done + 1) * stored.labels.days.size <= by_officer.size * stored.labels.days.size
-        officers += Int(totals[index].absences > 0)
-        count += totals[index].absences
-        days += totals[index].days
-      }
+      prove (done + 1) * stored.labels.days.size <= by_officer.size * stored.labels.days.size
+      officers += Int(totals[index].absences > 0)
+      count += totals[index].absences
+      days += totals[index].days
     }
 
     lines.push([shown_code(text)] + [officers, count, days].map(total => total.with_commas()))
@@ -320,15 +318,15 @@ fn absence_text(labels: Labels, absence: Absence) -> Text {
 
 // Such as "E×2 L N×3".
 fn cycle_text(labels: Labels, cycle: Cycle) -> Text {
-  var streaks = List<Text>(), start: Size = 0
+  var pieces = List<Text>(), start: Size = 0
   while start < cycle.size {
-    end = exceptions.streak_end(cycle, start)
+    end = streaks.end_of(cycle, start)
     code = code_text(labels, cycle[start])
-    streaks.push(if end - start == 1 { code } else { "{code}×{end - start}" })
+    pieces.push(if end - start == 1 { code } else { "{code}×{end - start}" })
     start = end
   }
 
-  streaks.join(" ")
+  pieces.join(" ")
 }
 
 fn code_text(labels: Labels, code: Code) -> Text { shown_code(labels.codes[code]) }

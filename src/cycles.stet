@@ -8,11 +8,11 @@
 // A day that holds an absence code hides the shift that was expected, so it doesn't vote.
 import ./ballots { Ballot }
 import ./evidence { Evidence, Fit, Trial }
-import ./exceptions
 import ./naming { Named }
 import ./plan { Cycle }
 import ./prices { Widths }
 import ./roster { Code }
+import ./streaks
 
 // Eight weeks is about the least that shows a cycle through the leave that interrupts it.
 const shortest_stretch = 56
@@ -66,19 +66,19 @@ fn stand_in_for(held: [Code], named: Named) -> Code? {
 
 // Returns the start and the end of each streak of an absence code.
 fn absent_streaks(days: [Code], named: Named) -> List<(Size, Size)> {
-  var streaks = List<(Size, Size)>(), day: Size = 0
-  if named.is_empty() { return streaks }
+  var absent = List<(Size, Size)>(), day: Size = 0
+  if named.is_empty() { return absent }
   while day < days.size {
     if named.is_absence(days[day]) {
-      end = exceptions.streak_end(days, day)
-      streaks.push((day, end))
+      end = streaks.end_of(days, day)
+      absent.push((day, end))
       day = end
     } else {
       day += 1
     }
   }
 
-  streaks
+  absent
 }
 
 // A byte for each day, which stands for its turn from one code to another.

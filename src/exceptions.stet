@@ -1,33 +1,12 @@
 // Lists the days on which an officer doesn't hold the expected code.
 //
-// A *streak* is as many days in a row as hold the same code. Each streak is settled by itself, as
-// one run over all of it or as single days, whichever is cheaper. So leave becomes runs.
+// Each streak of one code is settled by itself, as one run over all of it or as single days,
+// whichever is cheaper. So leave becomes runs.
 import ./plan { Span, is_in_a_span }
 import ./prices { Widths, shortest_run }
 import ./roster { Code }
 import ./rules { bits_from }
-
-// Returns the first day of the streak that `day` is in.
-pub fn streak_start(held: [Code], day: Size) -> Size {
-  require day < held.size
-  claim result <= day and every other in result..day { held[other] == held[day] }
-  claim result == 0 or held[result - 1] != held[day]
-
-  var start = day
-  while start > 0 and held[start - 1] == held[day] { start -= 1 }
-  start
-}
-
-// Returns the day after the streak that `day` is in.
-pub fn streak_end(held: [Code], day: Size) -> Size {
-  require day < held.size
-  claim day < result <= held.size and every other in day..result { held[other] == held[day] }
-  claim result == held.size or held[result] != held[day]
-
-  var end = day + 1
-  while end < held.size and held[end] == held[day] { end += 1 }
-  end
-}
+import ./streaks
 
 pub fn list(held: [Code], expected: [Code], widths: Widths) -> List<Span> {
   require held.size == expected.size
@@ -64,8 +43,8 @@ pub fn list(held: [Code], expected: [Code], widths: Widths) -> List<Span> {
       continue
     }
 
-    start = streak_start(held, day)
-    end = streak_end(held, day)
+    start = streaks.start_of(held, day)
+    end = streaks.end_of(held, day)
     as_singles = expected[day..end].count(other => other != code) * widths.single_bits()
     proof rules.expected_days_are_free(settled, start, held, expected, widths)
     proof rules.streak_ends_by(held, start, end)

@@ -6,7 +6,7 @@
 // posting, since then none of them would be paired.
 import parallel
 import ./naming { Named }
-import ./plan { Cycle, Row, Spell, Track }
+import ./plan { Cycle, Row, Source, Spell, Track }
 import ./postings
 import ./prices { Widths }
 import ./roster { Code }
@@ -135,22 +135,8 @@ fn days_on_offer(
 fn without(spells: [Spell], visit: Visit) -> List<Spell> {
   claim if plan.spells_are_in_order(spells) { plan.spells_cover(result, plan.days_in(spells)) }
 
-  var joined = List<Spell>()
-  for spell in spells {
-    next = if spell == visit.spell {
-      Spell { ..spell, source: :rotation(visit.home) }
-    } else {
-      spell
-    }
-
-    if edit joined.last() is some(last) and last.source == next.source {
-      last.end = next.end
-    } else {
-      joined.push(next)
-    }
-  }
-
-  joined
+  home = Source.rotation(visit.home)
+  plan.with_sources(spells, spell => if spell == visit.spell { home } else { spell.source })
 }
 
 // The row's other changes still have to save their own bits twice over.

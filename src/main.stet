@@ -209,13 +209,7 @@ fn report_absences(input: cli.FileOrDash, options: Absences) {
   claim never panics
 
   // Either report is of the roster that the input's plan restores, by the codes that it names.
-  claim before report.write_absences(given, named, _, _) {
-    any read_unless_output(_, _) returned file {
-      packed.decode(file).plan.restore() == given and packed.decode(file).plan.named == named
-    }
-  }
-
-  claim before report.write_totals(given, named, _, _) {
+  claim before report.write(given, named, _, _, _) {
     any read_unless_output(_, _) returned file {
       packed.decode(file).plan.restore() == given and packed.decode(file).plan.named == named
     }
@@ -231,13 +225,8 @@ fn report_absences(input: cli.FileOrDash, options: Absences) {
   }
 
   restored = stored.restore()
-  io.with_stdout(add => {
-    if options.totals {
-      report.write_totals(restored, stored.named, scope, add)
-    } else {
-      report.write_absences(restored, stored.named, scope, add)
-    }
-  })
+  form: report.Form = if options.totals { :totals } else { :each_absence }
+  io.with_stdout(add => report.write(restored, stored.named, scope, form, add))
 }
 
 // Reads all of the input, unless it's the file that the output goes to, which is standard output if

@@ -1,5 +1,5 @@
 // The codes that the planner has named as absences or as rest days.
-import ./roster { Code }
+import ./roster { Code, Labels }
 
 pub type Role = work | rest | absence
 
@@ -35,6 +35,11 @@ pub fn Named.is_empty(self) -> Bool { @absence.is_empty() }
 pub fn Named.is_absence(self, code: Code) -> Bool { @roles.get(code) == :absence }
 
 pub fn Named.is_rest(self, code: Code) -> Bool { @roles.get(code) == :rest }
+
+// Returns the roster's code for each absence code in the order named, or none where it lacks one.
+pub fn Named.absence_codes(self, labels: Labels) -> List<Code?> {
+  @absence.map(text => labels.code_for(text))
+}
 
 // Leaves only the rest codes, and makes all the others alike.
 pub fn Named.blur_shifts(self, edit codes: [Code]) {

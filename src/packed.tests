@@ -117,8 +117,9 @@ fn check_usable(contents: Contents) {
   _ = account.officers(contents)
   for name in restored.labels.officers { expect account.diary(contents, name) is not none }
   scope = report.Scope { name: none, start: 0, end: restored.labels.days.size }
-  report.write_absences(restored, contents.plan.named, scope, _ => {})
-  report.write_totals(restored, contents.plan.named, scope, _ => {})
+  for form in report.Form.all {
+    report.write(restored, contents.plan.named, scope, form, _ => {})
+  }
 }
 
 fn check_forgery(take body: List<u8>) {

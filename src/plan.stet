@@ -56,6 +56,24 @@ pub fn Track.fill(self, rotations: [Cycle], start: Size, edit out: [Code]) {
   repeat(rotations[@rotation], start + @offset, edit out)
 }
 
+// Returns the spells with a new source for each, and equal neighbors joined. `source_for` is asked
+// about them in order.
+pub fn with_sources(spells: [Spell], source_for: fn(Spell) -> Source) -> List<Spell> {
+  claim if spells_are_in_order(spells) { spells_cover(result, days_in(spells)) }
+
+  var joined = List<Spell>()
+  for spell in spells {
+    source = source_for(spell)
+    if edit joined.last() is some(last) and last.source == source {
+      last.end = spell.end
+    } else {
+      joined.push(Spell { ..spell, source })
+    }
+  }
+
+  joined
+}
+
 // Returns a row that has these spells, and no swaps or exceptions yet.
 pub fn Row.of_spells(take spells: List<Spell>, held: [Code]) -> Row {
   var listed = List<Code>()

@@ -49,42 +49,38 @@ fn find_day(days: [Text], heading: Text) -> Size fails BadScope {
 
 fn Scope.has_officer(self, name: Text) -> Bool { @name is none or @name == name }
 
-// Passes `add` the CSV text of a line for each absence, an officer at a time.
-pub fn write_absences<E>(given: Roster, named: Named, scope: Scope, add: fn([u8]) fails E) {
+// The report has a line for each absence, or for each officer and code.
+pub type Form = each_absence | totals
+
+// Passes `add` the report's CSV text, an officer at a time.
+pub fn write<E>(given: Roster, named: Named, scope: Scope, form: Form, add: fn([u8]) fails E) {
   var writer = csv.Writer.for_programs(',', :lf)
-  writer.write_row(["officer", "code", "first", "last", "days", "rest days"])
+  match form {
+    :each_absence => writer.write_row(["officer", "code", "first", "last", "days", "rest days"])
+    :totals => writer.write_row(["officer", "code", "absences", "days"])
+  }
+
   add(writer.take_text())
   headings = given.labels.days[scope.start..scope.end]
-  for officer, name in given.labels.officers {
-    if not scope.has_officer(name) { continue }
-    for absence in absences.find(given.rows[officer][scope.start..scope.end], named) {
-      writer.write_row([
-        name,
-        given.labels.codes[absence.code],
-        headings[absence.start],
-        headings[absence.end - 1],
-        "{absence.days}",
-        "{absence.rest_days()}",
-      ])
-    }
-
-    add(writer.take_text())
-  }
-}
-
-// Does the same with a line for each officer and code.
-pub fn write_totals<E>(given: Roster, named: Named, scope: Scope, add: fn([u8]) fails E) {
-  var writer = csv.Writer.for_programs(',', :lf)
-  writer.write_row(["officer", "code", "absences", "days"])
-  add(writer.take_text())
-  codes = named.absence.filter_map(text => given.labels.code_for(text))
+  codes = named.absence_codes(given.labels)
   for officer, name in given.labels.officers {
     if not scope.has_officer(name) { continue }
     held = given.rows[officer][scope.start..scope.end]
-    for index, total in absences.totals(held, named, codes) {
-      code = given.labels.codes[codes[index]]
-      if total.absences > 0 {
-        writer.write_row([name, code, "{total.absences}", "{total.days}"])
+    match form {
+      :each_absence => for absence in absences.find(held, named) {
+        writer.write_row([
+          name,
+          given.labels.codes[absence.code],
+          headings[absence.start],
+          headings[absence.end - 1],
+          "{absence.days}",
+          "{absence.rest_days()}",
+        ])
+      }
+      :totals => for index, total in absences.totals(held, named, codes) {
+        if total.absences > 0 {
+          writer.write_row([name, named.absence[index], "{total.absences}", "{total.days}"])
+        }
       }
     }
 

@@ -3,21 +3,16 @@ import ./helpers { labels_for, named_as, roster_of }
 
 const named = named_as("FZE", "CD")
 
-fn printed(given: Roster, scope: Scope, is_totals: Bool) -> Text {
+fn printed(given: Roster, scope: Scope, form: Form) -> Text {
   var output = List<u8>()
-  if is_totals {
-    write_totals(given, named, scope, piece => output.extend(piece))
-  } else {
-    write_absences(given, named, scope, piece => output.extend(piece))
-  }
-
+  write(given, named, scope, form, piece => output.extend(piece))
   output.into_text() else panic("CSV is text")
 }
 
 test "officers who share a name aren't added together" {
   var given = roster_of(["EAFDF", "AAAAF", "AAAAA", "FAFAA"])
   given.labels.officers = ["Al", "Bo", "Al", "Al"]
-  expect printed(given, Scope.of(given.labels, "Al", none, none), true)
+  expect printed(given, Scope.of(given.labels, "Al", none, none), :totals)
     == "officer,code,absences,days\nAl,F,1,2\nAl,E,1,1\nAl,F,2,2\n"
 }
 
@@ -25,8 +20,8 @@ test "with nothing to report, there's only the heading" {
   given = roster_of([each("FDDF", "")])
   day: Text? = if given.labels.days.is_empty() { none } else { "day 2" }
   scope = Scope.of(given.labels, none, day, day)
-  expect printed(given, scope, false) == "officer,code,first,last,days,rest days\n"
-  expect printed(given, scope, true) == "officer,code,absences,days\n"
+  expect printed(given, scope, :each_absence) == "officer,code,first,last,days,rest days\n"
+  expect printed(given, scope, :totals) == "officer,code,absences,days\n"
 }
 
 test "a period runs between two days that each have their own heading" {
@@ -52,9 +47,9 @@ test "a period is reported as a roster of just its days, and adds up to their co
     rows: rows.map(row => copy row[start..end]),
   }
 
-  for (is_totals, column) in [(false, 4), (true, 3)] {
-    text = printed(given, scope, is_totals)
-    expect text == printed(cut, Scope.of(cut.labels, none, none, none), is_totals)
+  for (form, column) in [(Form.each_absence, 4), (Form.totals, 3)] {
+    text = printed(given, scope, form)
+    expect text == printed(cut, Scope.of(cut.labels, none, none, none), form)
     for officer, row in cut.rows {
       for code in [4, 5] {
         days = text.lines()

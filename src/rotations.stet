@@ -3,13 +3,13 @@ import parallel
 import ./ballots { Ballot }
 import ./cycles { Stretch }
 import ./departures
-import ./exceptions
 import ./library { Library }
 import ./naming { Named }
 import ./plan { Cycle, Row, Source, Spell, Track }
 import ./prices { Widths }
 import ./roster { Code }
 import ./spells
+import ./streaks
 
 // Days of one officer's row that voted for a cycle, starting at its position `offset`.
 type Supporter { officer: Size, start: Size, end: Size, offset: Size }
@@ -105,7 +105,7 @@ pub fn revote(
 fn cast_working_days(days: [Code], first: Size, cycle: Cycle, named: Named, edit ballot: Ballot) {
   var cast_from: Size = 0, day: Size = 0
   while day < days.size {
-    end = exceptions.streak_end(days, day)
+    end = streaks.end_of(days, day)
     outlasts = end - day > cycle.size and cycle.any(code => code != days[day])
     if outlasts or named.is_absence(days[day]) {
       ballot.cast(first + cast_from, days[cast_from..day])
@@ -203,18 +203,12 @@ fn savings_by_rotation(
 
 // Each spell on the rotation stays on the source before it, or is listed if there's none.
 fn avoiding(rotation: Size, row: [Spell]) -> List<Spell> {
-  var joined = List<Spell>(), source = Source.listed
-  for spell in row {
+  var source = Source.listed
+  plan.with_sources(row, spell => {
     is_avoided = spell.source is :rotation(track) and track.rotation == rotation
     if not is_avoided { source = spell.source }
-    if edit joined.last() is some(last) and last.source == source {
-      last.end = spell.end
-    } else {
-      joined.push(Spell { ..spell, source })
-    }
-  }
-
-  joined
+    source
+  })
 }
 
 // The bits of a row that's divided like this, if none of its exceptions are paired.

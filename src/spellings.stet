@@ -3,10 +3,10 @@
 // They're taken out of a roster before it's packed, and only put back when it's unpacked. So all
 // that comes between sees a *unified* roster, in which the code was typed every time.
 import parallel
-import ./exceptions
 import ./plan { Span }
 import ./roster { Code, Labels, Roster }
 import ./rules
+import ./streaks
 
 // The code that each spelling stands for.
 pub type Aliases = Map<Text, Text>
@@ -119,7 +119,7 @@ fn list_strays(held: [Code], meanings: [Code], usual: [Code]) -> List<Span> {
 
   var strays = List<Span>(), start: Size = 0
   while start < held.size {
-    (code, end) = (held[start], exceptions.streak_end(held, start))
+    (code, end) = (held[start], streaks.end_of(held, start))
     if usual[meanings[code]] != code { strays.push(Span { start, end, code }) }
     start = end
   }

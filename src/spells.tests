@@ -1,8 +1,8 @@
 import random
 import ./departures
-import ./exceptions
 import ./helpers { add_absences, cycles_of, named_as, on_rotation, row_of }
 import ./plan { Row }
+import ./streaks
 
 // A single day costs 11 bits, and a change 12.
 const widths = Widths { block: 5, code: 3, source: 4 }
@@ -123,8 +123,8 @@ test "a row may change inside an absence" {
 fn plain_cost(held: [Code], rotations: [Cycle], tried: [Track], prices: Widths) -> Int {
   var costs = List.filled(tried.size, 0), before_streak = List.filled(tried.size, 0), listed = 0
   for day, code in held {
-    start = exceptions.streak_start(held, day)
-    ends_run = day > start and exceptions.streak_end(held, day) == day + 1
+    start = streaks.start_of(held, day)
+    ends_run = day > start and streaks.end_of(held, day) == day + 1
     changed = min(listed, costs.min() else listed) + change_cost(prices)
     listed = min(listed, changed) + prices.code
     for index, track in tried {

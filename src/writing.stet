@@ -136,16 +136,19 @@ fn RowWriter.row(edit self, officer: Size, row: Row, days: Size) {
     while absences.first() is some(absence) and absence.start < block_end {
       @event(absence.start - block_start, :change_or_absence)
       @out.fixed(1, @widths.flag)
-      @out.fixed(absence.code, @widths.code)
-      @out.number(absence.end - absence.start - shortest_run, run_low_bits)
+      @run(absence)
       absences = absences[1..]
     }
 
     while exceptions.first() is some(exception) and exception.start < block_end {
-      length = exception.end - exception.start
-      @event(exception.start - block_start, if length < shortest_run { :single } else { :run })
-      @out.fixed(exception.code, @widths.code)
-      if length >= shortest_run { @out.number(length - shortest_run, run_low_bits) }
+      if exception.end - exception.start < shortest_run {
+        @event(exception.start - block_start, :single)
+        @out.fixed(exception.code, @widths.code)
+      } else {
+        @event(exception.start - block_start, :run)
+        @run(exception)
+      }
+
       exceptions = exceptions[1..]
     }
 
@@ -159,6 +162,12 @@ fn RowWriter.event(edit self, day_in_block: Size, kind: Kind) {
   @out.flag(true)
   @out.fixed(day_in_block, @widths.block)
   @out.fixed(Int(kind), kind_width)
+}
+
+// An absence is stored as a run is.
+fn RowWriter.run(edit self, span: Span) {
+  @out.fixed(span.code, @widths.code)
+  @out.number(span.end - span.start - shortest_run, run_low_bits)
 }
 
 fn RowWriter.source(edit self, source: Source) {
