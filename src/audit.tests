@@ -1,5 +1,5 @@
 import ./helpers { cycles_of, named_as, on_rotation, roster_of, row_of }
-import ./plan { Span, Row, Spell }
+import ./plan { Row, Span, Spell }
 import ./prices { Widths }
 
 const widths = Widths { block: 5, code: 3, source: 3 }

@@ -5,7 +5,7 @@
 import ./absences { Absence }
 import ./exceptions
 import ./naming { Named }
-import ./plan { Span, Row }
+import ./plan { Row, Span }
 import ./prices { Widths }
 import ./roster { Code }
 

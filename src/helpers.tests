@@ -2,7 +2,7 @@
 import crc
 import random
 import ./naming { Named }
-import ./plan { Cycle, Span, Plan, Row, Source, Spell, Swap, Track }
+import ./plan { Cycle, Plan, Row, Source, Span, Spell, Swap, Track }
 import ./prices { Widths }
 import ./roster { Code, Labels, Roster }
 import ./spellings { Spellings }

@@ -35,7 +35,7 @@ import crc
 import time
 import ./fields { Malformed }
 import ./naming { Named }
-import ./plan { Cycle, Span, Plan, Row, Source, Spell, Swap, Track }
+import ./plan { Cycle, Plan, Row, Source, Span, Spell, Swap, Track }
 import ./prices { BlockWidth, CodeWidth, Width, Widths, kind_width, run_low_bits, shortest_run }
 import ./roster { Code, Labels, Roster, max_duties }
 import ./spellings { Spellings }

@@ -2,7 +2,7 @@
 //
 // These are exact, and an event's price doesn't depend on the events around it. That's what lets
 // dynamic programming find the cheapest way to store a row.
-import ./plan { Cycle, Span, Row }
+import ./plan { Cycle, Row, Span }
 import ./rules
 
 pub const max_block_width = 10
