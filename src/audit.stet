@@ -43,7 +43,7 @@ pub fn find_breach(
   }
 
   if has_false_swap(given.rows, stored) { return :false_swap }
-  if has_double_swap(stored.rows) { return :double_swap }
+  if has_double_swap(stored) { return :double_swap }
   if has_absence_as_shift(given.rows, stored) { return :absence_as_shift }
   are_worthwhile = parallel.filled_by(stored.rows.size, officer => {
     savings.of_changes(
@@ -105,13 +105,12 @@ fn has_absence_as_shift(held: [List<Code>], stored: Plan) -> Bool {
   stored.rotations.any(cycle => cycle.any(code => is_absence[code]))
 }
 
-fn has_double_swap(rows: [Row]) -> Bool {
-  proved require every officer, row in rows {
-    plan.swaps_are_in_order(row.swaps, officer, rows.size, 1 << 56)
-  }
+fn has_double_swap(stored: Plan) -> Bool {
+  proved require stored.is_in_order()
 
-  claim result == not plan.swaps_are_apart(rows)
+  claim result == not plan.swaps_are_apart(stored.rows)
 
+  rows = stored.rows
   var swapped = Set<(Size, Size)>()  // an officer and a day
   for officer, row in rows {
     invariant plan.swaps_are_apart(rows[..officer])

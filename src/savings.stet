@@ -8,8 +8,24 @@ import ./absences { Absence }
 import ./naming { Named }
 import ./plan { Cycle, Row, Source, Spell }
 import ./prices { Widths }
-import ./roster { Code }
+import ./roster { Code, max_duties }
 import ./rules { bits_from, is_between_streaks }
+
+// These bounds are only there to prove that no count overflows, whatever widths a file has.
+//
+// No day costs more than an exception of its own: the widest block, 3 bits for the event's marker
+// and kind, and the widest code.
+const max_day_bits = 10 + 3 + 32
+
+// A run's length is an Int, and takes under two bits for each of its 64.
+const max_length_bits = 2 * 64
+
+// A stored absence costs what one exception does, and a flag and a length.
+const max_absence_bits = max_day_bits + 1 + max_length_bits
+
+// What an absence would gain if the row stayed is its margin, less one count of spared bits and
+// plus another. Each of the three can add a day's bits.
+const max_gain_bits = 3 * max_day_bits
 
 // Returns the bits that each change saves, over staying on the earlier spell's source and listing
 // absences and exceptions.
@@ -151,7 +167,7 @@ fn lost_gains(
   proved require every day in 0..held.size { from <= day < to or stayed[day] == expected[day] }
 
   claim never panics
-  claim -135 * held.size <= result <= 45 * held.size
+  claim -max_gain_bits * held.size <= result <= max_day_bits * held.size
   claim result == lost_before(held.size, held, expected, stayed, named, widths)
 
   var lost = 0, next = margins.partition_point(margin => margin.end <= from)
@@ -159,7 +175,7 @@ fn lost_gains(
   proof loses_nothing(0, counted, from, to, margins, held, expected, stayed, named, widths)
   while next < margins.size and margins[next].start < to {
     invariant 0 <= next <= margins.size and counted == (margins.get(next - 1)?.end else 0)
-    invariant -135 * counted <= lost <= 45 * counted and counted <= held.size
+    invariant -max_gain_bits * counted <= lost <= max_day_bits * counted and counted <= held.size
     invariant lost == lost_before(counted, held, expected, stayed, named, widths)
 
     margin = margins[next]
@@ -194,7 +210,9 @@ fn lost_gain(
   proved require every day in 0..held.size { from <= day < to or stayed[day] == expected[day] }
 
   claim never panics
-  claim -135 * (margin.end - margin.start) <= result <= 45 * (margin.end - margin.start)
+  claim -max_gain_bits * (margin.end - margin.start)
+    <= result
+    <= max_day_bits * (margin.end - margin.start)
   claim result
     == lost_before(margin.end, held, expected, stayed, named, widths)
       - lost_before(margin.start, held, expected, stayed, named, widths)
@@ -223,13 +241,14 @@ fn spared_bits(
   proved require is_between_streaks(held, to)
 
   claim never panics
-  claim -45 * (to - from) <= result <= 45 * (to - from)
+  claim -max_day_bits * (to - from) <= result <= max_day_bits * (to - from)
   claim result == rules.spared_bits(from, to, held, expected, named, widths)
 
   spec excused = rules.excused_codes(held, expected, named)
   var bits = 0, start = from
   while start < to {
-    invariant from <= start <= to and -45 * (start - from) <= bits <= 45 * (start - from)
+    invariant from <= start <= to
+      and -max_day_bits * (start - from) <= bits <= max_day_bits * (start - from)
     invariant bits == rules.spared_bits(from, start, held, expected, named, widths)
 
     var end = start, misses = 0, left = 0
@@ -260,12 +279,12 @@ fn exception_bits(held: [Code], expected: [Code], from: Size, to: Size, widths: 
   proved require is_between_streaks(held, to)
 
   claim never panics
-  claim 0 <= result <= 45 * (to - from)
+  claim 0 <= result <= max_day_bits * (to - from)
   claim result == bits_from(from, held, expected, widths) - bits_from(to, held, expected, widths)
 
   var bits = 0, start = from
   while start < to {
-    invariant from <= start <= to and 0 <= bits <= 45 * (start - from)
+    invariant from <= start <= to and 0 <= bits <= max_day_bits * (start - from)
     invariant bits
       == bits_from(from, held, expected, widths) - bits_from(start, held, expected, widths)
 
@@ -287,19 +306,19 @@ fn exception_bits(held: [Code], expected: [Code], from: Size, to: Size, widths: 
 
 // A streak of one code takes a run, or an exception for each unexpected day if that's less.
 fn streak_bits(days: Size, misses: Size, widths: Widths) -> Int {
-  proved require misses <= days <= 1 << 48
+  proved require misses <= days <= max_duties
 
   claim never panics
-  claim 0 <= result <= 45 * misses and result == rules.streak_bits(days, misses, widths)
+  claim 0 <= result <= max_day_bits * misses and result == rules.streak_bits(days, misses, widths)
 
   single = widths.block + 3 + widths.code
   if misses < 2 { misses * single } else { min(misses * single, single + length_bits(days)) }
 }
 
 fn length_bits(days: Size) -> Int {
-  proved require 2 <= days <= 1 << 48
+  proved require 2 <= days <= max_duties
 
-  claim 0 <= result <= 128 and result == rules.length_bits(days)
+  claim 0 <= result <= max_length_bits and result == rules.length_bits(days)
 
   proof rules.counts_digits(days + 2)
   2 * (days + 2).bit_width() - 3

@@ -22,6 +22,7 @@ spec fn are_margins(
     }
 }
 
+// A margin is what the absence's days are spared, less its price, and so it's bounded by those.
 spec fn Margin.is_right(
   self,
   held: [Code],
@@ -33,7 +34,8 @@ spec fn Margin.is_right(
     and @bits
       == rules.spared_bits(@start, @end, held, expected, named, widths)
         - rules.absence_bits(@end - @start, widths)
-    and -250 * (@end - @start) <= @bits <= 45 * (@end - @start)
+    and -(max_day_bits + max_absence_bits) * (@end - @start) <= @bits
+    and @bits <= max_day_bits * (@end - @start)
 }
 
 spec fn lost_before(
