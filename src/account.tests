@@ -62,7 +62,7 @@ test "a diary shows a swap from either side" {
 
 // PC 1 holds A F D F D F F B A B, and takes the D of day 5 by a swap. PC 2 holds B A B A A A E D E
 // B.
-fn with_absences() -> Contents {
+fn absences_as_exceptions() -> Contents {
   first = Row {
     spells: [on_rotation(0, 3, 0, 0), on_rotation(3, 10, 0, 0)],
     swaps: [Swap { day: 4, partner: 1 }],
@@ -94,7 +94,7 @@ fn with_absences() -> Contents {
 }
 
 test "the summary has a line for each absence code, and none for it among the exceptions" {
-  expect summary(with_absences().plan, 77, 2).ends_with("""
+  expect summary(absences_as_exceptions().plan, 77, 2).ends_with("""
     listed day by day
 
     absence  officers  absences  days
@@ -109,7 +109,8 @@ test "the summary has a line for each absence code, and none for it among the ex
 }
 
 test "a diary has one line for an absence, and only spells and swaps inside it" {
-  lines = (diary(with_absences(), "PC 1") else "").lines().map(line => copy line.cut('(').0.trim())
+  lines = (diary(absences_as_exceptions(), "PC 1") else "").lines()
+    .map(line => copy line.cut('(').0.trim())
   expect lines == [
     "PC 1",
     "day 1 to day 3   rotation 1, offset 0",
@@ -118,7 +119,7 @@ test "a diary has one line for an absence, and only spells and swaps inside it" 
     "day 5            D instead of A, swapped with PC 2",
   ]
 
-  expect (diary(with_absences(), "PC 2") else "").ends_with(
+  expect (diary(absences_as_exceptions(), "PC 2") else "").ends_with(
     "\n  day 7 to day 9   E for 2 days, with 1 rest day\n"
   )
 }

@@ -1,5 +1,5 @@
 import random
-import ./helpers { FewCodes, named_as, row_of }
+import ./helpers { FewCodes, named_as, own_blocks, row_of }
 
 const widths = Widths { block: 5, code: 3, source: 6 }
 
@@ -70,14 +70,10 @@ test "a day that's always an absence gets a shift, if the roster has any" {
 }
 
 test "a short stretch that repeats is only believed if it's much of the row" {
-  var rng = random.new(1), blocks = List<Code>()
-  while blocks.size < 448 {
-    blocks.grow_by(rng.between(2, 5), u32(rng.below(3)))
-    blocks.grow_by(rng.between(2, 3), 3)
-  }
-
+  var rng = random.new(1)
+  blocks = own_blocks("ABC", 448, edit rng)
   weekly = row_of("AAAAADD".repeat(8))
   expect days_repeating(find(weekly, 371, widths)) == 56
-  expect days_repeating(find(weekly + blocks[56..448], 371, widths)) == 0
-  expect days_repeating(find(weekly + weekly + blocks[112..448], 371, widths)) == 112
+  expect days_repeating(find(weekly + blocks[56..], 371, widths)) == 0
+  expect days_repeating(find(weekly + weekly + blocks[112..], 371, widths)) == 112
 }

@@ -1,5 +1,5 @@
 import random
-import ./helpers { cycles_of, on_rotation, roster_of, row_of }
+import ./helpers { cycles_of, exchange_lines, on_rotation, roster_of, row_of }
 import ./packed
 import ./packer
 import ./plan { Swap }
@@ -16,10 +16,7 @@ fn team(second: Text, start: Size, length: Size) -> Roster {
   var lines = [0, 4, 1, 2, 3, 5, 6, 7, 8, 9].map(offset => line("AABBCCDDDD", offset))
   lines[1] = second
   var given = roster_of(lines)
-  for day in start..start + length {
-    (given.rows[0][day], given.rows[1][day]) = (given.rows[1][day], given.rows[0][day])
-  }
-
+  exchange_lines(edit given.rows, 0, 1, start, start + length)
   given
 }
 
@@ -106,7 +103,7 @@ test "half of an exchange is taken back just when that leaves a swap" (seed: Int
   at_home = [0, 1].map(rotation => Row { spells: [on_rotation(0, 100, rotation, 0)] })
   expected = at_home.map(row => row.expected(rotations))
   var held = copy expected, paired = copy at_home
-  for day in start..end { (held[0][day], held[1][day]) = (held[1][day], held[0][day]) }
+  exchange_lines(edit held, 0, 1, start, end)
   swaps.record(held, expected, 100, edit paired)
 
   visit: List<Spell> = [

@@ -1,6 +1,7 @@
 // Ways to write small rosters in tests.
 import crc
 import random
+import time
 import ./naming { Named }
 import ./plan { Cycle, Plan, Row, Source, Span, Spell, Swap, Track }
 import ./prices { Widths }
@@ -29,6 +30,18 @@ pub fn labels_for(officers: Size, days: Size) -> Labels {
     officers: List.filled_by(officers, officer => "PC {officer + 1}"),
     codes: ["A", "B", "C", "D", "E", "F"],
   }
+}
+
+// The same with dates for headings, which take almost none of a packed file.
+pub fn dated_labels(officers: Size, days: Size) -> Labels {
+  Labels {
+    ..labels_for(officers, 0),
+    days: dates_from(time.Date { year: 2018, month: 1, day: 1 }, days),
+  }
+}
+
+pub fn dates_from(first: time.Date, days: Size) -> List<Text> {
+  List.filled_by(days, day => "{first.plus_days(day) else panic("it's in range")}")
 }
 
 // Names some of the codes A to F, by their letters.
@@ -82,6 +95,26 @@ pub fn sample_spellings() -> Spellings {
 // Reads a roster whose rows have a letter from A to F for each day.
 pub fn roster_of(rows: [Text]) -> Roster {
   Roster { labels: labels_for(rows.size, rows[0].size), rows: rows.map(row => row_of(row)) }
+}
+
+// Two officers work each other's lines from `start` up to `end`.
+pub fn exchange_lines(edit rows: [List<Code>], first: Size, second: Size, start: Size, end: Size) {
+  for day in start..end {
+    (rows[first][day], rows[second][day]) = (rows[second][day], rows[first][day])
+  }
+}
+
+// The row of an officer who picks their own blocks of these shifts, with two or three rest days, D,
+// after each.
+pub fn own_blocks(shifts: Str, days: Size, edit rng: random.Rng) -> List<Code> {
+  var row = List<Code>()
+  while row.size < days {
+    row.grow_by(rng.between(2, 5), row_of(shifts)[rng.below(shifts.size)])
+    row.grow_by(rng.between(2, 3), 3)
+  }
+
+  row.truncate(days)
+  row
 }
 
 // Ends a forged file with a right checksum, so that the damage reaches the reader.

@@ -5,7 +5,7 @@ import time
 import server/scenarios {
   CommandResult, check_all_or_nothing, read_file, read_file_bytes, run_command, write_file,
 }
-import ./helpers { sample_plan, with_checksum }
+import ./helpers { dates_from, sample_plan, with_checksum }
 import ./prices { Widths }
 
 const sample = "name,Mon,Tue,Wed\nAnn,E,L,R\n\"Day, Bo\",AL,AL,\n"
@@ -137,8 +137,7 @@ test "pack and explain give an account of the patterns" with scenarios {
 // A roster from January 2021, for Ann, Bob and perhaps Cal. Each row has a letter for each day.
 fn dated_csv(rows: [Text], first_day: Int = 1) -> Text {
   first = time.Date.of(2021, 1, first_day) else panic("it's in January")
-  dates = List.filled_by(rows[0].size, day => ",{first.plus_days(day) else panic("it's in range")}")
-  var text = "officer{dates.join("")}\n"
+  var text = "officer,{dates_from(first, rows[0].size).join(",")}\n"
   for officer, row in rows {
     text.add(
       ["Ann", "Bob", "Cal"][officer] + row.bytes.map(code => ",{Char(code)}").join("") + "\n"
@@ -260,7 +259,7 @@ test "a code can't be named both ways, and rest codes need an absence code" with
 }
 
 // Half a year of three officers who work Monday to Friday. A is AL, S is SK and C is CT.
-fn with_absences() -> Text {
+fn leave_and_sickness() -> Text {
   (week, sick) = ("DDDDDRR", "SSSSSRR")
   ann = "{week}DDDAARRAAAAARRAADDDRR{week}DDCDDRR{week.repeat(2)}{sick.repeat(8)}"
     + "{week}DDDDARRSDDDDRR{week.repeat(3)}AAAAAAAAAADDRR{week.repeat(2)}"
@@ -278,8 +277,8 @@ const pack_absences = "pack - r.rota --absence SK --absence AL --rest R"
 
 test "the report has a line for each absence" with scenarios {
   with_tool(() => {
-    expect run_command(pack_absences, input: with_absences()).exit_code == 0
-    expect run_command("unpack r.rota") == CommandResult { stdout: with_absences() }
+    expect run_command(pack_absences, input: leave_and_sickness()).exit_code == 0
+    expect run_command("unpack r.rota") == CommandResult { stdout: leave_and_sickness() }
     lines = """
       officer,code,first,last,days,rest days
       Ann,AL,2021-01-14,2021-01-26,9,4
@@ -313,7 +312,7 @@ test "the report has plain line feeds and no byte-order mark, whatever the roste
 
 test "a file that was packed without --absence has no report" with scenarios {
   with_tool(() => {
-    expect run_command("pack - plain.rota", input: with_absences()).stderr
+    expect run_command("pack - plain.rota", input: leave_and_sickness()).stderr
       .starts_with("3 officers over 182 days")
     expect run_command("absences plain.rota")
       == refused(1, "plain.rota: it was packed without --absence")
@@ -322,7 +321,7 @@ test "a file that was packed without --absence has no report" with scenarios {
 
 test "the report can be totals, and for one officer or a period" with scenarios {
   with_tool(() => {
-    expect run_command(pack_absences, input: with_absences()).exit_code == 0
+    expect run_command(pack_absences, input: leave_and_sickness()).exit_code == 0
     expect run_command("absences r.rota --totals --from 2021-04-01").stdout == """
       officer,code,absences,days
       Ann,SK,2,18
@@ -361,7 +360,7 @@ test "the report refuses an unknown officer or a bad period" with scenarios {
 
 test "long sickness isn't a change of rotation, and each absence is one line" with scenarios {
   with_tool(() => {
-    summary = run_command(pack_absences, input: with_absences()).stderr
+    summary = run_command(pack_absences, input: leave_and_sickness()).stderr
     expect summary.contains("\n0 changes of rotation, and 0 swaps\n")
     expect summary.ends_with("""
       100.0%  D×5 R×2
@@ -518,12 +517,12 @@ fn misspelled(tidy: Str, edit rng: random.Rng) -> Text {
 test "all but unpack and the file's size is as if the code had been typed every time" (seed: Int)
     with scenarios {
   var rng = random.new(seed)
-  typed = misspelled(with_absences(), edit rng)
+  typed = misspelled(leave_and_sickness(), edit rng)
   from = rng.between(1, 28)
   period = "--from 2021-03-{from.zero_pad(2)} --to 2021-0{rng.between(3, 6)}-{rng.between(28, 30)}"
   aliases = "--alias A/L=AL --alias al=AL --alias =AL --alias Sick=SK"
   with_tool(() => {
-    expect run_command(pack_absences, input: with_absences()).exit_code == 0
+    expect run_command(pack_absences, input: leave_and_sickness()).exit_code == 0
     tidy = read_file_bytes("r.rota") else panic("it was saved")
     expect run_command("{pack_absences} {aliases}", input: typed).exit_code == 0
     expect run_command("unpack r.rota") == CommandResult { stdout: typed }

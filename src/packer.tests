@@ -2,7 +2,8 @@ import random
 import ./cycles
 import ./exceptions
 import ./helpers {
-  FewCodes, add_absences, cycles_of, labels_for, named_as, on_rotation, roster_of, row_of, to_csv,
+  FewCodes, add_absences, cycles_of, dated_labels, exchange_lines, labels_for, named_as,
+  on_rotation, own_blocks, roster_of, row_of, to_csv,
 }
 import ./invent
 import ./naming { Role }
@@ -30,10 +31,7 @@ test "shifts that are swapped for a few days running are swaps, and leave is a r
   days = "AABBCCDDDD".repeat(30)
   var given = roster_of([copy days[0..280], copy days[4..284], copy days[2..282]])
   length = each(1..=4)
-  for day in 50..50 + length {
-    (given.rows[0][day], given.rows[2][day]) = (given.rows[2][day], given.rows[0][day])
-  }
-
+  exchange_lines(edit given.rows, 0, 2, 50, 50 + length)
   given.rows[1][70..84].fill(5)
   found = unpacked(pack(given))
   expect found.rows.all(row => row.spells.size == 1)
@@ -90,10 +88,7 @@ test "with exchanges of lines as well, each change saves its bits twice over" (s
   days = given.labels.days.size
   for _ in 0..rng.below(8) {
     (first, second, start) = (rng.below(5), rng.below(5), rng.below(days))
-    for day in start..min(start + rng.between(1, 14), days) {
-      (given.rows[first][day], given.rows[second][day]) =
-        (given.rows[second][day], given.rows[first][day])
-    }
+    exchange_lines(edit given.rows, first, second, start, min(start + rng.between(1, 14), days))
   }
 
   Contents { plan: found, widths, .. } = packed.decode(pack(given))
@@ -246,8 +241,7 @@ test "five years of long postings make a small file" {
     copy row[..1826]
   })
 
-  days = invent.force(0, 1826, 1).labels.days
-  labels = roster.Labels { ..labels_for(200, 0), days, codes: ["A", "B", "C", "D"] }
+  labels = roster.Labels { ..dated_labels(200, 1826), codes: ["A", "B", "C", "D"] }
   expect pack(Roster { labels, rows }).size < 6000
 }
 
@@ -266,9 +260,7 @@ fn seconded(edit rng: random.Rng) -> Roster {
     if rng.chance(0.5) {
       rows[first][start..end].fill(u32(rng.below(3)))
     } else {
-      for day in start..end {
-        (rows[first][day], rows[second][day]) = (rows[second][day], rows[first][day])
-      }
+      exchange_lines(edit rows, first, second, start, end)
     }
   }
 
@@ -388,10 +380,7 @@ fn with_leave(skips_rest_days: Bool) -> Roster {
     row
   })
 
-  Roster {
-    labels: roster.Labels { ..labels_for(30, 0), days: invent.force(0, 1096, 1).labels.days },
-    rows,
-  }
+  Roster { labels: dated_labels(30, 1096), rows }
 }
 
 test "naming the codes shrinks leave that skips rest days, and leaves other leave as it was" {
@@ -496,20 +485,9 @@ test "a relief week shows the shift that's handed out most" (seed: Int) {
   expect unpacked(pack(given)).rotations[0] == row_of("AAAAADDBBBBBDDCCCCCDDEEEEEDD")
 }
 
-// Officers who pick their own blocks of shifts, with two or three rest days after each.
 fn picking_their_own(officers: Size, days: Size, edit rng: random.Rng) -> Roster {
-  rows = List.filled_by(officers, _ => {
-    var row = List<Code>()
-    while row.size < days {
-      row.grow_by(rng.between(2, 5), row_of("ABCE")[rng.below(4)])
-      row.grow_by(rng.between(2, 3), 3)
-    }
-
-    copy row[..days]
-  })
-
-  days_labels = invent.force(0, days, 1).labels.days
-  Roster { labels: roster.Labels { ..labels_for(officers, 0), days: days_labels }, rows }
+  rows = List.filled_by(officers, _ => own_blocks("ABCE", days, edit rng))
+  Roster { labels: dated_labels(officers, days), rows }
 }
 
 fn check_has_no_pattern(given: Roster) {
