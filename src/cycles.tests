@@ -1,5 +1,8 @@
 import random
-import ./helpers { FewCodes, named_as, own_blocks, row_of }
+import ./forces { unpacked }
+import ./helpers { FewCodes, cycles_of, labels_for, named_as, on_rotation, roster_of, row_of }
+import ./packer { pack }
+import ./roster { Roster }
 
 const widths = Widths { block: 5, code: 3, source: 6 }
 
@@ -50,11 +53,6 @@ test "no cycle is longer than was asked for, and a short row has one too" {
   expect find([], 371, widths) == []
 }
 
-test "one code on every day is a cycle, even if its odd days seem to repeat" {
-  held = row_of(("A".repeat(39) + "F").repeat(2) + "A".repeat(20))
-  expect find(held, 371, widths) == [Stretch { start: 0, end: 100, cycle: [0], offset: 0 }]
-}
-
 test "a cycle is found through an absence that takes most of the row" {
   held = row_of("AABBCCDDDD".repeat(3) + "FFFFFFDDDD".repeat(37))
   expect find(held, 371, widths, named_as("F", "D"))
@@ -69,11 +67,55 @@ test "a day that's always an absence gets a shift, if the roster has any" {
   expect cycles_in == [[row_of("BBBBBDD")], [row_of("AAAAADD")], []]
 }
 
-test "a short stretch that repeats is only believed if it's much of the row" {
-  var rng = random.new(1)
-  blocks = own_blocks("ABC", 448, edit rng)
-  weekly = row_of("AAAAADD".repeat(8))
-  expect days_repeating(find(weekly, 371, widths)) == 56
-  expect days_repeating(find(weekly + blocks[56..], 371, widths)) == 0
-  expect days_repeating(find(weekly + weekly + blocks[112..], 371, widths)) == 112
+test "a day's leave doesn't become the rotation of someone who always has one code" {
+  found = unpacked(pack(roster_of(["D".repeat(100) + "F" + "D".repeat(264)])))
+  expect found.rotations == cycles_of(["D"])
+  expect found.rows[0].exceptions == [plan.Span { start: 100, end: 101, code: 5 }]
+}
+
+// Three officers who keep to `cycle` for eight years. Each has an odd day now and then, which comes
+// from `least_gap` to `most_gap` days after the last.
+fn steady_team(cycle: Cycle, least_gap: Size, most_gap: Size, edit rng: random.Rng) -> Roster {
+  rows = List.filled_by(3, _ => {
+    var row = List.filled(2922, u32(0)), day = rng.below(least_gap)
+    plan.repeat(cycle, rng.below(cycle.size), edit row)
+    while day < row.size {
+      row[day] = 5
+      day += rng.between(least_gap, most_gap)
+    }
+
+    row
+  })
+
+  Roster { labels: labels_for(3, 2922), rows }
+}
+
+test "a steady team is stored on its rotation, with just its odd days as exceptions" (seed: Int) {
+  var rng = random.new(seed)
+  cycle: Cycle = List.filled_by(1 << rng.below(6), _ => u32(rng.below(4)))
+    + List.filled_by(rng.below(4), _ => u32(rng.below(4)))
+  (least_gap, most_gap) = each((20, 60), (4, 12))
+  given = steady_team(cycle, least_gap, most_gap, edit rng)
+  found = unpacked(pack(given))
+  expect found.rotations == [standard_form(cycle).0]
+  for officer, row in found.rows {
+    expect row.spells.size == 1 and row.listed.is_empty()
+    expect row.exceptions.size == given.rows[officer].count(code => code == 5)
+  }
+}
+
+test "an officer who has an odd day in every week is still on their rotation" {
+  var given = roster_of(["AAAAADD".repeat(260), "AABBCCDDDD".repeat(182)]), rng = random.new(1)
+  for week in 0..260 { given.rows[0][7 * week + rng.below(7)] = 5 }
+  found = unpacked(pack(given))
+  expect found.rows[0].spells == [on_rotation(0, 1820, 0, 0)]
+  expect found.rotations[0] == row_of("AAAAADD")
+}
+
+test "a rotation of long streaks isn't taken for one code with runs" {
+  (length, rounds) = each((28, 10), (90, 40))
+  days = ("A".repeat(length) + "D".repeat(length)).repeat(rounds + 1)
+  given =
+    roster_of(List.filled_by(10, officer => copy days[officer..officer + 2 * length * rounds]))
+  expect unpacked(pack(given)).rotations == [row_of(days[..2 * length])]
 }

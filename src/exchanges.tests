@@ -1,7 +1,8 @@
 import random
+import ./forces { restless }
 import ./helpers { cycles_of, exchange_lines, on_rotation, roster_of, row_of }
-import ./packed
-import ./packer
+import ./packed { Contents }
+import ./packer { pack }
 import ./plan { Swap }
 import ./roster { Roster }
 import ./swaps
@@ -20,7 +21,7 @@ fn team(second: Text, start: Size, length: Size) -> Roster {
   given
 }
 
-fn packed_rows(given: Roster) -> List<Row> { packed.decode(packer.pack(given)).plan.rows }
+fn packed_rows(given: Roster) -> List<Row> { packed.decode(pack(given)).plan.rows }
 
 type Stored = as_swaps | as_spells
 
@@ -114,4 +115,21 @@ test "half of an exchange is taken back just when that leaves a swap" (seed: Int
   var rows = [Row { spells: visit }, at_home[1]]
   rejoin(held, rotations, 100, Widths { block: 5, code: 2, source: 7 }, edit rows)
   expect rows[0].spells == if paired[0].swaps.is_empty() { visit } else { at_home[0].spells }
+}
+
+test "with exchanges of lines as well, each change saves its bits twice over" (seed: Int) {
+  var rng = random.new(seed)
+  var given = restless(edit rng)
+  length = given.labels.days.size
+  for _ in 0..rng.below(8) {
+    (first, second, start) = (rng.below(5), rng.below(5), rng.below(length))
+    exchange_lines(edit given.rows, first, second, start, min(start + rng.between(1, 14), length))
+  }
+
+  Contents { plan: found, widths, .. } = packed.decode(pack(given))
+  for officer, row in found.rows {
+    for before, saving in savings.of_changes(given.rows[officer], row, found.rotations, widths) {
+      expect saving >= savings.changes_paid_for(row.spells, before + 1) * widths.change_bits()
+    }
+  }
 }

@@ -1,4 +1,6 @@
-import ./helpers { FewCodes, row_of }
+import ./forces { unpacked }
+import ./helpers { FewCodes, exchange_lines, roster_of, row_of }
+import ./packer { pack }
 
 // Each letter is one officer's code on the only day.
 fn pairs(held: Str, expected: Str) -> List<(Int, Int)> {
@@ -36,4 +38,17 @@ test "pairs are real, nobody is in two, and none is missed" (column: List<(FewCo
       }
     }
   }
+}
+
+test "shifts that are swapped for a few days running are swaps, and leave is a run" {
+  days = "AABBCCDDDD".repeat(30)
+  var given = roster_of([copy days[0..280], copy days[4..284], copy days[2..282]])
+  length = each(1..=4)
+  exchange_lines(edit given.rows, 0, 2, 50, 50 + length)
+  given.rows[1][70..84].fill(5)
+  found = unpacked(pack(given))
+  expect found.rows.all(row => row.spells.size == 1)
+  expect found.rows[0].swaps == List.filled_by(length, i => plan.Swap { day: 50 + i, partner: 2 })
+  expect found.rows.map(row => row.exceptions)
+    == [[], [plan.Span { start: 70, end: 84, code: 5 }], []]
 }
