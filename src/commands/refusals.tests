@@ -16,6 +16,15 @@ test "bad input is refused, and the output is left alone" with scenarios {
   })
 }
 
+test "a row that's short of a code is refused, and so is explaining a CSV file" with scenarios {
+  with_tool(() => {
+    write_file("r.csv", "officer,Mon,Tue,Wed\nAnn,E,L,R\nBob,N,R\n")
+    expect run_command("pack r.csv r.rota")
+      == refused(1, "r.csv: line 3 has 2 codes, but the heading has 3 days")
+    expect run_command("explain in.csv") == refused(1, "in.csv: it isn't a packed roster")
+  })
+}
+
 test "a roster with semicolons or tabs in place of commas is refused" with scenarios {
   with_tool(() => {
     write_file("r.csv", "officer;2021-01-01;2021-01-02\nSmith, J;E;L\nPC 2;N;R\n")
