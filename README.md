@@ -1,28 +1,29 @@
 # rota
 
-Compresses years of duty rosters. It discovers the shift rotations behind them, and stores each
-officer as a rotation, an offset and exceptions. It also gives a readable account of what it found.
+Police duty planners keep years of daily shift codes, though most officers simply follow a rotation.
+rota finds those rotations, and stores each officer as a rotation, an offset and the days that
+differ. The result is a small file that restores every code exactly, and a readable account of who
+worked which pattern, who swapped shifts and who was away.
 
-    stet release -o out/rota    # builds it
+## Packing a roster
+These commands build rota, invent a roster to try it on, pack that, and restore it.
 
-    out/rota invent > roster.csv                         # a made-up force, to try it on
-    out/rota pack roster.csv roster.rota                 # packs it, and sums up the patterns
-    out/rota explain roster.rota                         # every rotation, and who follows it when
-    out/rota explain roster.rota --officer "PC 1002"     # one officer's spells, swaps and leave
+    stet release -o out/rota
+    out/rota invent > roster.csv
+    out/rota pack roster.csv roster.rota
     out/rota unpack roster.rota -o restored.csv
+    cmp roster.csv restored.csv
 
-    out/rota pack roster.csv roster.rota --absence AL --absence SL --rest R
-    out/rota absences roster.rota --totals --from 2021-04-01 --to 2022-03-31
-
-A roster is a CSV file with a heading for each day and a row for each officer. Headings, names and
-codes can be any text, and a blank is a code too. Cells must be separated by commas, and not by
-semicolons or tabs. An input of `-` is standard input.
+A roster is a CSV file with a heading for each day and a row for each officer, like the one below.
+Headings, names and codes can be any text, and a blank is a code too. Cells must be separated by
+commas, and not by semicolons or tabs.
 
     officer,2018-01-01,2018-01-02,2018-01-03
     PC 1001,E,E,L
     PC 1002,N,R,AL
 
-The account begins like this:
+## Reading the account
+`pack` prints a summary of what it found. For the invented roster, it begins like this:
 
     200 officers over 1,826 days, 2018-01-01 to 2022-12-31
     Packed into 15,953 bytes, or 0.35 bits for each officer's day
@@ -33,25 +34,41 @@ The account begins like this:
            2      35        71        19.1%  R×5 E×3 L×2 R×3 N×4 R×3 E×4 L×2 R×3 L×3 N×3
            3       8        70        18.4%  D×2 N×2 R×4
 
-An officer's *offset* is how many days into the cycle they'd be on the roster's first day.
+So rotation 1 repeats a *cycle* of ten days: four of rest, two earlies, two lates and two nights.
+82 officers followed it at some time, and it accounts for 22% of all the days in the roster.
 
-A *streak* is all the consecutive days on which an officer holds one code. If more than 14 of its
-days differ from what the officer's spells expect, it's a *posting*. No day of a posting is in a
-swap, even if the other officer isn't on one. Each officer's differing days are then their own
-exceptions.
+`explain` shows who followed each rotation and when, or all that's known of one officer.
 
-`pack` only replaces a plain file if it's empty, or begins with the mark and a known version of a
-packed file, even one that's damaged further on. A link counts as the file that it leads to.
+    out/rota explain roster.rota
+    out/rota explain roster.rota --officer "PC 1002"
 
-Only `--absence`, `--rest` and `--alias` can be repeated.
+The second of those begins:
 
-The exit code is 1 for a bad roster, a damaged file, an unknown officer or a report that can't be
-made, and 2 for a wrong command line, a file that can't be read or written, or one that `pack` won't
-replace.
+    PC 1002
+      2018-01-01 to 2022-12-31  rotation 3, offset 1
+      2018-01-25                R instead of D, swapped with PC 1036
+      2018-04-08                R instead of N, swapped with PC 1019
+      2018-05-28 to 2018-06-09  AL for 13 days
+
+- A *spell* is a stretch of days on one rotation, which gives the officer's *expected* shifts. Its
+  *offset* is how many days into the cycle they'd be on the roster's first day.
+- A *swap* is a day on which two officers hold each other's expected shifts.
+- An *exception* is any other day, or run of days, that differs from what was expected.
+
+Someone who holds one code for weeks against their rotation has been posted, and hasn't swapped. A
+*streak* is all the consecutive days on which an officer holds one code, and it's a *posting* if
+more than 14 of them differ from what was expected. No day of a posting is in a swap, even if the
+other officer isn't on one. Each officer's differing days are then their own exceptions.
 
 ## Absences
-`pack` takes `--absence CODE` and `--rest CODE`, each as often as wanted, and the file remembers
-them. Codes match exactly, and `''` names a blank. No code can be both, and `--rest` needs
+If you tell `pack` which codes mean leave or sickness, and which mean rest days, the file remembers
+them and `absences` can report on them.
+
+    out/rota pack roster.csv roster.rota --absence AL --absence SL --rest R
+    out/rota absences roster.rota
+    out/rota absences roster.rota --totals --from 2021-04-01 --to 2022-03-31
+
+Codes match exactly, and `''` names a blank. No code can be both kinds, and `--rest` needs
 `--absence`. A code that the roster lacks gets a warning.
 
 An *absence* is a stretch of one officer's days that begins and ends with the same absence code,
@@ -63,7 +80,7 @@ sickness isn't taken for a change of rotation. The summary adds up each code's a
 `absences` prints them as CSV, in roster order and then by first day:
 
     officer,code,first,last,days,rest days
-    Ann,AL,2021-01-14,2021-01-26,9,4
+    PC 1001,SL,2018-01-21,2018-01-26,6,0
 
 - `--totals` prints `officer,code,absences,days` instead, with codes in the order they were named.
 - `--officer NAME` keeps just the officers of that name, who are never added together.
@@ -73,7 +90,8 @@ sickness isn't taken for a change of rotation. The summary adds up each code's a
 A file that was packed without `--absence` has no report.
 
 ### Other spellings
-`pack` takes `--alias SPELLING=CODE`, as often as wanted, for a roster that's typed by hand:
+A roster that's typed by hand may spell one code in several ways. Give `pack` each of them as
+`--alias SPELLING=CODE`:
 
     out/rota pack roster.csv roster.rota --absence AL --rest R --alias A/L=AL --alias al=AL
 
@@ -86,6 +104,16 @@ A day that holds SPELLING counts as a day of CODE, so `AL R A/L` is one absence.
   for two codes.
 - A spelling that the roster lacks gets a warning. CODE only gets one if none of its spellings is
   there either.
+
+## Files, options and exit codes
+An input of `-` is standard input. Only `--absence`, `--rest` and `--alias` can be repeated.
+
+`pack` only replaces a plain file if it's empty, or begins with the mark and a known version of a
+packed file, even one that's damaged further on. A link counts as the file that it leads to.
+
+The exit code is 1 for a bad roster, a damaged file, an unknown officer or a report that can't be
+made. It's 2 for a wrong command line, a file that can't be read or written, or one that `pack`
+won't replace.
 
 ## Limits
 - Swaps are inferred, and can be coincidences. Any two officers who hold each other's expected
@@ -114,20 +142,21 @@ code's commonest spelling, and about two bytes for each streak of another.
    many days as `--max-cycle` says. Rows don't vote together at this stage, so a long cycle that
    only pays when it's shared can be missed, such as term-time working with leave. Those rows are
    still restored exactly, but take more room. The commonest code wins each day of a cycle, even
-   without a majority (src/ballots.stet). Days that hold an absence code don't vote. A cycle has to
-   do better than chance would, or else its stretch is taken to have just its commonest code.
-2. A cycle is kept if it saves more bits than it takes, and then everyone who follows it votes on it
-   again (src/rotations.stet). One that no longer pays once the rows are divided is given up. One
-   that was missed is added, if it pays for the officers who follow it exactly (src/teams.stet).
-3. Dynamic programming divides each row into spells, at the file's exact prices (src/spells.stet).
+   without a majority (src/ballots.stet). Days that hold an absence code don't vote.
+2. A cycle has to do better than chance would, or else its stretch is taken to have just its
+   commonest code. A small or short roster is packed again with the unclear cycles too, which are
+   kept if they make the file smaller by more than luck would (src/evidence.stet).
+3. A cycle becomes a rotation if it saves more bits than it takes, and then everyone who follows it
+   votes on it again (src/rotations.stet).
+4. Dynamic programming divides each row into spells, at the file's exact prices (src/spells.stet).
    Someone who follows no rotation has their days listed. A short spell that's only one half of an
    exchange of lines is taken back, so that its days can be paired (src/exchanges.stet).
-4. Swapped shifts are paired (src/swaps.stet), except in postings (src/postings.stet). What's left
+5. A rotation that was missed is added if it pays for the officers who follow it exactly
+   (src/teams.stet), and one that no longer pays is given up. The rows are then divided again,
+   until nothing changes (src/layout.stet).
+6. Swapped shifts are paired (src/swaps.stet), except in postings (src/postings.stet). What's left
    becomes absences (src/departures.stet), runs and single days (src/exceptions.stet). The file's
    format is described at the top of src/packed.stet.
-
-A small or short roster may not show its rotations clearly. It's packed again with the unclear
-cycles too, which are kept if they make the file smaller by more than luck would.
 
 These rosters are made up, and were packed on four cores. `xz -9` takes the first to 1.39 MB.
 
@@ -138,103 +167,53 @@ These rosters are made up, and were packed on four cores. `xz -9` takes the firs
 | 10,000 who pick their own shifts, 20 years | 146 MB | 19.1 MB | 9 s | 1 GB |
 
 ## What's proved, checked and tested
-The claims are written in terms of src/meaning.stet, which says what a plan means for each day, and
-src/rules.stet, which states the rules. A *plan* is a roster as spells, swaps, absences and
-exceptions. The proofs take the libraries' claims as given, and assume that memory and time don't
-run out.
+The rules are stated in src/rules.stet. `stet prove` proves the claims about them, and
+`stet test --scripts` runs the tests. The proofs take the libraries' claims as given, assume that
+memory and time don't run out, and don't say that `pack` finishes.
 
-Two gaps apply throughout:
-- An officer's *expected* shifts are those of the rotation that the packer put them on. It isn't
-  proved or checked that this is their real rotation, or that the file is small. On a wrong one,
-  their codes are still restored exactly, but the account can show swaps and changes that never
-  happened.
-- The rules start from the roster and the named codes as they were read. Reading the CSV, and taking
-  the codes from `--absence`, `--rest` and `--alias`, are only tested.
+They start from the roster and the named codes as they were read, and an officer's expected shifts
+are those of the rotation that the packer chose. Nothing proves that it's their real one. On a wrong
+one their codes are still restored, but the account can show swaps and changes that never happened.
 
-**Proved of other spellings:**
-- Before packing, each spelling is replaced by its code, and nothing else is changed. The rules
-  below are about the roster after that.
-- No spelling is left, so none can be in a rotation, a swap or an account. This relies on the
-  command line refusing a spelling that's also an absence code.
-- Putting the spellings back gives the roster as it was typed.
+**These are proved:**
+- The packer's *plan* of spells, swaps, absences and exceptions gives back every officer's code on
+  every day. Writing the plan as bits isn't proved, and is left to the audit below.
+- Every swap in the plan is between two officers who hold each other's different expected shifts,
+  with neither on a posting. Of any two such officers at least one is in a swap that day, and nobody
+  is in two.
+- Of the votes that are cast for a day of a cycle, no code wins against one that has more.
+- Each spelling is replaced by its code, nothing else changes, and putting the spellings back gives
+  the roster as it was typed.
+- Each absence that's found meets the definition above. Every day that holds an absence code is in
+  exactly one, so a code's total is the count of the days that hold it.
+- `unpack` and `absences` work from the roster that's in the packed file, which is only accepted if
+  its checksum is right. No file can crash them or `explain`, even a forged one. But a forged file
+  may be accepted, be slow to explain, or stand for a roster that doesn't fit in memory.
+- A file is only written by a library call that saves it whole, after the check that it isn't the
+  input. `pack` only saves if its last look at the output found nothing, or the start of a packed
+  file. Another program could still write there between that look and the save.
 
-The refusals and warnings are only tested. So is the rule that `absences` and `explain` print what
-they would if the code had been typed every time, apart from the file's size.
+**These are checked on every `pack`,** which reads its file back and audits it (src/audit.stet). If
+the audit fails, `pack` panics. It's proved that only a file that passes is saved, and that in it:
+- Every code, spelling, name and heading unpacks as it was read, and the named codes are remembered.
+- Every swap is real and outside postings, and nobody is in two on one day.
+- No rotation contains an absence code, and no swap gives or takes one.
+- Every change of rotation saves bits over staying and listing exceptions. That counts the row's own
+  bits and not the cycle's, at the prices in src/price_model.stet.
 
-**Proved of the plan that the packer makes,** whatever rotations the search finds:
-- It gives every officer's code on every day, whichever codes are named, and restoring a plan gives
-  just what it says.
-- A swap is only recorded between two officers who hold each other's expected shifts, where those
-  differ. Nobody is in two swaps on one day.
-- No swap is on a day of either officer's posting.
-- No other swap is missed: of any two officers who hold each other's different expected shifts on a
-  day, with neither on a posting, at least one is in a swap that day.
-- A row's spells cover each day once. Its swaps, absences and exceptions are in order, and no two
-  absences or two exceptions overlap, as the file's writer needs.
+**These are only tested:**
+- The audit never fails, and its prices are the sizes in a real file.
+- The real rotations are found, exact followers are shown on theirs, and officers who pick their own
+  shifts get none. The right days vote, and their winners are stored.
+- Files are small, and large rosters are quick. Each row is divided in the cheapest way that its
+  shortlist of rotations allows, each rotation pays for its cycle, and each absence is stored in its
+  cheaper form.
+- CSV and the command line are read correctly, with their refusals and warnings, and CSV is written
+  correctly.
+- The account and the report say the right things. That includes picking the officers, the period
+  and the codes, counting absences and rest days, and treating a spelling as its code.
+- Damage changes the checksum, which is a CRC-32, and older files are still read.
+- An output is whole or untouched after a crash. The checks on what it would replace give the right
+  answer, including for links, streams and devices.
 
-These proofs stop at the plan. They don't cover writing it as bits, or say that `pack` finishes.
-
-**Checked on every `pack`.** Before a file is saved, it's read back and audited (src/audit.stet). If
-it fails, `pack` panics and saves nothing. It's proved that only a file that passes is saved, and
-that a file passes exactly when:
-- it unpacks to the roster that was read, with every code, spelling, name and heading, and it
-  remembers the named codes,
-- no rotation contains an absence code, and no swap gives or takes one,
-- in every swap, the two officers hold each other's expected shifts and neither is on a posting,
-- nobody is in two swaps on one day, and
-- every change of rotation saves bits over staying and listing exceptions, with each absence
-  priced in the cheaper of its two forms. That counts the row's own bits, and not those of the cycle
-  that it changes to.
-
-So three rules hold only because they're checked: the saved file unpacks exactly, each change saves
-bits, and no rotation or swap has an absence code. That the audit never fails is only tested.
-
-The audit counts a saving with its own code, and is proved to use the prices in src/rules.stet. The
-packer's exceptions are proved to cost the same. It's only tested that those prices are the sizes in
-a real file, and that each absence is stored in its cheaper form.
-
-**Proved of voting:** each day that's cast is counted once, for its own code and day of the cycle,
-and no code wins against one that has more votes. Picking the days that vote is only tested, and so
-is storing the winners as the rotation.
-
-**Proved of finding absences** in any stretch of an officer's days:
-- Each one that's found meets the definition above, and has the right number of days.
-- Every day that holds an absence code is in exactly one of them, and each code's total of days is
-  the count of the days that hold it.
-- The report is made from the roster in the packed file, and the codes that the file remembers.
-
-Picking out the officers, the period and the codes to total are only tested. So are the numbers of
-absences and of rest days, and writing the report's lines.
-
-**Proved of reading a packed file:**
-- No file can crash `unpack`, `explain` or `absences`, with any options, even one that's forged with
-  a right checksum. A small file can still stand for a roster that doesn't fit in memory, and a
-  forged one can be slow to explain.
-- A file is only accepted if its checksum is right, and all that's in it is in order and in range.
-  It isn't audited, since the roster isn't there to compare it with. So a forged file may unpack.
-
-**Proved of saving:**
-- A file is only written by a library call that saves it whole, and only after the check that it
-  isn't the input. That the check gives the right answer is only tested.
-- `pack` only saves if its last look at the output found nothing to replace, or the mark and a known
-  version. The look itself, which follows links and passes over streams and devices, is only tested.
-  Another program could still write the file between that look and the save.
-- `pack` parses all that it read, and only succeeds if it saved the audited file as its output.
-- The only roster that `unpack` writes as CSV is the one in the packed file.
-
-**Only tested:**
-- Writing CSV, and refusing semicolons or tabs for commas.
-- That the real rotations are found, and that dynamic programming finds the cheapest division of a
-  row over the tracks that it's given, against a search of them all.
-- That officers who follow a rotation exactly are shown on it, with no changes, swaps or exceptions,
-  whenever it pays for itself.
-- That officers who pick their own shifts get no made-up rotation, and that others' are still found.
-- That every rotation in a file saves more bits than its cycle takes.
-- That a change saves its bits twice over, that an exchange of lines is swaps or a spell each
-  outside postings, and that a spell isn't taken back where postings leave nothing to pair.
-- That a roster of long postings makes a small file, and that older files are still read.
-- That naming the codes shrinks a roster whose leave skips rest days, and hardly changes one whose
-  leave is written over them.
-- That damage changes the checksum, a CRC-32.
-- That an output is whole or untouched after a crash.
-- What the account says, and that very tall and very wide rosters are quick.
+Take any other rule, here or in NOTES.md, as unproved.
