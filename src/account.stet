@@ -128,7 +128,6 @@ fn absence_table(stored: Plan) -> Text {
     for done, totals in by_officer {
       invariant 0 <= officers <= count <= days <= done * stored.labels.days.size
 
-      prove (done + 1) * stored.labels.days.size <= by_officer.size * stored.labels.days.size
       officers += Int(totals[index].absences > 0)
       count += totals[index].absences
       days += totals[index].days

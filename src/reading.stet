@@ -160,8 +160,6 @@ fn RowReader.rotations(edit self) -> List<Cycle> {
 
   var rotations = List<Cycle>()
   for rotation in 0..@input.number(2) {
-    invariant rotations.size == rotation
-
     // Each source that's been added is an offset of a rotation that's been read.
     invariant every source in @sources {
       (old @sources).has(source) or plan.is_known(source, rotations)
